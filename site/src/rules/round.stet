@@ -1,0 +1,74 @@
+// A round is one string of calls from the target, with rivals singing over it. Only `compose` can
+// make one, so whatever the page plays keeps the claims on Round.
+import random
+import ./calls { Call, agree_thrice, rival_calls }
+import ./vendor { Vendor }
+import ./voice { Voice, are_audibly_apart }
+
+pub const most_rivals = 4
+
+pub type CallCount = Int where 3 <= it <= 100
+
+pub data Singer { vendor: Vendor, voice: Voice }
+pub data Part { key vendor: Vendor, voice: Voice, calls: List<Call> }
+
+pub type Round { pub readonly target: Part, pub readonly rivals: List<Part> }
+  // The target differs from every rival in something that can be heard.
+  claim every rival in @rivals { are_audibly_apart(rival.voice, @target.voice) }
+  // No rival sings the target's sequence, though each sings as many calls.
+  claim every rival in @rivals { rival.calls != @target.calls }
+  claim every rival in @rivals { rival.calls.size == @target.calls.size }
+
+// Gives everyone their calls. There's no round if a rival has the target's very voice.
+pub fn compose(target: Singer, rivals: [Singer], count: CallCount, seed: Int) -> Round? {
+  require rivals.size <= most_rivals
+  claim (result is none) == rivals.any(rival => rival.voice == target.voice)
+  claim if result is some(round) { round.size() == count and round.rivals.size == rivals.size }
+  claim if result is some(round) { is_unambiguous(round) }
+
+  if rivals.any(rival => rival.voice == target.voice) { return none }
+  var rng = random.new(seed)
+  lead = calls.draw(count, edit rng)
+  first_place = rng.below(calls.cycle_size)
+  others = List.filled_by(rivals.size, at => {
+    rivals[at].singing(rival_calls(lead, u8(first_place + at)))
+  })
+
+  prove every from in 0..count - 2 {
+    every at in 0..others.size {
+      every other in 0..others.size {
+        not agree_thrice(lead, others[at].calls, from)
+          and (other == at or not agree_thrice(others[other].calls, others[at].calls, from))
+      }
+    }
+  } by {
+    calls.three_calls_tell_vendors_apart(lead, u8(first_place + at), u8(first_place + other), from)
+  }
+
+  Round { target: target.singing(lead), rivals: others }
+}
+
+// No two vendors share three calls in a row.
+spec fn is_unambiguous(round: Round) -> Bool {
+  every from in 0..round.size() - 2 {
+    every at, rival in round.rivals {
+      not agree_thrice(round.target.calls, rival.calls, from) and every other in 0..at {
+        not agree_thrice(round.rivals[other].calls, rival.calls, from)
+      }
+    }
+  }
+}
+
+fn Singer.singing(self, take calls: List<Call>) -> Part {
+  Part { vendor: @vendor, voice: @voice, calls }
+}
+
+// The number of calls that each vendor sings.
+pub fn Round.size(self) -> Size { @target.calls.size }
+
+// Everyone who sings, with the target first.
+pub fn Round.parts(self) -> List<Part> {
+  var parts = @rivals
+  parts.insert(0, @target)
+  parts
+}

@@ -1,0 +1,16 @@
+const mira = Singer { vendor: :mira, voice: Vendor.mira.voice() }
+const kofi = Singer { vendor: :kofi, voice: Vendor.kofi.voice() }
+
+test "everyone sings in the voice that they were given" {
+  round = compose(mira, [kofi], 8, 1) else panic("Kofi doesn't sound like Mira")
+  expect round.parts().map(it => Singer { vendor: it.vendor, voice: it.voice }) == [mira, kofi]
+}
+
+test "a rival with the target's very voice is refused" {
+  expect compose(mira, [kofi, Singer { vendor: :odile, voice: mira.voice }], 8, 1) is none
+}
+
+test "the calls follow the seed" {
+  expect compose(mira, [kofi], 8, 1) == compose(mira, [kofi], 8, 1)
+  expect compose(mira, [kofi], 8, 1) != compose(mira, [kofi], 8, 2)
+}
