@@ -1,0 +1,60 @@
+import ./round { Singer, compose }
+
+// Mira is the target, and her rivals are Bruno, Tomas, Odile and Kofi.
+fn full_market(seed: Int) -> Round {
+  singers = Vendor.all.map(vendor => Singer { vendor, voice: vendor.voice() })
+  rivals = singers.filter(it => it.vendor != :mira)
+  compose(singers[1], rivals, 8, seed) else panic("the vendors' own voices all differ")
+}
+
+// Answers by a script with a letter for each call: "." is right, "x" is wrong, "-" is no answer,
+// and a digit copies that rival.
+pub fn answered(round: Round, script: Str) -> Attempt {
+  var attempt = Attempt(round)
+  for at, letter in script.bytes {
+    match letter {
+      '.' => attempt.answer(at, round.target.calls[at])
+      'x' => attempt.answer(at, round.target.calls[at].opposite())
+      '-' => {}
+      else => attempt.answer(at, round.rivals[letter - '0'].calls[at])
+    }
+  }
+
+  attempt
+}
+
+test "right answers are counted, and stay with the target" (seed: Int) {
+  attempt = answered(full_market(seed), "..x..-..")
+  expect attempt.right_count() == 6
+  expect attempt.attention() == [:mira, :mira, none, :mira, :mira, none, :mira, :mira]
+}
+
+test "two wrong answers in a row aren't a slip, and a silence breaks a run" (seed: Int) {
+  script = each("...xx...", "00-00-00", "--------", "........")
+  expect answered(full_market(seed), script).slips().is_empty()
+}
+
+test "following any rival for five calls is put down to that rival" (seed: Int) {
+  round = full_market(seed)
+  rival = each(0..4)
+  script = each("?????---", "--?????-", "---?????").replace("?", "{rival}")
+  expect answered(round, script).slips().map(it => it.vendor) == [round.rivals[rival].vendor]
+}
+
+// With this seed Mira sings udduuudu, Bruno uuududdu, Tomas duuududd and Kofi dduuudud.
+test "a slip runs from its first wrong answer to its last" {
+  attempt = answered(full_market(1), "00000000")
+  expect attempt.slips() == [Slip { vendor: :bruno, from: 1, to: 6 }]
+  expect attempt.attention() == [:mira, :bruno, :bruno, :bruno, :bruno, :bruno, :mira, :mira]
+}
+
+test "attention can slip to two stalls in one round" {
+  expect answered(full_market(1), "111..333").slips()
+    == [Slip { vendor: :tomas, from: 0, to: 3 }, Slip { vendor: :kofi, from: 5, to: 8 }]
+}
+
+test "a later answer replaces an earlier one" {
+  var attempt = answered(full_market(1), "x.......")
+  attempt.answer(0, full_market(1).target.calls[0])
+  expect attempt.right_count() == 8
+}
