@@ -1,0 +1,52 @@
+// The nine rounds from dawn to noon, in which rivals grow more numerous and more like the target.
+import random
+import ./round { CallCount, Singer }
+import ./vendor { Vendor }
+import ./voice { Step, Trait, Voice }
+
+pub type Lesson =
+  | alone
+  | stranger       // One rival is far off in every trait.
+  | wide(Trait)    // Two rivals differ in just this trait, and by a lot.
+  | narrow(Trait)  // Three rivals differ in just this trait, and by little.
+  | noon           // Four rivals are each one step away.
+
+pub const times = ["6:00", "7:00", "8:00", "8:30", "9:00", "10:00", "10:30", "11:00", "12:00"]
+
+// The traits come in a random order and then in its reverse, so that practice favors none of them.
+pub fn lessons(seed: Int) -> List<Lesson> {
+  var rng = random.new(seed), traits = [Trait.pitch, :vowel, :pace]
+  rng.shuffle(edit traits)
+  [a, b, c] = traits
+  [:alone, :stranger, :wide(a), :wide(b), :wide(c), :narrow(c), :narrow(b), :narrow(a), :noon]
+}
+
+pub fn Lesson.call_count(self) -> CallCount {
+  if self is :alone { 4 } else { 8 }
+}
+
+pub fn Lesson.rivals(self, target: Vendor) -> List<Singer> {
+  cast(target, @rival_voices(target.voice()))
+}
+
+// Gives each voice to one of the other vendors. Stalls always open in the same order.
+pub fn cast(target: Vendor, voices: [Voice]) -> List<Singer> {
+  others = Vendor.all.filter(vendor => vendor != target)
+  List.filled_by(voices.size, at => Singer { vendor: others[at], voice: voices[at] })
+}
+
+fn Lesson.rival_voices(self, target: Voice) -> List<Voice> {
+  match self {
+    :alone => []
+    :stranger => [moved(moved(moved(target, :pitch, 3), :vowel, 3), :pace, 3)]
+    :wide(of) => [2, 3].map(steps => moved(target, of, steps))
+    :narrow(of) => [1, 2, -1].map(steps => moved(target, of, steps))
+    :noon => Trait.all.map(of => moved(target, of, 1)) + [moved(target, :pitch, -1)]
+  }
+}
+
+// Moves one trait toward the far end of its scale, or toward the near end if `steps` is negative.
+fn moved(voice: Voice, of: Trait, steps: Int) -> Voice {
+  from = voice.step(of)
+  voice.with_step(of, Step(if from < 2 { from + steps } else { from - steps }))
+}

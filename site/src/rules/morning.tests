@@ -1,0 +1,31 @@
+import ./round { compose }
+
+fn steps_between(a: Voice, b: Voice) -> Int { Trait.all.sum(of => (a.step(of) - b.step(of)).abs()) }
+
+test "whoever is followed, rivals grow more numerous and draw closer" (target: Vendor, seed: Int) {
+  distances = lessons(seed).map(lesson => {
+    lesson.rivals(target).map(rival => "{steps_between(rival.voice, target.voice())}").join(" ")
+  })
+
+  expect distances == ["", "9", "2 3", "2 3", "2 3", "1 2 1", "1 2 1", "1 2 1", "1 1 1 1"]
+}
+
+test "a lesson in one trait leaves the other two the same" (target: Vendor, of: Trait) {
+  lesson = each(Lesson.wide(of), Lesson.narrow(of))
+  expect lesson.rivals(target).all(rival => rival.voice.differences(target.voice()) == [of])
+}
+
+test "each trait comes once wide and once narrow" (seed: Int, of: Trait) {
+  expect lessons(seed).has(:wide(of)) and lessons(seed).has(:narrow(of))
+  expect lessons(seed).size == times.size
+}
+
+test "every lesson makes a round, with no vendor or voice twice" (vendor: Vendor, seed: Int) {
+  for lesson in lessons(seed) {
+    target = Singer { vendor, voice: vendor.voice() }
+    made = compose(target, lesson.rivals(vendor), lesson.call_count(), seed)
+    parts = made?.parts() else panic("the round was refused")
+    expect Set.of(parts.map(it => it.vendor)).size == parts.size
+    expect Set.of(parts.map(it => it.voice)).size == parts.size
+  }
+}
