@@ -1,26 +1,11 @@
 import ./round { Singer, compose }
+import ./scripts { answered }
 
 // Mira is the target, and her rivals are Bruno, Tomas, Odile and Kofi.
 fn full_market(seed: Int) -> Round {
   singers = Vendor.all.map(vendor => Singer { vendor, voice: vendor.voice() })
   rivals = singers.filter(it => it.vendor != :mira)
   compose(singers[1], rivals, 8, seed) else panic("the vendors' own voices all differ")
-}
-
-// Answers by a script with a letter for each call: "." is right, "x" is wrong, "-" is no answer,
-// and a digit copies that rival.
-pub fn answered(round: Round, script: Str) -> Attempt {
-  var attempt = Attempt(round)
-  for at, letter in script.bytes {
-    match letter {
-      '.' => attempt.answer(at, round.target.calls[at])
-      'x' => attempt.answer(at, round.target.calls[at].opposite())
-      '-' => {}
-      else => attempt.answer(at, round.rivals[letter - '0'].calls[at])
-    }
-  }
-
-  attempt
 }
 
 test "right answers are counted, and stay with the target" (seed: Int) {

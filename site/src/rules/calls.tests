@@ -1,7 +1,7 @@
 import random
 
 // Reads calls that are written as "uud", for up and down.
-pub fn sung(letters: Str) -> List<Call> {
+fn sung(letters: Str) -> List<Call> {
   letters.bytes.map(letter => if letter == 'u' { Call.rise } else { Call.fall })
 }
 
