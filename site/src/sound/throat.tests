@@ -1,0 +1,42 @@
+import ../rules/calls { Call }
+import ../rules/vendor { Vendor }
+import ../rules/voice { Pace, Pitch }
+import ./ear
+
+test "every voice can be heard to rise and fall at its own pace, and about as loud as any other" {
+  set_time_limit(120s)
+  for pitch in Pitch.all {
+    for vowel in Vowel.all {
+      for pace in Pace.all {
+        for call in Call.all {
+          sound = sing(Voice { pitch, vowel, pace }, :call(call))
+          expect ear.direction(sound) == call
+          expect ear.syllables(sound) == pace.syllables
+          expect ear.decibels(sound).is_near(-30.7, 1.0) and ear.peak(sound) < 0.45
+        }
+      }
+    }
+  }
+}
+
+test "a rise starts two and a half semitones under the voice's pitch" {
+  (pitch, expected) = each((Pitch.deep, 113.2), (Pitch.low, 142.6), (Pitch.soaring, 285.3))
+  sound = sing(Voice { pitch, vowel: :ah, pace: :slow }, :call(:rise))
+  expect ear.hertz_at(sound, 0.08).is_near(expected, expected * 0.015)
+}
+
+test "each vowel is the strongest of the five at its own two formants" {
+  vowel = each(Vowel.all)
+  strongest = Vowel.all.max_by(it => {
+    sound = sing(Voice { pitch: :deep, vowel: it, pace: :slow }, :call(:rise))
+    ear.energy_near(sound, vowel.first_formant) * ear.energy_near(sound, vowel.second_formant)
+  })
+
+  expect strongest == vowel
+}
+
+test "a signature phrase moves at its vendor's pace" (vendor: Vendor) {
+  pace = vendor.voice().pace
+  shortest = Phrase.signature(vendor).notes(pace).map(it => it.length).min() else 0.0
+  expect shortest.is_near(1.2 / F64(pace.syllables), 0.001)
+}
