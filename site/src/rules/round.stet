@@ -12,7 +12,12 @@ pub type CallCount = Int where 3 <= it <= 100
 pub data Singer { vendor: Vendor, voice: Voice }
 pub data Part { key vendor: Vendor, voice: Voice, calls: List<Call> }
 
-pub type Round { pub readonly target: Part, pub readonly rivals: List<Part> }
+// The seed is kept so that a replay can have the same timing.
+pub type Round {
+  pub readonly target: Part,
+  pub readonly rivals: List<Part>,
+  pub readonly seed: Int,
+}
   // The target differs from every rival in something that can be heard.
   claim every rival in @rivals { are_audibly_apart(rival.voice, @target.voice) }
   // No rival sings the target's sequence, though each sings as many calls.
@@ -45,7 +50,7 @@ pub fn compose(target: Singer, rivals: [Singer], count: CallCount, seed: Int) ->
     calls.three_calls_tell_vendors_apart(lead, u8(first_place + at), u8(first_place + other), from)
   }
 
-  Round { target: target.singing(lead), rivals: others }
+  Round { target: target.singing(lead), rivals: others, seed }
 }
 
 // No two vendors share three calls in a row.

@@ -1,0 +1,41 @@
+import ../rules/morning { Lesson }
+import ../rules/round { compose }
+
+fn noon(seed: Int) -> Round {
+  target = Singer { vendor: :mira, voice: Vendor.mira.voice() }
+  compose(target, Lesson.noon.rivals(:mira), 8, seed) else panic("refused")
+}
+
+test "after the signature, everyone sings their own calls in their own voice" (seed: Int) {
+  cues = performance(noon(seed)).cues
+  expect cues[0].phrase == :signature(:mira)
+  for part in noon(seed).parts() {
+    own = cues[1..].filter(it => it.vendor == part.vendor)
+    expect own.map(it => it.phrase) == part.calls.map(call => Phrase.call(call))
+    expect own.all(it => it.voice == part.voice and it.gain == 1.0)
+  }
+}
+
+test "the calls of a turn overlap, and leave a second in which to answer" (seed: Int) {
+  round = noon(seed)
+  for turn, cues in turns(round).chunks(5) {
+    expect cues[4].start < cues[0].start + 1.2
+    expect open_turn(round, cues[0].start + 0.4) == turn
+    expect open_turn(round, cues[4].start + 1.2 + 1.0) == turn
+  }
+}
+
+test "the target has no fixed place in the order of entry" {
+  entries = turns(noon(1)).filter(it => it.vendor == :mira).map(it => it.start.floor_mod(3.0))
+  expect Set.of(entries.map(it => it.to_fixed(2))).size >= 3
+}
+
+test "no answer is taken before the first call or after the last" {
+  expect [-1.0, 0.2, 0.4, 3.2, 3.4, 24.2, 24.4].map(time => open_turn(noon(1), time))
+    == [none, none, 0, 0, 1, 7, none]
+}
+
+test "a replay has the same timing, and turns down all but the featured vendor" {
+  expect replay(noon(1), none).cues == performance(noon(1)).cues[1..]
+  expect replay(noon(1), :kofi).cues.all(it => (it.gain == 1.0) == (it.vendor == :kofi))
+}
