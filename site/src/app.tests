@@ -1,6 +1,7 @@
-import test_tabs { css, open_tab }
+import test_tabs { css, open_tab, wait }
+import ./listener { FakeSpeaker, last_played }
 
-with test_tabs
+with test_tabs, Speaker = FakeSpeaker {}
 
 test "the chosen vendor is marked in the market" {
   tab = open_tab("/")
@@ -8,4 +9,30 @@ test "the chosen vendor is marked in the market" {
   tab.click("Meet Tomas")
   expect tab.texts(css(".stall.target .name")) == ["Tomas"]
   expect tab.texts(css("[aria-pressed=true] small")) == ["low · “eh” · quick"]
+}
+
+test "a vendor who's met sings their signature phrase, and then falls silent" {
+  tab = open_tab("/")
+  expect Speaker.play.calls.is_empty()
+  tab.click("Meet Kofi")
+  expect last_played().cues.map(it => it.phrase) == [:signature(:kofi)]
+  wait(1s)
+  expect tab.texts(css(".stall.singing .name")) == ["Kofi"]
+  wait(2s)
+  expect tab.count(css(".stall.singing")) == 0
+}
+
+test "the sample calls go the way that their buttons say" {
+  tab = open_tab("/")
+  tab.click("A rising call")
+  expect last_played().cues.map(it => it.phrase) == [:call(:rise)]
+  tab.click("A falling call")
+  expect last_played().cues.map(it => it.phrase) == [:call(:fall)]
+  expect tab.texts(css(".sounding")) == ["A falling call"]
+}
+
+test "a browser with no sound is told so" with Speaker = FakeSpeaker { works: false } {
+  tab = open_tab("/")
+  tab.click("Meet Kofi")
+  expect tab.has_text(css(".alert"), "can’t synthesize sound")
 }

@@ -8,6 +8,7 @@
 
 .skin { fill: var(--skin) }
 .hair { fill: var(--hair) }
+.mouth { fill: #5c1620 }
 .shirt { fill: #fffaf0 }
 .cloth { fill: var(--color) }
 .straw { fill: #d5a850 }

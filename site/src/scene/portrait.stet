@@ -1,5 +1,6 @@
 // A vendor's head and shoulders.
 import ../rules/vendor { Vendor }
+import ./mouth { Mouth }
 
 // A round picture that stands by itself, beside the vendor's name.
 pub view Portrait(vendor: Vendor) {
@@ -9,7 +10,7 @@ pub view Portrait(vendor: Vendor) {
 }
 
 // The middle of the face is at the origin.
-pub view Figure(vendor: Vendor) {
+pub view Figure(vendor: Vendor, mouth: Mouth? = none) {
   <g class="figure-{vendor.name}">
     <path class="shirt" d="M-33 58V46q0-21 22-22h22q22 1 22 22V58z"/>
     <path class="cloth" d="M-18 58V25h5v13h26V25h5V58z"/>
@@ -18,7 +19,11 @@ pub view Figure(vendor: Vendor) {
     <Hair vendor={vendor}/>
     <path class="cheeks" d="M-14 7h.1M14 7h.1"/>
     <path class="eyes" d="M-8-1v1M8-1v1"/>
-    <path class="line" d="M-5 12q5 4 10 0"/>
+    if mouth is some(open) {
+      <ellipse class="mouth" cy="13" rx={open.width} ry={open.height}/>
+    } else {
+      <path class="line" d="M-5 12q5 4 10 0"/>
+    }
     if vendor is :bruno {
       <path class="hair" d="M0 4q-9-2-13 6 8 1 13-3 5 4 13 3-4-8-13-6z"/>
     }

@@ -3,6 +3,11 @@
 .halo { fill: #ffdf9b; opacity: 0.14; transition: opacity 0.4s }
 .target .halo { opacity: 0.9 }
 
+.seller { translate: 0 91px; transition: translate 0.15s }
+.singing .seller { translate: 0 86px }
+.song { fill: none; stroke: #fff6e3; stroke-width: 3; stroke-linecap: round; opacity: 0; transition: opacity 0.15s }
+.singing .song { opacity: 1 }
+
 .stripe { fill: var(--color) }
 .stripe.pale { fill: #fff6e3 }
 .scallop { filter: brightness(0.92) }

@@ -1,13 +1,27 @@
 // One stall, which is drawn with the middle of its awning's top edge at the origin.
 import ../rules/vendor { Vendor }
+import ../state/player
+import ./mouth { mouth_at }
 import ./portrait { Figure }
 
 pub view Stall(vendor: Vendor, is_open: Bool, is_target: Bool) {
-  <g class="stall vendor-{vendor.name}" class.open={is_open} class.target={is_target}>
+  live lips = if player.playing is some(playing) {
+    mouth_at(playing, player.time, vendor)
+  } else {
+    none
+  }
+
+  <g
+    class="stall vendor-{vendor.name}"
+    class.singing={@lips is not none}
+    class.open={is_open}
+    class.target={is_target}
+  >
     <ellipse class="shadow" cy="190" rx="96" ry="8"/>
     <rect class="back" x="-78" y="30" width="156" height="120"/>
     <circle class="halo" cy="94" r="50"/>
-    <g transform="translate(0 88)"><Figure vendor={vendor}/></g>
+    <g class="seller"><Figure vendor={vendor} mouth={@lips}/></g>
+    <path class="song" d="M56 78q7 12 0 24m9-31q11 19 0 38M-56 78q-7 12 0 24m-9-31q-11 19 0 38"/>
     for x in [-52, 52] {
       <g transform="translate({x} 138)"><Wares vendor={vendor}/></g>
     }

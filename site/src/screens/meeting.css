@@ -18,6 +18,9 @@
 strong { color: var(--deep); font-family: var(--font-heading); font-size: 1.2rem }
 small { color: var(--soft-ink) }
 
+.sample span { color: var(--deep) }
+.sample.sounding { background: color-mix(in srgb, var(--color) 25%, white) }
+
 @media (max-width: 46rem) {
   .vendors { grid-template-columns: 1fr; gap: 0.4rem; --portrait-size: 2.6rem }
   .vendors button { grid-template-columns: auto 1fr; justify-items: start; gap: 0 0.8rem; padding: 0.35rem 0.7rem }

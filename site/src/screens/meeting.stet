@@ -1,7 +1,11 @@
 // The first screen, where the listener picks a vendor and gets to know their voice.
 import ../rules/vendor { Vendor }
 import ../scene/portrait { Portrait }
+import ../sound/melody { Phrase }
+import ../sound/program
+import ../state/player
 import ../state/visit
+import ./notation { Beads }
 import ./wording
 
 pub view Meeting() {
@@ -26,4 +30,18 @@ pub view Meeting() {
       </button>
     }
   </div>
+  <div class="actions vendor-{visit.target.name}">
+    <Sample phrase={:signature(visit.target)} label="Signature phrase"/>
+    <Sample phrase={:call(:rise)} label="A rising call"/>
+    <Sample phrase={:call(:fall)} label="A falling call"/>
+  </div>
+}
+
+view Sample(phrase: Phrase, label: Str) {
+  live sample = program.solo(visit.singer, phrase)
+
+  <button class="sample" class.sounding={player.playing == @sample} on.click={player.play(@sample)}>
+    <span><Beads phrase={phrase} pace={visit.singer.voice.pace}/></span>
+    {label}
+  </button>
 }
