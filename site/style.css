@@ -34,6 +34,8 @@ h3 { font-size: 1.2rem }
 }
 
 .screen hgroup { max-width: 44rem; margin: 0 auto; text-align: center }
+.screen h2:focus { outline: none }
+.screen > .alert { justify-self: center }
 .screen hgroup p { margin-top: 0.4rem; color: var(--soft-ink); text-wrap: pretty }
 
 .actions { display: flex; flex-wrap: wrap; gap: 0.6rem; justify-content: center; align-items: center }

@@ -1,25 +1,75 @@
+import widgets/shortcuts { Command }
+import ./rules/calls { Call }
+import ./rules/morning
 import ./rules/vendor { Vendor }
 import ./scene/market { Market }
+import ./screens/answering { Answering }
+import ./screens/briefing { Briefing, Hours }
 import ./screens/meeting { Meeting }
+import ./screens/review { Review }
 import ./sound/speaker { Speaker, WebSpeaker }
+import ./state/listening
 import ./state/player
 import ./state/visit
 
 with Speaker = WebSpeaker {}
 
+live daylight = match visit.place {
+  :meeting => 0.0
+  :morning => F64(visit.attempts.size) / F64(morning.times.size - 1)
+}
+
+live open_stalls = Vendor.all.filter(vendor => {
+  visit.place is :meeting or vendor == visit.target or visit.rivals.any(it => it.vendor == vendor)
+})
+
+const answer_keys = [
+  Command { id: Call.rise, label: "Up", keys: "up" },
+  Command { id: Call.fall, label: "Down", keys: "down" },
+]
+
 view Page() {
-  <div class="light">
+  var keys = shortcuts.Listener()
+
+  // A key that's held down mustn't answer the next call too.
+  fn press(event: KeyEvent) {
+    if listening.phase is not :singing(_) { return }
+    if @keys.press(event, answer_keys) is some(call) and not event.repeat { listening.answer(call) }
+  }
+
+  <div class="light" on.keydown={press(event)}>
     <header>
       <h1>"One Voice in the Market"</h1>
-      <Market daylight={0.0} target={visit.target} open={Vendor.all}/>
+      <Market daylight={@daylight} target={visit.target} open={@open_stalls}/>
     </header>
-    <main class="screen">
-      if player.has_no_sound {
-        <p class="alert danger" role="alert">
-          "This browser can’t synthesize sound, and the market is nothing without it. Try another."
-        </p>
-      }
-      <Meeting/>
+    <main class="screen vendor-{visit.target.name}">
+      if visit.place is :morning { <Hours/> }
+      <Notices/>
+      <Screen/>
     </main>
   </div>
+}
+
+view Screen() {
+  match listening.phase {
+    :singing(attempt) => <Answering attempt={attempt}/>
+    :done(attempt) => <Review attempt={attempt}/>
+    :ready | :interrupted => {
+      match visit.place {
+        :meeting => <Meeting/>
+        :morning => if visit.lesson is some(lesson) { <Briefing lesson={lesson}/> }
+      }
+    }
+  }
+}
+
+view Notices() {
+  if player.has_no_sound {
+    <p class="alert danger" role="alert">
+      "This browser can’t synthesize sound, and the market is nothing without it. Try another."
+    </p>
+  }
+  if listening.phase is :interrupted {
+    <p class="alert" role="status">"That round was cut short, so it doesn’t count."</p>
+  }
 }

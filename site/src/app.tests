@@ -1,5 +1,5 @@
-import test_tabs { css, open_tab, wait }
-import ./listener { FakeSpeaker, last_played }
+import test_tabs { css, open_tab }
+import ./listener { FakeSpeaker, last_played, play_for }
 
 with test_tabs, Speaker = FakeSpeaker {}
 
@@ -16,9 +16,9 @@ test "a vendor who's met sings their signature phrase, and then falls silent" {
   expect Speaker.play.calls.is_empty()
   tab.click("Meet Kofi")
   expect last_played().cues.map(it => it.phrase) == [:signature(:kofi)]
-  wait(1s)
+  play_for(1s)
   expect tab.texts(css(".stall.singing .name")) == ["Kofi"]
-  wait(2s)
+  play_for(2s)
   expect tab.count(css(".stall.singing")) == 0
 }
 

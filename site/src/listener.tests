@@ -1,4 +1,7 @@
 // What the page tests share: a speaker that makes no sound, and ways to hear what it was given.
+import test_tabs { BrowserTab, open_tab, wait }
+import ./rules/calls { Call }
+import ./rules/vendor { Vendor }
 import ./sound/program { Program }
 import ./sound/speaker { Speaker }
 
@@ -17,6 +20,59 @@ pub FakeSpeaker is Speaker {
   }
 }
 
+// The fake speaker's clock only catches up between waits, so time has to pass in small steps.
+pub fn play_for(time: Duration) {
+  for _ in 0..time.ms() / 250 { wait(250ms) }
+}
+
 pub fn last_played() -> Program {
   Speaker.play.calls.last()?.args.program else panic("nothing has been played")
+}
+
+// Opens the page at a low frame rate, since a whole morning has minutes of frames.
+pub fn open_market() -> BrowserTab {
+  tab = open_tab("/")
+  tab.set_frame_rate(4)
+  tab
+}
+
+// The calls that a vendor sang in the latest program.
+pub fn heard_from(vendor: Vendor) -> List<Call> {
+  last_played().cues.filter_map(cue => {
+    if cue.vendor == vendor and cue.phrase is :call(call) { some(call) } else { none }
+  })
+}
+
+// Answers a round that has just begun, by a script with a letter for each call. A vendor's initial
+// copies what they sang, "x" goes against the vendor who sang first, and "-" lets the call go by.
+pub fn follow(tab: BrowserTab, script: Str) {
+  target = last_played().cues[0].vendor
+  play_for(3s)
+  for at, letter in script.bytes {
+    play_for(3s)
+    if letter == '-' { continue }
+    copied = Vendor.all.first_where(it => it.label[0] == letter)
+    call = if copied is some(vendor) {
+      heard_from(vendor)[at]
+    } else {
+      heard_from(target)[at].opposite()
+    }
+
+    tab.press(if call is :rise { "up" } else { "down" })
+  }
+
+  play_for(2s)
+}
+
+// Follows Mira without a fault, up to the briefing for the given round, of which the first is 1.
+pub fn arrive_at(round: Int) -> BrowserTab {
+  tab = open_market()
+  tab.click("Follow Mira")
+  for number in 1..round {
+    tab.click("Listen")
+    follow(tab, if number == 1 { "MMMM" } else { "MMMMMMMM" })
+    tab.click("Walk on")
+  }
+
+  tab
 }

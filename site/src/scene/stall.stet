@@ -1,14 +1,16 @@
 // One stall, which is drawn with the middle of its awning's top edge at the origin.
 import ../rules/vendor { Vendor }
+import ../state/listening
 import ../state/player
-import ./mouth { mouth_at }
+import ./mouth { Mouth, chorus_mouth, mouth_at }
 import ./portrait { Figure }
 
 pub view Stall(vendor: Vendor, is_open: Bool, is_target: Bool) {
-  live lips = if player.playing is some(playing) {
-    mouth_at(playing, player.time, vendor)
-  } else {
-    none
+  live lips: Mouth? = match player.playing {
+    some(_) if listening.phase is :singing(_) and player.time >= 0.0 and is_open =>
+      chorus_mouth(player.time)
+    some(playing) => mouth_at(playing, player.time, vendor)
+    none => none
   }
 
   <g

@@ -30,11 +30,15 @@ pub view Meeting() {
       </button>
     }
   </div>
-  <div class="actions vendor-{visit.target.name}">
+  <div class="actions">
     <Sample phrase={:signature(visit.target)} label="Signature phrase"/>
     <Sample phrase={:call(:rise)} label="A rising call"/>
     <Sample phrase={:call(:fall)} label="A falling call"/>
   </div>
+  <div class="actions">
+    <button class="primary" on.click={visit.begin_morning()}>"Follow {visit.target.label}"</button>
+  </div>
+  <p class="footnote">"Nine rounds, about six minutes. Turn your sound on. Headphones help."</p>
 }
 
 view Sample(phrase: Phrase, label: Str) {

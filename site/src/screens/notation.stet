@@ -1,4 +1,6 @@
 // Phrases written down, with a bead for each syllable that sits higher for a higher note.
+import icons { Icon }
+import ../rules/calls { Call }
 import ../rules/voice { Pace }
 import ../sound/melody { Note, Phrase }
 
@@ -31,3 +33,9 @@ pub view Beads(phrase: Phrase, pace: Pace) {
 fn middle(note: Note) -> F64 { (note.start + note.length / 2.0) * units_a_second }
 
 fn height(note: Note) -> F64 { -4.0 * note.semitones }
+
+// One of the listener's answers.
+pub view Arrow(call: Call) {
+  <Icon name={if call is :rise { icons.arrow_up_right } else { icons.arrow_down_right }}/>
+  <span class="sr-only">{call.name}</span>
+}

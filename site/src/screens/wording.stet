@@ -1,4 +1,8 @@
 // The sentences that the page builds from its data.
+import ../rules/attempt { Attempt }
+import ../rules/calls { Call }
+import ../rules/morning { Lesson }
+import ../rules/round { Singer }
 import ../rules/voice { Trait, Voice }
 
 pub fn step_name(voice: Voice, of: Trait) -> Text {
@@ -10,3 +14,62 @@ pub fn step_name(voice: Voice, of: Trait) -> Text {
 }
 
 pub fn describe(voice: Voice) -> Text { Trait.all.map(of => step_name(voice, of)).join(" · ") }
+
+pub table direction(call: Call) -> Str {
+  :rise => "Up"
+  :fall => "Down"
+}
+
+pub fn title(lesson: Lesson) -> Text {
+  match lesson {
+    :alone => "The empty square"
+    :stranger => "A second stall opens"
+    :wide(of) => "Only {of.name} differs"
+    :narrow(of) => "Closer in {of.name}"
+    :noon => "The noon chorus"
+  }
+}
+
+pub fn advice(lesson: Lesson, target: Singer) -> Text {
+  name = target.vendor.label
+  match lesson {
+    :alone => "{name} will sing four calls alone. After each one, say whether it went up or down."
+    :stranger =>
+      "The newcomer is nothing like {name}, and either may come in first. Answer for {name} only."
+    :wide(of) => "Two rivals have copied {name}’s {other_traits(of)}. {hint(of, target.voice)}"
+    :narrow(of) => "Three rivals share {name}’s {other_traits(of)}, and close in from both sides. {hint(of, target.voice)}"
+    :noon => "Every stall is open, and each is one small step from {name}. Use everything you know."
+  }
+}
+
+fn other_traits(of: Trait) -> Text {
+  Trait.all.filter(it => it != of).map(it => it.name).join(" and ")
+}
+
+fn hint(of: Trait, voice: Voice) -> Text {
+  match of {
+    :pitch => "Hum the last note of the signature phrase, and stay at that height."
+    :vowel => "Shape “{voice.vowel.name}” with your own lips, and wait for it."
+    :pace => "Listen for the call that has {voice.pace.syllables} syllables."
+  }
+}
+
+pub fn outcome(attempt: Attempt) -> Text {
+  (right, total) = (attempt.right_count(), attempt.round.size())
+  share = if right == total { "all {total}" } else { "{right} of {total}" }
+  "You stayed with {attempt.round.target.vendor.label} for {share} calls"
+}
+
+pub fn slips(attempt: Attempt) -> Text {
+  stretches = attempt.slips().map(it => "{it.vendor.label} for calls {it.from + 1} to {it.to}")
+  if not stretches.is_empty() {
+    return "Your answers slipped to {stretches.join(", and to ")}."
+  }
+
+  if attempt.right_count() == attempt.round.size() { return "Your ear never left the stall." }
+  if attempt.answers.all(it => it is none) {
+    return "No answers came in. Press Up or Down after each call, while the singing goes on."
+  }
+
+  "You lost the thread, but followed no other stall for long enough to call it a slip."
+}

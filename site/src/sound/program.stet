@@ -11,6 +11,7 @@ const lead_in_seconds = 4.0
 
 // The first and last singers of a turn come in this far apart, so all of their calls overlap.
 const entry_spread = 0.7
+pub const singing_seconds = entry_spread + melody.call_seconds
 
 // Nobody can tell which way a call goes this soon, so such a press is late for the call before.
 const reaction_seconds = 0.3

@@ -1,0 +1,46 @@
+// The screen on which the listener enters ups and downs while the market sings.
+import icons { Icon }
+import widgets/shortcuts { KeyCaps }
+import ../rules/attempt { Attempt }
+import ../rules/calls { Call }
+import ../state/listening
+import ../state/player
+import ./heading { Heading }
+import ./notation { Arrow }
+import ./wording
+
+pub view Answering(attempt: Attempt) {
+  target = attempt.round.target
+
+  <Heading title="Does {target.vendor.label} go up or down?">
+    <span role="status">
+      if listening.open_turn is some(turn) {
+        "Call {turn + 1} of {attempt.round.size()}"
+      } else {
+        "First, a reminder of the voice: {wording.describe(target.voice)}"
+      }
+    </span>
+  </Heading>
+  <ol class="answers" aria-label="Your answers">
+    for at, answer in attempt.answers key at {
+      <li aria-current={listening.open_turn == at} class.answered={answer is not none}>
+        if answer is some(call) { <Arrow call={call}/> } else { "{at + 1}" }
+      </li>
+    }
+  </ol>
+  <div class="choices">
+    for call in Call.all {
+      <button aria-disabled={listening.open_turn is none} on.click={listening.answer(call)}>
+        <Icon name={if call is :rise { icons.move_up_right } else { icons.move_down_right }}/>
+        {wording.direction(call)}
+      </button>
+    }
+  </div>
+  <p class="footnote">
+    <span class="wide-only">
+      "Or press " <KeyCaps keys="up"/> " and " <KeyCaps keys="down"/> ". "
+    </span>
+    "You can change an answer until the next call begins."
+  </p>
+  <div class="actions"><button class="ghost" on.click={player.stop()}>"Stop"</button></div>
+}

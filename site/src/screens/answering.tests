@@ -1,0 +1,80 @@
+import test_tabs { css }
+import ../listener { FakeSpeaker, arrive_at, follow, last_played, play_for }
+import ../sound/speaker { Speaker }
+
+with test_tabs, Speaker = FakeSpeaker {}
+
+test "each answer goes to the call being sung, and can be changed until the next" {
+  tab = arrive_at(1)
+  tab.click("Listen")
+  tab.press("up")
+  expect tab.texts(css(".answers li")) == ["1", "2", "3", "4"]
+  play_for(5s)
+  tab.click("Up")
+  tab.click("Down")
+  play_for(6s)
+  tab.press("up")
+  expect tab.is_visible("Call 3 of 4")
+  expect tab.texts(css(".answers li")) == ["fall", "2", "rise", "4"]
+}
+
+test "a key that's held down answers only one call" {
+  tab = arrive_at(1)
+  tab.click("Listen")
+  play_for(5s)
+  tab.key_down("up")
+  play_for(3s)
+  tab.key_repeat("up")
+  expect tab.texts(css(".answers li")) == ["rise", "2", "3", "4"]
+}
+
+test "a round is marked against what was sung" {
+  (script, share, remark) = each(
+    ("MMMM", "all 4", "never left"),
+    ("Mx-M", "2 of 4", "lost the thread"),
+    ("----", "0 of 4", "No answers came in"),
+  )
+  tab = arrive_at(1)
+  tab.click("Listen")
+  follow(tab, script)
+  expect tab.texts(css("h2")) == ["You stayed with Mira for {share} calls"]
+  expect tab.has_text(css("hgroup"), remark)
+}
+
+test "a round that's stopped or hidden falls silent, doesn't count, and has new calls next time" {
+  tab = arrive_at(2)
+  tab.click("Listen")
+  (first_try, stops) = (last_played(), Speaker.stop.calls.size)
+  play_for(9s)
+  if each(true, false) {
+    tab.click("Stop")
+  } else {
+    tab.hide()
+    play_for(1m)
+    tab.show()
+  }
+
+  expect Speaker.stop.calls.size == stops + 1
+  expect tab.is_visible("That round was cut short, so it doesn’t count.")
+  expect tab.texts(css(".hours [aria-current=true]")) == ["7:00"]
+  tab.click("Listen")
+  expect last_played() != first_try
+  follow(tab, "MMMMMMMM")
+  expect tab.is_visible("You stayed with Mira for all 8 calls")
+}
+
+test "only the open stalls sing, and their lips don't give the target away" {
+  tab = arrive_at(3)
+  expect tab.texts(css(".stall.open .name")) == ["Bruno", "Mira", "Tomas"]
+  tab.click("Listen")
+  play_for(1s)
+  expect tab.texts(css(".stall.singing .name")) == ["Mira"]
+  play_for(3s)
+  var counts = Set<Int>()
+  for _ in 0..24 {
+    play_for(250ms)
+    _ = counts.add(tab.count(css(".stall.singing")))
+  }
+
+  expect counts == Set.of([0, 3])
+}
