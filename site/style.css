@@ -18,11 +18,11 @@ h2 { font-size: clamp(1.45rem, 4vw, 1.85rem); line-height: 1.15 }
 h3 { font-size: 1.2rem }
 
 /* Each vendor has one color wherever they appear, and a deeper shade of it for text. */
-.vendor-bruno { --color: #d6452f; --deep: #a32c1a }
-.vendor-mira { --color: #e5a50a; --deep: #855c00 }
-.vendor-tomas { --color: #2b80bd; --deep: #1a5c8c }
-.vendor-odile { --color: #9350a8; --deep: #6f3483 }
-.vendor-kofi { --color: #319560; --deep: #1c6b41 }
+.vendor-bruno { --color: #d6452f; --deep: #a32c1a; --on-color: white }
+.vendor-mira { --color: #e5a50a; --deep: #855c00; --on-color: var(--ink) }
+.vendor-tomas { --color: #2b80bd; --deep: #1a5c8c; --on-color: white }
+.vendor-odile { --color: #9350a8; --deep: #6f3483; --on-color: white }
+.vendor-kofi { --color: #319560; --deep: #1c6b41; --on-color: white }
 
 .screen {
   display: grid;

@@ -4,6 +4,7 @@ import ../rules/calls { Call }
 import ../rules/morning { Lesson }
 import ../rules/round { Singer }
 import ../rules/voice { Trait, Voice }
+import ../rules/vendor
 
 pub fn step_name(voice: Voice, of: Trait) -> Text {
   match of {
@@ -72,4 +73,25 @@ pub fn slips(attempt: Attempt) -> Text {
   }
 
   "You lost the thread, but followed no other stall for long enough to call it a slip."
+}
+
+pub fn mark(attempt: Attempt, at: Int, followed: vendor.Vendor?) -> Text {
+  if followed is some(vendor) { return "with {vendor.label}" }
+  if attempt.answers[at] is none { "no answer" } else { "wrong" }
+}
+
+// How a voice differs from the target's.
+pub fn contrast(voice: Voice, target: Voice) -> Text {
+  if voice == target { return "your vendor" }
+  words: List<Text> = voice.differences(target).map(of => {
+    is_above = voice.step(of) > target.step(of)
+    degree = if (voice.step(of) - target.step(of)).abs() == 1 { "a bit " } else { "" }
+    match of {
+      :pitch => "{degree}{if is_above { "higher" } else { "lower" }}"
+      :vowel => "on {step_name(voice, of)}"
+      :pace => "{degree}{if is_above { "quicker" } else { "slower" }}"
+    }
+  })
+
+  words.join(", ")
 }

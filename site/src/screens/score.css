@@ -1,0 +1,33 @@
+.score { --who-width: 11.5rem; --portrait-size: 2.3rem; padding: 0.4rem 0.8rem 0.6rem; border: 1px solid var(--rule); border-radius: 1rem; background: var(--cream) }
+.line { display: grid; grid-template-columns: var(--who-width) minmax(0, 1fr); align-items: center; height: 3.2rem }
+
+.who { display: grid; grid-template-columns: auto 1fr; align-items: center; column-gap: 0.55rem; line-height: 1.1 }
+.who :global(svg) { grid-row: span 2 }
+.who strong { color: var(--deep); font: 700 1.1rem/1.1 var(--font-heading) }
+.who small { color: var(--soft-ink); font-size: 0.75rem }
+.you strong { color: var(--ink) }
+
+ol { display: grid; grid-auto-flow: column; grid-auto-columns: minmax(0, 1fr); margin: 0; padding: 0; list-style: none }
+li { display: grid; grid-template-columns: minmax(0, 1fr); place-items: center; margin: 0 }
+
+.mark { position: relative; display: grid; place-items: center; width: min(2rem, 86%); aspect-ratio: 1; border-radius: 50%; background: var(--color); color: var(--on-color) }
+.vendor-unknown { --color: #ddd5cc; --on-color: var(--ink) }
+.missed { border: 2px dashed #b3a59c; background: none }
+.wrong::after { content: "×"; position: absolute; top: -0.25rem; right: -0.25rem; width: 0.9rem; border-radius: 50%; background: var(--ink); color: white; font: 700 0.75rem/0.9rem sans-serif; text-align: center }
+
+.calls { height: 2.9rem; border-radius: 0.7rem; background: color-mix(in srgb, var(--color) 12%, transparent); color: var(--deep) }
+.call { position: relative; display: grid; place-items: center; width: min(4.2rem, 76%); height: 2.3rem; padding: 0 4%; border-radius: 0.6rem; --beads-height: 2rem }
+.followed { background: var(--color); box-shadow: 0 0 0 2px var(--ink); color: var(--on-color) }
+
+.stalls { position: relative }
+.overlay { position: absolute; inset: 0 0 0 var(--who-width); pointer-events: none }
+.overlay svg { width: 100%; height: 100% }
+.thread { fill: none; stroke: var(--ink); stroke-width: 3; stroke-linecap: round; vector-effect: non-scaling-stroke }
+.lost { stroke-dasharray: 0 8; opacity: 0.45 }
+
+@media (max-width: 46rem) {
+  .score { --who-width: 4.6rem; padding-inline: 0.5rem }
+  .who { grid-template-columns: 1fr }
+  .who :global(svg) { display: none }
+  .who small { font-size: 0.65rem }
+}

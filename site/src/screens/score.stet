@@ -1,0 +1,99 @@
+// The colored score: a line of calls for each stall, and a thread that runs through the calls that
+// the listener followed.
+import ../rules/attempt { Attempt }
+import ../rules/round { Part }
+import ../rules/vendor { Vendor }
+import ../scene/portrait { Portrait }
+import ./notation { Arrow, Beads }
+import ./wording
+
+pub view Score(attempt: Attempt) {
+  attention = attempt.attention()
+
+  <div class="score" role="group" aria-label="The score">
+    <div class="line you">
+      <div class="who"><strong>"You"</strong></div>
+      <Answers attempt={attempt}/>
+    </div>
+    <div class="stalls">
+      <div class="overlay"><Thread attempt={attempt}/></div>
+      for part in attempt.round.parts() {
+        <div class="line vendor-{part.vendor.name}">
+          <div class="who">
+            <Portrait vendor={part.vendor}/>
+            <strong>{part.vendor.label}</strong>
+            <small>{wording.contrast(part.voice, attempt.round.target.voice)}</small>
+          </div>
+          <Calls part={part} attention={attention}/>
+        </div>
+      }
+    </div>
+  </div>
+}
+
+// Each answer has the color of the stall that it followed.
+pub view Answers(attempt: Attempt) {
+  <ol class="marks">
+    for at, followed in attempt.attention() key at {
+      remark = wording.mark(attempt, at, followed)
+      <li>
+        <span
+          class="mark vendor-{followed?.name else "unknown"}"
+          class.missed={attempt.answers[at] is none}
+          class.wrong={attempt.is_wrong(at)}
+          title={remark}
+        >
+          if attempt.answers[at] is some(call) { <Arrow call={call}/> }
+          <span class="sr-only">" {remark}"</span>
+        </span>
+      </li>
+    }
+  </ol>
+}
+
+view Calls(part: Part, attention: [Vendor?]) {
+  <ol class="calls">
+    for at, call in part.calls key at {
+      <li>
+        <span class="call" class.followed={attention[at] == part.vendor}>
+          <Beads phrase={:call(call)} pace={part.voice.pace}/>
+          <span class="sr-only">{call.name}</span>
+        </span>
+      </li>
+    }
+  </ol>
+}
+
+// The picture has a unit for each call and each line. The thread is dotted where it skips calls.
+view Thread(attempt: Attempt) {
+  stops = thread_stops(attempt)
+
+  <svg
+    viewBox="-0.5 -0.5 {attempt.round.size()} {attempt.round.parts().size}"
+    preserveAspectRatio="none"
+    aria-hidden="true"
+  >
+    for at in 1..stops.size {
+      (from, to) = (stops[at - 1], stops[at])
+      <path
+        class="thread"
+        class.lost={to.call > from.call + 1}
+        d="M{from.call} {from.line}C{to.call} {from.line} {from.call} {to.line} {to.call} {to.line}"
+      />
+    }
+  </svg>
+}
+
+type Stop { call: Int, line: Int }
+
+fn thread_stops(attempt: Attempt) -> List<Stop> {
+  parts = attempt.round.parts()
+  var stops = List<Stop>()
+  for call, followed in attempt.attention() {
+    if parts.find_where(it => it.vendor == followed) is some(line) {
+      stops.push(Stop { call, line })
+    }
+  }
+
+  stops
+}

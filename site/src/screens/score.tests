@@ -1,0 +1,47 @@
+import test_tabs { css }
+import ../listener { FakeSpeaker, arrive_at, follow, heard_from }
+import ../sound/speaker { Speaker }
+
+with test_tabs, Speaker = FakeSpeaker {}
+
+test "each line of the score shows what that stall sang, and how its voice differed" {
+  tab = arrive_at(2)
+  tab.click("Listen")
+  follow(tab, "MM-MxMMM")
+  expect tab.texts(css(".who small")) == ["your vendor", "lower, on “oo”, quicker"]
+  expect tab.texts(css(".line.vendor-mira .call")) == heard_from(:mira).map(it => "{it.name}")
+  expect tab.texts(css(".line.vendor-bruno .call")) == heard_from(:bruno).map(it => "{it.name}")
+  expect tab.count(css(".line.vendor-mira .call rect")) == 8 * 3
+  expect tab.count(css(".line.vendor-bruno .call rect")) == 8 * 9
+  expect tab.attribute(css(".marks li:nth-child(3) .missed"), "title") == "no answer"
+  expect tab.attribute(css(".marks li:nth-child(5) .wrong"), "title") == "wrong"
+  expect tab.count(css(".line.vendor-mira .followed")) == 6 and tab.count(css(".followed")) == 6
+  expect tab.count(css(".thread")) == 5 and tab.count(css(".thread.lost")) == 2
+}
+
+test "a rise is drawn going up the page, and a fall going down" {
+  tab = arrive_at(1)
+  tab.click("Listen")
+  follow(tab, "MMMM")
+  for at, call in heard_from(:mira) {
+    points = tab.attribute(css(".calls li:nth-child({at + 1}) polyline"), "points") else ""
+    expect points.ends_with(if call is :rise { ",-10" } else { ",10" })
+  }
+}
+
+test "a slip is named, and the thread crosses to that stall for just those calls" {
+  tab = arrive_at(3)
+  tab.click("Listen")
+  follow(tab, "MTTTTTTM")
+  strayed = [1, 2, 3, 4, 5, 6].filter(at => heard_from(:tomas)[at] != heard_from(:mira)[at])
+  (first, last) = (strayed[0], strayed[strayed.size - 1])
+  expect tab.is_visible("Your answers slipped to Tomas for calls {first + 1} to {last + 1}.")
+  for at in 0..8 {
+    vendor = if first <= at <= last { Vendor.tomas } else { Vendor.mira }
+    expect tab.count(css(".marks li:nth-child({at + 1}) .vendor-{vendor.name}")) == 1
+    expect tab.count(css(".line.vendor-{vendor.name} li:nth-child({at + 1}) .followed")) == 1
+  }
+
+  crossing = tab.attribute(css(".thread:nth-child({first})"), "d") else ""
+  expect crossing.starts_with("M{first - 1} 0C") and crossing.ends_with(" {first} 2")
+}
