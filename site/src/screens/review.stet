@@ -1,15 +1,52 @@
-// How a round went.
+// How a round went, with the chance to hear it again while reading its score.
+import icons { Icon }
 import ../rules/attempt { Attempt }
+import ../rules/vendor { Vendor }
+import ../sound/program { Program }
+import ../state/player
 import ../state/visit
 import ./heading { Heading }
 import ./score { Score }
 import ./wording
 
 pub view Review(attempt: Attempt) {
+  round = attempt.round
+
   <Heading title={wording.outcome(attempt)}>{wording.slips(attempt)}</Heading>
   <Score attempt={attempt}/>
   <div class="actions">
-    <button on.click={visit.listen()}>"Try again with new calls"</button>
-    <button class="primary" on.click={visit.move_on()}>"Walk on"</button>
+    <Replay label="Replay" recording={program.replay(round, none)}/>
+    for vendor in worth_featuring(attempt) {
+      <Replay label="{vendor.label} up close" recording={program.replay(round, vendor)}/>
+    }
+    <button on.click={visit.listen()}><Icon name={icons.shuffle}/>"Try new calls"</button>
+    <button class="primary" on.click={visit.move_on()}>
+      "Walk on"<Icon name={icons.arrow_right}/>
+    </button>
   </div>
+  <p class="footnote">
+    "The dark thread runs through the calls that you followed. It crosses to another stall only "
+    "where three or more answers in a row match that stall, which luck can sometimes do too."
+  </p>
+}
+
+// In a crowd, these are the target and anyone to whom attention slipped.
+fn worth_featuring(attempt: Attempt) -> List<Vendor> {
+  if attempt.round.rivals.is_empty() { return [] }
+  attempt.round.parts().map(it => it.vendor).filter(vendor => {
+    vendor == attempt.round.target.vendor or attempt.slips().any(it => it.vendor == vendor)
+  })
+}
+
+// A second press stops it.
+view Replay(label: Str, recording: Program) {
+  live is_on = player.playing == recording
+
+  <button
+    aria-pressed={@is_on}
+    on.click={if @is_on { player.stop() } else { player.play(recording) }}
+  >
+    <Icon name={if @is_on { icons.square } else { icons.play }}/>
+    {label}
+  </button>
 }

@@ -23,6 +23,7 @@ li { display: grid; grid-template-columns: minmax(0, 1fr); place-items: center; 
 .overlay { position: absolute; inset: 0 0 0 var(--who-width); pointer-events: none }
 .overlay svg { width: 100%; height: 100% }
 .thread { fill: none; stroke: var(--ink); stroke-width: 3; stroke-linecap: round; vector-effect: non-scaling-stroke }
+.playhead { fill: var(--ink); opacity: 0.12; transition: x 0.25s }
 .lost { stroke-dasharray: 0 8; opacity: 0.45 }
 
 @media (max-width: 46rem) {

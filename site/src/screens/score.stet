@@ -4,6 +4,8 @@ import ../rules/attempt { Attempt }
 import ../rules/round { Part }
 import ../rules/vendor { Vendor }
 import ../scene/portrait { Portrait }
+import ../sound/program
+import ../state/player
 import ./notation { Arrow, Beads }
 import ./wording
 
@@ -73,6 +75,7 @@ view Thread(attempt: Attempt) {
     preserveAspectRatio="none"
     aria-hidden="true"
   >
+    <Playhead/>
     for at in 1..stops.size {
       (from, to) = (stops[at - 1], stops[at])
       <path
@@ -82,6 +85,15 @@ view Thread(attempt: Attempt) {
       />
     }
   </svg>
+}
+
+// Shades the call that's being replayed.
+view Playhead() {
+  live call = max(player.time / program.turn_seconds, 0.0).floor()
+
+  if player.playing is not none {
+    <rect class="playhead" x={@call - 0.5} y="-0.5" width="1" height="100%"/>
+  }
 }
 
 type Stop { call: Int, line: Int }

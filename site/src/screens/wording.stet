@@ -4,7 +4,7 @@ import ../rules/calls { Call }
 import ../rules/morning { Lesson }
 import ../rules/round { Singer }
 import ../rules/voice { Trait, Voice }
-import ../rules/vendor
+import ../rules/vendor { Vendor }
 
 pub fn step_name(voice: Voice, of: Trait) -> Text {
   match of {
@@ -75,7 +75,7 @@ pub fn slips(attempt: Attempt) -> Text {
   "You lost the thread, but followed no other stall for long enough to call it a slip."
 }
 
-pub fn mark(attempt: Attempt, at: Int, followed: vendor.Vendor?) -> Text {
+pub fn mark(attempt: Attempt, at: Int, followed: Vendor?) -> Text {
   if followed is some(vendor) { return "with {vendor.label}" }
   if attempt.answers[at] is none { "no answer" } else { "wrong" }
 }

@@ -1,0 +1,44 @@
+import test_tabs { css }
+import ../listener { FakeSpeaker, arrive_at, follow, last_played, play_for }
+import ../sound/speaker { Speaker }
+
+with test_tabs, Speaker = FakeSpeaker {}
+
+test "a replay repeats the round, moves along the score, and changes no answers" {
+  tab = arrive_at(2)
+  tab.click("Listen")
+  original = last_played()
+  follow(tab, "MM-MMMMM")
+  tab.click("Replay")
+  expect last_played().cues == original.cues[1..]
+  play_for(7s)
+  tab.press("up")
+  expect tab.attribute(css(".playhead"), "x") == "1.5"
+  tab.click("Replay")
+  expect tab.count(css(".playhead")) == 0
+  expect tab.is_visible("You stayed with Mira for 7 of 8 calls")
+}
+
+test "the target, and a rival who drew the ear away, can each be heard up close" {
+  tab = arrive_at(3)
+  tab.click("Listen")
+  follow(tab, "BBBBBBBB")
+  expect tab.texts(css("[aria-pressed]")) == ["Replay", "Mira up close", "Bruno up close"]
+  tab.click("Bruno up close")
+  expect last_played().cues.all(it => (it.gain == 1.0) == (it.vendor == :bruno))
+}
+
+test "trying again or walking on cuts a replay short" {
+  tab = arrive_at(1)
+  tab.click("Listen")
+  follow(tab, "xxxx")
+  tab.click("Replay")
+  tab.click("Try new calls")
+  follow(tab, "MMMM")
+  expect tab.is_visible("You stayed with Mira for all 4 calls")
+  tab.click("Replay")
+  tab.click("Walk on")
+  play_for(500ms)
+  expect tab.count(css(".stall.singing")) == 0
+  expect tab.texts(css(".hours [aria-current=true]")) == ["7:00"]
+}
