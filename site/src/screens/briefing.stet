@@ -2,12 +2,17 @@
 import icons { Icon }
 import ../rules/morning { Lesson }
 import ../state/visit
+import ./audition { Audition }
 import ./heading { Heading }
+import ./scales { Scales }
 import ./wording
 
 pub view Briefing(lesson: Lesson) {
   <Heading title={wording.title(lesson)}>{wording.advice(lesson, visit.singer)}</Heading>
+  <Scales target={visit.singer} rivals={visit.rivals}/>
   <div class="actions">
+    <Audition singer={visit.singer}/>
+    for rival in visit.rivals key rival.vendor { <Audition singer={rival}/> }
     <button class="primary" on.click={visit.listen()}><Icon name={icons.ear}/>"Listen"</button>
   </div>
 }

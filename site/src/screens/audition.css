@@ -1,0 +1,1 @@
+button { border-color: var(--color); border-radius: 2rem; color: var(--deep) }

@@ -1,0 +1,34 @@
+import test_tabs { BrowserTab, css }
+import ../listener { FakeSpeaker, arrive_at, last_played }
+import ../rules/vendor { Vendor }
+import ../rules/voice { Trait }
+import ../sound/speaker { Speaker }
+
+with test_tabs, Speaker = FakeSpeaker {}
+
+// Where a vendor's face is on each scale, counting from 1.
+fn places(tab: BrowserTab, vendor: Vendor) -> List<Int> {
+  Trait.all.flat_map(of => {
+    [1, 2, 3, 4, 5].filter(at => {
+      tab.count(css(".scale-{of.name} li:nth-child({at}) .face.vendor-{vendor.name}")) == 1
+    })
+  })
+}
+
+test "the scales show where each voice stands" {
+  tab = arrive_at(2)
+  expect places(tab, :mira) == [4, 4, 2]
+  expect places(tab, :bruno) == [1, 1, 5]
+  expect tab.texts(css(".home small")) == ["high", "“eh”", "slow"]
+}
+
+test "the round is sung as its briefing said that it would be" {
+  tab = arrive_at(3)
+  of = Trait.all.first_where(it => tab.is_visible("Only {it.name} differs")) else panic("no title")
+  expect tab.count(css(".shared")) == 2 and tab.count(css(".scale-{of.name}.shared")) == 0
+  tab.click("Hear Tomas")
+  voice = last_played().cues[0].voice
+  expect voice.differences(Vendor.mira.voice()) == [of]
+  tab.click("Listen")
+  expect last_played().cues.count(it => it.vendor == :tomas and it.voice == voice) == 8
+}

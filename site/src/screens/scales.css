@@ -1,0 +1,27 @@
+.scales { width: min(100%, 44rem); margin: 0 auto; padding: 0.5rem 1rem; border: 1px solid var(--rule); border-radius: 1rem; background: var(--cream); --portrait-size: 2.4rem }
+.scale { display: grid; grid-template-columns: 4.5rem minmax(0, 1fr); padding-block: 0.3rem }
+h3 { padding-top: 0.4rem; font-size: 1.1rem }
+h3 small { display: block; font-family: var(--font-sans); font-weight: 400 }
+small { color: var(--soft-ink); font-size: 0.75rem }
+.home small { color: var(--ink); font-weight: 700 }
+
+ol { display: grid; grid-template-columns: repeat(5, minmax(0, 1fr)); margin: 0; padding: 0; list-style: none }
+li { display: flex; flex-direction: column-reverse; margin: 0; text-align: center }
+
+/* Behind the faces is a line with a dot for each step. */
+.faces {
+  display: flex;
+  justify-content: center;
+  height: var(--portrait-size);
+  background:
+    radial-gradient(circle, #cdb999 4px, transparent 5px),
+    linear-gradient(var(--rule) 0 0) center / 100% 2px no-repeat;
+}
+
+.face { margin-inline: -0.4rem; border-radius: 50%; box-shadow: 0 0 0 2px var(--color) }
+.shared .face { scale: 0.72; margin-inline: -0.55rem; filter: saturate(0.4) }
+
+@media (max-width: 40rem) {
+  .scales { padding-inline: 0.6rem; --portrait-size: 2rem }
+  .scale { grid-template-columns: 3.3rem minmax(0, 1fr) }
+}
