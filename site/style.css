@@ -36,8 +36,10 @@ h3 { font-size: 1.2rem }
 .screen hgroup { max-width: 44rem; margin: 0 auto; text-align: center }
 .screen h2:focus { outline: none }
 .screen > .alert { justify-self: center }
-.screen hgroup p { margin-top: 0.4rem; color: var(--soft-ink); text-wrap: pretty }
+.screen hgroup p { margin-top: 0.4rem; color: var(--soft-ink); text-wrap: balance }
 
 .actions { display: flex; flex-wrap: wrap; gap: 0.6rem; justify-content: center; align-items: center }
 .actions button { min-height: 2.75rem; padding-inline: 1.2rem; border-radius: 2rem }
+.actions button:where(:not(.primary, .ghost)) { border: 1px solid #d3bf9e; background: var(--cream) }
+.actions button:where(:not(.primary):hover, [aria-pressed=true]) { background: color-mix(in srgb, var(--color) 22%, white) }
 .footnote { max-width: 44rem; margin: 0 auto; color: var(--soft-ink); font-size: 0.875rem; text-align: center }

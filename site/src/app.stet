@@ -7,6 +7,7 @@ import ./screens/answering { Answering }
 import ./screens/briefing { Briefing, Hours }
 import ./screens/meeting { Meeting }
 import ./screens/review { Review }
+import ./screens/summary { Summary }
 import ./sound/speaker { Speaker, WebSpeaker }
 import ./state/listening
 import ./state/player
@@ -17,10 +18,13 @@ with Speaker = WebSpeaker {}
 live daylight = match visit.place {
   :meeting => 0.0
   :morning => F64(visit.attempts.size) / F64(morning.times.size - 1)
+  :summary => 1.0
 }
 
 live open_stalls = Vendor.all.filter(vendor => {
-  visit.place is :meeting or vendor == visit.target or visit.rivals.any(it => it.vendor == vendor)
+  visit.place is :meeting | :summary
+    or vendor == visit.target
+    or visit.rivals.any(it => it.vendor == vendor)
 })
 
 const answer_keys = [
@@ -57,6 +61,7 @@ view Screen() {
     :ready | :interrupted => {
       match visit.place {
         :meeting => <Meeting/>
+        :summary => <Summary/>
         :morning => if visit.lesson is some(lesson) { <Briefing lesson={lesson}/> }
       }
     }

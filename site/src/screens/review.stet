@@ -1,6 +1,7 @@
 // How a round went, with the chance to hear it again while reading its score.
 import icons { Icon }
 import ../rules/attempt { Attempt }
+import ../rules/findings
 import ../rules/vendor { Vendor }
 import ../sound/program { Program }
 import ../state/player
@@ -12,7 +13,10 @@ import ./wording
 pub view Review(attempt: Attempt) {
   round = attempt.round
 
-  <Heading title={wording.outcome(attempt)}>{wording.slips(attempt)}</Heading>
+  <Heading title={wording.outcome(attempt)}>
+    <span>{wording.slips(attempt)}</span>
+    <VerdictSoFar latest={attempt}/>
+  </Heading>
   <Score attempt={attempt}/>
   <div class="actions">
     <Replay label="Replay" recording={program.replay(round, none)}/>
@@ -28,6 +32,15 @@ pub view Review(attempt: Attempt) {
     "The dark thread runs through the calls that you followed. It crosses to another stall only "
     "where three or more answers in a row match that stall, which luck can sometimes do too."
   </p>
+}
+
+// This shows after each set of three rounds, when every trait has had the same chance.
+view VerdictSoFar(latest: Attempt) {
+  tallies = findings.tallies(visit.attempts + [latest])
+
+  if visit.lesson is some(:wide(_) | :narrow(_)) and findings.are_comparable(tallies) {
+    " " <strong>"So far: {wording.verdict(tallies)}."</strong>
+  }
 }
 
 // In a crowd, these are the target and anyone to whom attention slipped.

@@ -1,6 +1,7 @@
 // The sentences that the page builds from its data.
 import ../rules/attempt { Attempt }
 import ../rules/calls { Call }
+import ../rules/findings { Tally }
 import ../rules/morning { Lesson }
 import ../rules/round { Singer }
 import ../rules/voice { Trait, Voice }
@@ -94,4 +95,13 @@ pub fn contrast(voice: Voice, target: Voice) -> Text {
   })
 
   words.join(", ")
+}
+
+pub fn verdict(tallies: [Tally]) -> Text {
+  match findings.most_helpful(tallies) {
+    [] => "No difference was enough by itself"
+    [best] => "{best.of.label} helped you most"
+    [a, b] => "{a.of.label} and {b.of.name} helped you most"
+    else => "All three differences helped you equally"
+  }
 }

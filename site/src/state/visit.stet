@@ -7,7 +7,7 @@ import ../sound/program
 import ./listening
 import ./player
 
-pub type Place = meeting | morning
+pub type Place = meeting | morning | summary
 
 pub var place = Place.meeting
 pub var target = Vendor.mira
@@ -46,7 +46,7 @@ pub fn listen() {
 pub fn move_on() {
   :done(attempt) = listening.phase else return
   @attempts.push(attempt)
-  go_to(if @attempts.size < @lessons.size { :morning } else { :meeting })
+  go_to(if @attempts.size < @lessons.size { :morning } else { :summary })
 }
 
 fn fresh_seed() -> Int { Random.below(1 << 30) }

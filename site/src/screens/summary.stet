@@ -1,0 +1,70 @@
+// The end of the morning: which difference helped most, and every answer in one score.
+import ../rules/findings { Tally }
+import ../rules/morning
+import ../rules/vendor { Vendor }
+import ../rules/voice { Trait }
+import ../state/visit
+import ./heading { Heading }
+import ./score { Answers }
+import ./wording
+
+pub view Summary() {
+  tallies = findings.tallies(visit.attempts)
+
+  <Heading title={wording.verdict(tallies)}>
+    "In six of the rounds, just one thing set {visit.target.label} apart. One morning is a small "
+    "sample, so a lead of a call or two may be luck."
+  </Heading>
+  <div class="panels">
+    <section>
+      <h3>"Calls followed by one difference alone"</h3>
+      for tally in tallies {
+        <Finding tally={tally} is_best={findings.most_helpful(tallies).has(tally)}/>
+      }
+      <small>"The notch is what guessing would get."</small>
+    </section>
+    <section>
+      <h3>"Where your attention went"</h3>
+      <WholeScore/>
+    </section>
+  </div>
+  <div class="actions">
+    <button class="primary" on.click={visit.go_to(:meeting)}>"Follow someone else"</button>
+  </div>
+}
+
+view Finding(tally: Tally, is_best: Bool) {
+  <div class="finding" class.best={is_best}>
+    <strong>{tally.of.label}</strong>
+    <div class="bar"><div style.width="{100 * tally.right / max(tally.total, 1)}%"></div></div>
+    <span class="figure">"{tally.right} of {tally.total}"</span>
+    <p>{explanation(tally.of)}</p>
+  </div>
+}
+
+table explanation(of: Trait) -> Str {
+  :pitch => "The ear chains notes of a similar height into one stream. When two ranges cross, the chain can jump to the wrong singer."
+  :vowel => "The shape of the mouth makes some overtones louder. That color can mark out a voice even when every note is shared."
+  :pace  => "Sounds that swell and fade together are heard as one thing, and a different pulse lets you listen in the others’ gaps."
+}
+
+view WholeScore() {
+  for at, attempt in visit.attempts key at {
+    <div class="hour">
+      <span><small>{morning.times[at]}</small> {wording.title(visit.lessons[at])}</span>
+      <Answers attempt={attempt}/>
+      <span class="figure">"{attempt.right_count()}/{attempt.round.size()}"</span>
+    </div>
+  }
+  <ul class="legend">
+    <li class="vendor-{visit.target.name}">"with {visit.target.label}"</li>
+    for vendor in Vendor.all {
+      slips = visit.attempts.sum(it => it.slips().count(slip => slip.vendor == vendor))
+      if slips > 0 {
+        <li class="vendor-{vendor.name}">"{slips.with_noun("slip", "slips")} to {vendor.label}"</li>
+      }
+    }
+    <li class="astray">"wrong"</li>
+    <li class="silent">"no answer"</li>
+  </ul>
+}

@@ -1,0 +1,46 @@
+import test_tabs { css }
+import ../listener { FakeSpeaker, arrive_at, follow }
+import ../sound/speaker { Speaker }
+
+with test_tabs, Speaker = FakeSpeaker {}
+
+table script_for(title: Str) -> Str {
+  "The empty square"   => "MMM-"
+  "Only pitch differs" => "MMMMMMMM"
+  "Closer in pitch"    => "MM--MxM-"
+  "Only vowel differs" => "MMMxMMMM"
+  "Closer in vowel"    => "MMMMMM-M"
+  "Only pace differs"  => "M-M-M-M-"
+  "Closer in pace"     => "--------"
+  else                 => "BBBBBBBB"
+}
+
+test "a whole morning is added up by trait, and the next one starts clean" {
+  set_time_limit(120s)
+  tab = arrive_at(1)
+  var titles = List<Text>(), figures = List<Text>()
+  for number in 1..=9 {
+    title = tab.texts(css("h2"))[0]
+    tab.click("Listen")
+    follow(tab, script_for(title))
+    titles.push(title)
+    total = tab.count(css(".mark"))
+    figures.push("{total - tab.count(css(".wrong, .missed"))}/{total}")
+    expect tab.is_visible("So far: Pitch helped you most.") == (number == 5)
+    tab.click("Walk on")
+  }
+
+  expect tab.texts(css("h2")) == ["Vowel helped you most"]
+  expect tab.texts(css(".finding .figure")) == ["12 of 16", "14 of 16", "4 of 16"]
+  expect tab.texts(css(".best strong")) == ["Vowel"]
+  expect tab.attribute(css(".best .bar div"), "style")?.contains("87%") == true
+  expect tab.texts(css(".hour .figure")) == figures
+  for at, row in tab.texts(css(".hour")) { expect row.contains(titles[at]) }
+  expect tab.texts(css(".legend li")) == ["with Mira", "2 slips to Bruno", "wrong", "no answer"]
+
+  tab.click("Follow someone else")
+  tab.click("Meet Kofi")
+  tab.click("Follow Kofi")
+  expect tab.texts(css(".hours [aria-current=true]")) == ["6:00"]
+  expect tab.texts(css(".stall.open .name")) == ["Kofi"]
+}
