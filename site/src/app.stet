@@ -8,6 +8,7 @@ import ./screens/briefing { Briefing, Hours }
 import ./screens/meeting { Meeting }
 import ./screens/review { Review }
 import ./screens/summary { Summary }
+import ./screens/workshop { Workshop }
 import ./sound/speaker { Speaker, WebSpeaker }
 import ./state/listening
 import ./state/player
@@ -18,7 +19,7 @@ with Speaker = WebSpeaker {}
 live daylight = match visit.place {
   :meeting => 0.0
   :morning => F64(visit.attempts.size) / F64(morning.times.size - 1)
-  :summary => 1.0
+  :summary | :workshop => 1.0
 }
 
 live open_stalls = Vendor.all.filter(vendor => {
@@ -62,6 +63,7 @@ view Screen() {
       match visit.place {
         :meeting => <Meeting/>
         :summary => <Summary/>
+        :workshop => <Workshop/>
         :morning => if visit.lesson is some(lesson) { <Briefing lesson={lesson}/> }
       }
     }

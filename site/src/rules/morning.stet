@@ -11,6 +11,7 @@ pub type Lesson =
   | narrow(Trait)  // Three rivals differ in just this trait, and by little.
   | noon           // Four rivals are each one step away.
 
+pub const full_round = 8
 pub const times = ["6:00", "7:00", "8:00", "8:30", "9:00", "10:00", "10:30", "11:00", "12:00"]
 
 // The traits come in a random order and then in its reverse, so that practice favors none of them.
@@ -22,7 +23,7 @@ pub fn lessons(seed: Int) -> List<Lesson> {
 }
 
 pub fn Lesson.call_count(self) -> CallCount {
-  if self is :alone { 4 } else { 8 }
+  if self is :alone { 4 } else { full_round }
 }
 
 pub fn Lesson.rivals(self, target: Vendor) -> List<Singer> {

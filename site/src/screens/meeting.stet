@@ -36,6 +36,7 @@ pub view Meeting() {
     <Sample phrase={:call(:fall)} label="A falling call"/>
   </div>
   <div class="actions">
+    <button class="ghost" on.click={visit.go_to(:workshop)}>"Build your own crowd"</button>
     <button class="primary" on.click={visit.begin_morning()}>"Follow {visit.target.label}"</button>
   </div>
   <p class="footnote">"Nine rounds, about six minutes. Turn your sound on. Headphones help."</p>

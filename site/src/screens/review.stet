@@ -24,9 +24,13 @@ pub view Review(attempt: Attempt) {
       <Replay label="{vendor.label} up close" recording={program.replay(round, vendor)}/>
     }
     <button on.click={visit.listen()}><Icon name={icons.shuffle}/>"Try new calls"</button>
-    <button class="primary" on.click={visit.move_on()}>
-      "Walk on"<Icon name={icons.arrow_right}/>
-    </button>
+    if visit.place is :workshop {
+      <button class="primary" on.click={visit.go_to(:workshop)}>"Change the crowd"</button>
+    } else {
+      <button class="primary" on.click={visit.move_on()}>
+        "Walk on"<Icon name={icons.arrow_right}/>
+      </button>
+    }
   </div>
   <p class="footnote">
     "The dark thread runs through the calls that you followed. It crosses to another stall only "

@@ -29,7 +29,8 @@ pub view Summary() {
     </section>
   </div>
   <div class="actions">
-    <button class="primary" on.click={visit.go_to(:meeting)}>"Follow someone else"</button>
+    <button on.click={visit.go_to(:workshop)}>"Build your own crowd"</button>
+    <button class="primary" on.click={visit.start_over()}>"Follow someone else"</button>
   </div>
 }
 

@@ -38,6 +38,10 @@ test "a whole morning is added up by trait, and the next one starts clean" {
   for at, row in tab.texts(css(".hour")) { expect row.contains(titles[at]) }
   expect tab.texts(css(".legend li")) == ["with Mira", "2 slips to Bruno", "wrong", "no answer"]
 
+  tab.click("Build your own crowd")
+  tab.click("Back")
+  expect tab.texts(css("h2")) == ["Vowel helped you most"]
+
   tab.click("Follow someone else")
   tab.click("Meet Kofi")
   tab.click("Follow Kofi")

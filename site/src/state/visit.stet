@@ -4,10 +4,11 @@ import ../rules/morning { Lesson }
 import ../rules/round { Singer, compose }
 import ../rules/vendor { Vendor }
 import ../sound/program
+import ./crowd
 import ./listening
 import ./player
 
-pub type Place = meeting | morning | summary
+pub type Place = meeting | morning | summary | workshop
 
 pub var place = Place.meeting
 pub var target = Vendor.mira
@@ -18,7 +19,11 @@ pub var attempts: List<Attempt> = []
 
 pub live singer = Singer { vendor: @target, voice: @target.voice() }
 pub live lesson: Lesson? = if @place is :morning { @lessons.get(@attempts.size) } else { none }
-pub live rivals: List<Singer> = @lesson?.rivals(@target) else []
+
+pub live rivals: List<Singer> = match @lesson {
+  some(lesson) => lesson.rivals(@target)
+  none => morning.cast(@target, crowd.voices)
+}
 
 pub fn choose(vendor: Vendor) {
   @target = vendor
@@ -32,13 +37,21 @@ pub fn go_to(next: Place) {
 
 pub fn begin_morning() {
   @lessons = morning.lessons(fresh_seed())
-  @attempts = []
   go_to(:morning)
+}
+
+pub fn start_over() {
+  @attempts = []
+  go_to(:meeting)
+}
+
+pub fn leave_workshop() {
+  go_to(if @attempts.is_empty() { :meeting } else { :summary })
 }
 
 // The calls are new each time, so nothing can be remembered from an earlier try.
 pub fn listen() {
-  count = @lesson?.call_count() else return
+  count = @lesson?.call_count() else morning.full_round
   round = compose(@singer, @rivals, count, fresh_seed()) else return
   listening.hear(round)
 }

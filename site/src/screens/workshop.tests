@@ -1,0 +1,38 @@
+import test_tabs { BrowserTab, css }
+import ../listener { FakeSpeaker, follow, last_played, open_market }
+import ../rules/voice { Voice }
+import ../sound/speaker { Speaker }
+
+with test_tabs, Speaker = FakeSpeaker {}
+
+fn open_workshop() -> BrowserTab {
+  tab = open_market()
+  tab.click("Build your own crowd")
+  tab
+}
+
+test "a twin of the target can't sing until it differs, and then sings as it was tuned" {
+  tab = open_workshop()
+  tab.type("Tomas’s pitch", "3")
+  tab.type("Tomas’s vowel", "3")
+  tab.type("Tomas’s pace", "1")
+  expect tab.is_disabled("Listen") and tab.has_text(css(".alert"), "Tomas sounds exactly like Mira")
+  tab.type("Tomas’s vowel", "4")
+  tab.click("Listen")
+  tuned = Voice { pitch: :high, vowel: :ee, pace: :slow }
+  expect last_played().cues.count(it => it.vendor == :tomas and it.voice == tuned) == 8
+  follow(tab, "TTTTTTTT")
+  expect tab.has_text(css("hgroup"), "slipped to Tomas")
+  tab.click("Change the crowd")
+  expect tab.texts(css("section.vendor-tomas strong")) == ["high", "“ee”", "slow"]
+}
+
+test "a crowd has from one to four rivals" {
+  tab = open_workshop()
+  tab.click("Close a stall")
+  expect tab.is_disabled("Close a stall") and tab.count(css(".stall.open")) == 2
+  for _ in 0..3 { tab.click("Open a stall") }
+  expect tab.is_disabled("Open a stall") and tab.count(css(".stall.open")) == 5
+  tab.click("Back")
+  expect tab.is_visible("Whose voice will you follow?")
+}
