@@ -13,7 +13,7 @@ pub view Market(daylight: F64, target: Vendor, open: [Vendor]) {
     >
       <g
         class="sun"
-        style.translate="{20.0 + 860.0 * daylight}px {62.0 - 40.0 * daylight.sqrt()}px"
+        style.translate="{20.0 + 860.0 * daylight}px {66.0 - 32.0 * daylight.sqrt()}px"
       >
         <circle r="52" opacity="0.25"/>
         <circle r="28"/>

@@ -30,14 +30,14 @@ test "a key that's held down answers only one call" {
 
 test "a round is marked against what was sung" {
   (script, share, remark) = each(
-    ("MMMM", "all 4", "never left"),
-    ("Mx-M", "2 of 4", "lost the thread"),
-    ("----", "0 of 4", "No answers came in"),
+    ("MMMM", "all 4 of Mira’s", "never left"),
+    ("Mx-M", "2 of Mira’s 4", "lost the thread"),
+    ("----", "0 of Mira’s 4", "No answers came in"),
   )
   tab = arrive_at(1)
   tab.click("Listen")
   follow(tab, script)
-  expect tab.texts(css("h2")) == ["You stayed with Mira for {share} calls"]
+  expect tab.texts(css("h2")) == ["You matched {share} calls"]
   expect tab.has_text(css("hgroup"), remark)
 }
 
@@ -60,7 +60,7 @@ test "a round that's stopped or hidden falls silent, doesn't count, and has new 
   tab.click("Listen")
   expect last_played() != first_try
   follow(tab, "MMMMMMMM")
-  expect tab.is_visible("You stayed with Mira for all 8 calls")
+  expect tab.is_visible("You matched all 8 of Mira’s calls")
 }
 
 test "only the open stalls sing, and their lips don't give the target away" {

@@ -1,1 +1,1 @@
-button { border-color: var(--color); border-radius: 2rem; color: var(--deep) }
+button { border: 1px solid var(--color); background: var(--cream); border-radius: 2rem; color: var(--deep) }

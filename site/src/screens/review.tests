@@ -16,7 +16,7 @@ test "a replay repeats the round, moves along the score, and changes no answers"
   expect tab.attribute(css(".playhead"), "x") == "1.5"
   tab.click("Replay")
   expect tab.count(css(".playhead")) == 0
-  expect tab.is_visible("You stayed with Mira for 7 of 8 calls")
+  expect tab.is_visible("You matched 7 of Mira’s 8 calls")
 }
 
 test "the target, and a rival who drew the ear away, can each be heard up close" {
@@ -35,7 +35,7 @@ test "trying again or walking on cuts a replay short" {
   tab.click("Replay")
   tab.click("Try new calls")
   follow(tab, "MMMM")
-  expect tab.is_visible("You stayed with Mira for all 4 calls")
+  expect tab.is_visible("You matched all 4 of Mira’s calls")
   tab.click("Replay")
   tab.click("Walk on")
   play_for(500ms)

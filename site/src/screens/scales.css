@@ -6,7 +6,7 @@ small { color: var(--soft-ink); font-size: 0.75rem }
 .home small { color: var(--ink); font-weight: 700 }
 
 ol { display: grid; grid-template-columns: repeat(5, minmax(0, 1fr)); margin: 0; padding: 0; list-style: none }
-li { display: flex; flex-direction: column-reverse; margin: 0; text-align: center }
+li { display: flex; flex-direction: column-reverse; gap: 0.15rem; margin: 0; text-align: center }
 
 /* Behind the faces is a line with a dot for each step. */
 .faces {

@@ -7,7 +7,7 @@
 .who small { color: var(--soft-ink); font-size: 0.75rem }
 .you strong { color: var(--ink) }
 
-ol { display: grid; grid-auto-flow: column; grid-auto-columns: minmax(0, 1fr); margin: 0; padding: 0; list-style: none }
+ol { display: grid; grid-template-columns: var(--call-columns, none); grid-auto-flow: column; grid-auto-columns: minmax(0, 1fr); margin: 0; padding: 0; list-style: none }
 li { display: grid; grid-template-columns: minmax(0, 1fr); place-items: center; margin: 0 }
 
 .mark { position: relative; display: grid; place-items: center; width: min(2rem, 86%); aspect-ratio: 1; border-radius: 50%; background: var(--color); color: var(--on-color) }
@@ -27,7 +27,7 @@ li { display: grid; grid-template-columns: minmax(0, 1fr); place-items: center; 
 .lost { stroke-dasharray: 0 8; opacity: 0.45 }
 
 @media (max-width: 46rem) {
-  .score { --who-width: 4.6rem; padding-inline: 0.5rem }
+  .score { --who-width: 5.6rem; padding-inline: 0.5rem }
   .who { grid-template-columns: 1fr }
   .who :global(svg) { display: none }
   .who small { font-size: 0.65rem }

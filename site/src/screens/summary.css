@@ -12,8 +12,8 @@ small { color: var(--soft-ink) }
 .best .bar div { background: var(--color) }
 .best .figure { font-weight: 700 }
 
-.hour { display: grid; grid-template-columns: 11.5rem minmax(0, 1fr) 2rem; align-items: center; font-size: 0.875rem }
-.hour small { display: inline-block; width: 2.7rem }
+.hour { display: grid; grid-template-columns: 12rem minmax(0, 1fr) 2rem; align-items: center; font-size: 0.875rem; --call-columns: repeat(8, minmax(0, 1fr)) }
+.hour small { display: inline-block; width: 3rem }
 
 .legend { display: flex; flex-wrap: wrap; gap: 0.1rem 0.9rem; margin: 0.4rem 0 0; padding: 0; font-size: 0.8rem; list-style: none }
 .legend li { display: flex; align-items: center; gap: 0.3rem; margin: 0 }
@@ -23,6 +23,7 @@ small { color: var(--soft-ink) }
 
 @media (max-width: 56rem) {
   .panels { grid-template-columns: minmax(0, 1fr) }
+  .finding { margin-block: 0.4rem }
 }
 
 @media (max-width: 32rem) {

@@ -58,8 +58,9 @@ fn hint(of: Trait, voice: Voice) -> Text {
 
 pub fn outcome(attempt: Attempt) -> Text {
   (right, total) = (attempt.right_count(), attempt.round.size())
-  share = if right == total { "all {total}" } else { "{right} of {total}" }
-  "You stayed with {attempt.round.target.vendor.label} for {share} calls"
+  name = attempt.round.target.vendor.label
+  if right == total { return "You matched all {total} of {name}’s calls" }
+  "You matched {right} of {name}’s {total} calls"
 }
 
 pub fn slips(attempt: Attempt) -> Text {
