@@ -1,5 +1,5 @@
 import test_tabs { css, open_tab }
-import ./listener { FakeSpeaker, last_played, play_for }
+import ./listener { FakeSpeaker, follow, last_played, open_market, play_for }
 
 with test_tabs, Speaker = FakeSpeaker {}
 
@@ -35,4 +35,18 @@ test "a browser with no sound is told so" with Speaker = FakeSpeaker { works: fa
   tab = open_tab("/")
   tab.click("Meet Kofi")
   expect tab.has_text(css(".alert"), "can’t synthesize sound")
+}
+
+test "the screens fit a small phone" {
+  set_time_limit(120s)
+  tab = open_market()
+  tab.resize(340, 700)
+  steps = ["Follow Mira", "Choose another vendor", "Build your own crowd", "Open a stall", "Listen"]
+  for step in steps {
+    tab.click(step)
+    expect not tab.overflows_horizontally(css("html"))
+  }
+
+  follow(tab, "MMBBBBBB")
+  expect tab.is_visible("Replay") and not tab.overflows_horizontally(css("html"))
 }

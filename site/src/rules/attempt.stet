@@ -52,9 +52,14 @@ spec fn Attempt.supports(self, slip: Slip) -> Bool {
   }
 }
 
+// This is spelled out apart from `follows`, so that a `follows` that was too strict wouldn't prove.
 spec fn Attempt.strays_from(self, from: Size) -> Bool {
-  any to in 0..=@answers.size {
-    any rival in @round.rivals { @follows(rival, from, to) }
+  any to in from + 3..=@answers.size {
+    @answers[from] == @round.target.calls[from].opposite()
+      and @answers[to - 1] == @round.target.calls[to - 1].opposite()
+      and any rival in @round.rivals {
+        every at in from..to { @answers[at] == rival.calls[at] }
+      }
   }
 }
 

@@ -32,3 +32,16 @@ test "the round is sung as its briefing said that it would be" {
   tab.click("Listen")
   expect last_played().cues.count(it => it.vendor == :tomas and it.voice == voice) == 8
 }
+
+test "leaving asks first, but only if there are rounds to lose" {
+  tab = arrive_at(2)
+  tab.click("Choose another vendor")
+  tab.click("Cancel")
+  expect tab.is_visible("A second stall opens")
+  tab.click("Choose another vendor")
+  tab.click("Start again")
+  tab.click("Follow Mira")
+  expect tab.is_visible("The empty square")
+  tab.click("Choose another vendor")
+  expect tab.is_visible("Whose voice will you follow?")
+}

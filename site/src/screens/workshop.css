@@ -5,4 +5,4 @@ header { display: flex; align-items: center; justify-content: space-between }
 label { gap: 0 }
 label span { display: flex; justify-content: space-between; color: var(--soft-ink); font-size: 0.875rem; font-weight: 400 }
 strong { color: var(--deep) }
-input { width: 100%; --primary: var(--color) }
+input { width: 100%; --primary-text: var(--color) }

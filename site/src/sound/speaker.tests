@@ -9,3 +9,18 @@ test "the real speaker plays, changes program and comes to an end" with test_tab
   expect becomes_true(1h, () => tab.texts(css(".stall.singing .name")) == ["Odile"])
   expect becomes_true(1h, () => tab.count(css(".stall.singing")) == 0)
 }
+
+// These two need the real speaker, since a page that's unloading can't call a test's fake one.
+test "a reload in the middle of a round starts a new morning" with test_tabs {
+  set_time_limit(120s)
+  tab = open_tab("/")
+  tab.click("Follow Mira")
+  tab.click("Listen")
+  tab.reload()
+  expect tab.is_visible("Whose voice will you follow?")
+}
+
+test "clicking about at random breaks nothing" with test_tabs {
+  set_time_limit(10m)
+  simulate(only: [], () => open_tab("/").run_random_steps(40))
+}
