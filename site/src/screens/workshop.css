@@ -5,4 +5,8 @@ header { display: flex; align-items: center; justify-content: space-between }
 label { gap: 0 }
 label span { display: flex; justify-content: space-between; color: var(--soft-ink); font-size: 0.875rem; font-weight: 400 }
 strong { color: var(--deep) }
-input { width: 100%; --primary-text: var(--color) }
+
+/* These are the browser's own sliders, which can take their vendor's color. */
+input { all: revert; width: 100%; height: 1.6rem; margin: 0; accent-color: var(--deep) }
+input::-webkit-slider-thumb, input::-webkit-slider-runnable-track { all: revert }
+input::-moz-range-thumb, input::-moz-range-track, input::-moz-range-progress { all: revert }
