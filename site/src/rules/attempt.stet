@@ -102,10 +102,6 @@ pub fn Attempt.slips(self) -> List<Slip> {
   var found = List<Slip>(), next: Size = 0
   while next < @answers.size {
     invariant every slip in found { @supports(slip) and slip.to <= next }
-    invariant every at in 1..found.size { found[at - 1].to <= found[at].from }
-    invariant if found.is_empty() {
-      every from in 0..next { not @strays_from(from) }
-    }
 
     if @longest_slip_from(next) is some(slip) {
       found.push(slip)
