@@ -6,7 +6,7 @@ import ../rules/calls { Call }
 import ../state/listening
 import ../state/player
 import ./heading { Heading }
-import ./notation { Arrow }
+import ./notation { Arrow, arrow_icon }
 import ./wording
 
 pub view Answering(attempt: Attempt) {
@@ -31,7 +31,7 @@ pub view Answering(attempt: Attempt) {
   <div class="choices">
     for call in Call.all {
       <button aria-disabled={listening.open_turn is none} on.click={listening.answer(call)}>
-        <Icon name={if call is :rise { icons.move_up_right } else { icons.move_down_right }}/>
+        <Icon name={arrow_icon(call)}/>
         {wording.direction(call)}
       </button>
     }

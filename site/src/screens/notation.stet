@@ -34,8 +34,15 @@ fn middle(note: Note) -> F64 { (note.start + note.length / 2.0) * units_a_second
 
 fn height(note: Note) -> F64 { -4.0 * note.semitones }
 
+pub table arrow_icon(call: Call) -> icons.Drawing {
+  :rise => icons.arrow_up_right
+  :fall => icons.arrow_down_right
+}
+
+expect arrow_icon(:rise) == icons.arrow_up_right and arrow_icon(:fall) == icons.arrow_down_right
+
 // One of the listener's answers.
 pub view Arrow(call: Call) {
-  <Icon name={if call is :rise { icons.arrow_up_right } else { icons.arrow_down_right }}/>
+  <Icon name={arrow_icon(call)}/>
   <span class="sr-only">{call.name}</span>
 }
