@@ -85,6 +85,9 @@ pub fn Attempt.slips(self) -> List<Slip> {
     }
   }
 
+  // A slip always goes to another stall.
+  claim every slip in result { slip.vendor != @round.target.vendor }
+
   // Nobody is told that they strayed for answers that were right, or for one stray finger.
   claim every slip in result {
     @answers[slip.from] == @round.target.calls[slip.from].opposite()

@@ -23,15 +23,36 @@ pub type Round {
   // No rival sings the target's sequence, though each sings as many calls.
   claim every rival in @rivals { rival.calls != @target.calls }
   claim every rival in @rivals { rival.calls.size == @target.calls.size }
+  // Nobody sings two parts, so a vendor's name says whose calls are meant.
+  claim every rival in @rivals { rival.vendor != @target.vendor }
+  claim every at, rival in @rivals {
+    every other in 0..at { @rivals[other].vendor != rival.vendor }
+  }
 
-// Gives everyone their calls. There's no round if a rival has the target's very voice.
+// Gives everyone their calls. There's no round if a rival has the target's very voice, or if a
+// vendor is given two parts.
 pub fn compose(target: Singer, rivals: [Singer], count: CallCount, seed: Int) -> Round? {
   require rivals.size <= most_rivals
-  claim (result is none) == rivals.any(rival => rival.voice == target.voice)
+  claim (result is not none) == every at, rival in rivals {
+    rival.voice != target.voice
+      and rival.vendor != target.vendor
+      and every other in 0..at { rivals[other].vendor != rival.vendor }
+  }
+
   claim if result is some(round) { round.size() == count and round.rivals.size == rivals.size }
   claim if result is some(round) { is_unambiguous(round) }
 
-  if rivals.any(rival => rival.voice == target.voice) { return none }
+  // Everyone sings in the voice that they were given.
+  claim if result is some(round) {
+    round.target.is_sung_by(target)
+      and every at, rival in rivals { round.rivals[at].is_sung_by(rival) }
+  }
+
+  for at, rival in rivals {
+    if rival.voice == target.voice or rival.vendor == target.vendor { return none }
+    if rivals[..at].any(other => other.vendor == rival.vendor) { return none }
+  }
+
   var rng = random.new(seed)
   lead = calls.draw(count, edit rng)
   first_place = rng.below(calls.cycle_size)
@@ -62,6 +83,10 @@ spec fn is_unambiguous(round: Round) -> Bool {
       }
     }
   }
+}
+
+spec fn Part.is_sung_by(self, singer: Singer) -> Bool {
+  @vendor == singer.vendor and @voice == singer.voice
 }
 
 fn Singer.singing(self, take calls: List<Call>) -> Part {

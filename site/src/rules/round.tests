@@ -10,6 +10,11 @@ test "a rival with the target's very voice is refused" {
   expect compose(mira, [kofi, Singer { vendor: :odile, voice: mira.voice }], 8, 1) is none
 }
 
+test "a vendor who's given two parts is refused, even in two voices" {
+  vendor = each(Vendor.mira, Vendor.kofi)
+  expect compose(mira, [kofi, Singer { vendor, voice: Vendor.odile.voice() }], 8, 1) is none
+}
+
 test "the calls follow the seed" {
   expect compose(mira, [kofi], 8, 1) == compose(mira, [kofi], 8, 1)
   expect compose(mira, [kofi], 8, 1) != compose(mira, [kofi], 8, 2)
