@@ -1,6 +1,6 @@
 // The nine rounds from dawn to noon, in which rivals grow more numerous and more like the target.
 import random
-import ./round { CallCount, Singer }
+import ./round { CallCount, Singer, compose, most_rivals }
 import ./vendor { Vendor }
 import ./voice { Step, Trait, Voice }
 
@@ -16,6 +16,22 @@ pub const times = ["6:00", "7:00", "8:00", "8:30", "9:00", "10:00", "10:30", "11
 
 // The traits come in a random order and then in its reverse, so that practice favors none of them.
 pub fn lessons(seed: Int) -> List<Lesson> {
+  claim result.size == times.size
+
+  // Each trait has one wide round and one narrow one.
+  claim every of: Trait {
+    result.count(it => it == :wide(of)) == 1 and result.count(it => it == :narrow(of)) == 1
+  }
+
+  // Add up the rounds of practice that come before a trait's two, and it's nine for every trait.
+  claim every of: Trait {
+    every first, early in result {
+      every second, late in result {
+        if early == :wide(of) and late == :narrow(of) { first < second and first + second == 9 }
+      }
+    }
+  }
+
   var rng = random.new(seed), traits = [Trait.pitch, :vowel, :pace]
   rng.shuffle(edit traits)
   [a, b, c] = traits
@@ -32,6 +48,14 @@ pub fn Lesson.rivals(self, target: Vendor) -> List<Singer> {
 
 // Gives each voice to one of the other vendors. Stalls always open in the same order.
 pub fn cast(target: Vendor, voices: [Voice]) -> List<Singer> {
+  require voices.size <= most_rivals
+  claim result.size == voices.size
+  claim every at, singer in result {
+    singer.voice == voices[at]
+      and singer.vendor != target
+      and every other in 0..at { result[other].vendor != singer.vendor }
+  }
+
   others = Vendor.all.filter(vendor => vendor != target)
   List.filled_by(voices.size, at => Singer { vendor: others[at], voice: voices[at] })
 }
@@ -50,4 +74,21 @@ fn Lesson.rival_voices(self, target: Voice) -> List<Voice> {
 fn moved(voice: Voice, of: Trait, steps: Int) -> Voice {
   from = voice.step(of)
   voice.with_step(of, Step(if from < 2 { from + steps } else { from - steps }))
+}
+
+// "Listen" would do nothing if its round were refused, and the morning couldn't be finished.
+pub proof fn every_lesson_makes_a_round(lesson: Lesson, vendor: Vendor, seed: Int) {
+  spec target = Singer { vendor, voice: vendor.voice() }
+  claim compose(target, lesson.rivals(vendor), lesson.call_count(), seed) is not none
+}
+
+pub proof fn only_a_twin_stops_a_crowd(
+  target: Singer,
+  voices: [Voice],
+  count: CallCount,
+  seed: Int,
+) {
+  require voices.size <= most_rivals
+  claim (compose(target, cast(target.vendor, voices), count, seed) is none)
+    == voices.has(target.voice)
 }

@@ -1,5 +1,3 @@
-import ./round { compose }
-
 fn steps_between(a: Voice, b: Voice) -> Int { Trait.all.sum(of => (a.step(of) - b.step(of)).abs()) }
 
 test "whoever is followed, rivals grow more numerous and draw closer" (target: Vendor, seed: Int) {
@@ -18,6 +16,23 @@ test "a lesson in one trait leaves the other two the same" (target: Vendor, of: 
 test "each trait comes once wide and once narrow" (seed: Int, of: Trait) {
   expect lessons(seed).has(:wide(of)) and lessons(seed).has(:narrow(of))
   expect lessons(seed).size == times.size
+}
+
+test "the traits come in each of their six orders, and then in its reverse" {
+  orders = List.filled_by(60, seed => {
+    traits = lessons(seed)
+      .filter_map(it => if it is :wide(of) | :narrow(of) { some(of.name) } else { none })
+    traits.join(" ")
+  })
+
+  expect Set.of(orders) == Set<Text>.of([
+    "pitch vowel pace pace vowel pitch",
+    "pitch pace vowel vowel pace pitch",
+    "vowel pitch pace pace pitch vowel",
+    "vowel pace pitch pitch pace vowel",
+    "pace pitch vowel vowel pitch pace",
+    "pace vowel pitch pitch vowel pace",
+  ])
 }
 
 test "every lesson makes a round, with no vendor or voice twice" (vendor: Vendor, seed: Int) {
