@@ -53,19 +53,38 @@ spec fn Attempt.supports(self, slip: Slip) -> Bool {
 }
 
 // This is spelled out apart from `follows`, so that a `follows` that was too strict wouldn't prove.
-spec fn Attempt.strays_from(self, from: Size) -> Bool {
-  any to in from + 3..=@answers.size {
-    @answers[from] == @round.target.calls[from].opposite()
-      and @answers[to - 1] == @round.target.calls[to - 1].opposite()
-      and any rival in @round.rivals {
-        every at in from..to { @answers[at] == rival.calls[at] }
+spec fn Attempt.strays(self, rival: Part, from: Int, to: Int) -> Bool {
+  0 <= from
+    and from + 3 <= to <= @answers.size
+    and @answers[from] == @round.target.calls[from].opposite()
+    and @answers[to - 1] == @round.target.calls[to - 1].opposite()
+    and every at in from..to { @answers[at] == rival.calls.get(at) }
+}
+
+// Whether this slip takes in all of a stretch with this vendor, or else is a slip to someone else
+// that began earlier and has the stretch's first answer or two.
+spec fn Slip.accounts_for(self, vendor: Vendor, from: Int, to: Int) -> Bool {
+  if @vendor == vendor { @from <= from and to <= @to } else { @from < from < @to <= from + 2 }
+}
+
+// Whether some slip accounts for each stretch that begins at this answer.
+spec fn Attempt.is_accounted_for(self, from: Int, slips: [Slip]) -> Bool {
+  every rival in @round.rivals {
+    every to in 0..=@answers.size {
+      if @strays(rival, from, to) {
+        any slip in slips { slip.accounts_for(rival.vendor, from, to) }
       }
+    }
   }
 }
 
 fn Attempt.longest_slip_from(self, from: Size) -> Slip? {
   claim if result is some(slip) { slip.from == from and @supports(slip) }
-  claim if result is none { not @strays_from(from) }
+  claim every rival in @round.rivals {
+    every to in 0..=@answers.size {
+      if @strays(rival, from, to) { result is some(slip) and to <= slip.to }
+    }
+  }
 
   for to in reverse 0..=@answers.size {
     if @round.rivals.first_where(rival => @follows(rival, from, to)) is some(rival) {
@@ -76,6 +95,24 @@ fn Attempt.longest_slip_from(self, from: Size) -> Slip? {
   none
 }
 
+// A stretch that begins inside a slip to its own vendor would only lengthen that slip, and one with
+// another vendor can't share three calls with it.
+proof fn Attempt.a_longest_slip_accounts_for(self, slip: Slip, rival: Part, from: Int, to: Int) {
+  require @longest_slip_from(slip.from) == slip
+  require @round.rivals.has(rival) and @strays(rival, from, to) and slip.from <= from < slip.to
+  claim slip.accounts_for(rival.vendor, from, to)
+
+  if rival.vendor == slip.vendor {
+    prove @strays(rival, slip.from, to)
+  } else {
+    prove every other in @round.rivals {
+      other.vendor == rival.vendor or not calls.agree_thrice(other.calls, rival.calls, from)
+    }
+  }
+}
+
+// Stretches with two rivals can share an answer or two. The earlier one keeps those, and what's
+// left of the later one counts only if it's a slip by itself.
 pub fn Attempt.slips(self) -> List<Slip> {
   // A slip is put down to a vendor only when at least three answers in a row match their calls.
   claim every slip in result {
@@ -97,16 +134,25 @@ pub fn Attempt.slips(self) -> List<Slip> {
   // No answer is put down to two vendors.
   claim every at in 1..result.size { result[at - 1].to <= result[at].from }
 
-  // If the answers hold evidence of a slip, then one is reported.
-  claim if result.is_empty() {
-    every from in 0..@answers.size { not @strays_from(from) }
-  }
+  // Every stretch with a rival is reported at its full length, unless it begins in an earlier slip.
+  claim every from in 0..@answers.size { @is_accounted_for(from, result) }
 
   var found = List<Slip>(), next: Size = 0
   while next < @answers.size {
     invariant every slip in found { @supports(slip) and slip.to <= next }
+    invariant every from in 0..next { @is_accounted_for(from, found) }
 
     if @longest_slip_from(next) is some(slip) {
+      prove every from in next..slip.to {
+        every rival in @round.rivals {
+          every to in 0..=@answers.size {
+            if @strays(rival, from, to) { slip.accounts_for(rival.vendor, from, to) }
+          }
+        }
+      } by {
+        @a_longest_slip_accounts_for(slip, rival, from, to)
+      }
+
       found.push(slip)
       next = slip.to
     } else {

@@ -38,6 +38,20 @@ test "attention can slip to two stalls in one round" {
     == [Slip { vendor: :tomas, from: 0, to: 3 }, Slip { vendor: :kofi, from: 5, to: 8 }]
 }
 
+// Odile sings dudduuud, so calls 4 to 8 match her, and begin and end wrong.
+test "where two stretches share an answer, the earlier one keeps it" {
+  expect answered(full_market(1), "---22222").slips() == [Slip { vendor: :odile, from: 3, to: 8 }]
+  attempt = answered(full_market(1), ".xx22222")
+  expect attempt.slips() == [Slip { vendor: :bruno, from: 1, to: 4 }]
+  expect attempt.attention() == [:mira, :bruno, :bruno, :bruno, :mira, :mira, none, none]
+}
+
+// Calls 3 to 8 match Tomas, but Kofi has the first of those.
+test "what's left of the later stretch counts if it's a slip by itself" {
+  expect answered(full_market(1), "33111111").slips()
+    == [Slip { vendor: :kofi, from: 0, to: 3 }, Slip { vendor: :tomas, from: 4, to: 8 }]
+}
+
 test "a later answer replaces an earlier one" {
   var attempt = answered(full_market(1), "x.......")
   attempt.answer(0, full_market(1).target.calls[0])

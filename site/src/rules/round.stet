@@ -23,6 +23,7 @@ pub type Round {
   // No rival sings the target's sequence, though each sings as many calls.
   claim every rival in @rivals { rival.calls != @target.calls }
   claim every rival in @rivals { rival.calls.size == @target.calls.size }
+  claim is_unambiguous(self)
   // Nobody sings two parts, so a vendor's name says whose calls are meant.
   claim every rival in @rivals { rival.vendor != @target.vendor }
   claim every at, rival in @rivals {
@@ -40,7 +41,6 @@ pub fn compose(target: Singer, rivals: [Singer], count: CallCount, seed: Int) ->
   }
 
   claim if result is some(round) { round.size() == count and round.rivals.size == rivals.size }
-  claim if result is some(round) { is_unambiguous(round) }
 
   // Everyone sings in the voice that they were given.
   claim if result is some(round) {
