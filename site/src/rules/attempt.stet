@@ -13,12 +13,18 @@ pub type Attempt { pub readonly round: Round, pub readonly answers: List<Call?> 
 pub data Slip { vendor: Vendor, key from: Size, to: Size }
 
 pub fn Attempt.new(take round: Round) -> Attempt {
+  claim result.round == round and every answer in result.answers { answer is none }
+
   Attempt { answers: List<Call?>.filled(round.size(), none), round }
 }
 
 // A later answer to the same call replaces the earlier one.
 pub fn Attempt.answer(edit self, at: Size, call: Call) {
   require at < @round.size()
+  claim @round == old @round
+  claim every other, before in old @answers {
+    @answers[other] == if other == at { some(call) } else { before }
+  }
 
   @answers[at] = call
 }
@@ -26,9 +32,15 @@ pub fn Attempt.answer(edit self, at: Size, call: Call) {
 pub fn Attempt.is_right(self, at: Int) -> Bool { @answers[at] == @round.target.calls[at] }
 
 // A call that went unanswered is neither right nor wrong.
-pub fn Attempt.is_wrong(self, at: Int) -> Bool { @answers[at] is not none and not @is_right(at) }
+pub fn Attempt.is_wrong(self, at: Int) -> Bool {
+  claim result == (@answers[at] == @round.target.calls[at].opposite())
+
+  @answers[at] is not none and not @is_right(at)
+}
 
 pub fn Attempt.right_count(self) -> Int {
+  claim result == range_list(0, @answers.size).count(at => @answers[at] == @round.target.calls[at])
+
   var count = 0
   for at in 0..@answers.size {
     if @is_right(at) { count += 1 }
@@ -132,7 +144,9 @@ pub fn Attempt.slips(self) -> List<Slip> {
   }
 
   // No answer is put down to two vendors.
-  claim every at in 1..result.size { result[at - 1].to <= result[at].from }
+  claim every at, slip in result {
+    every earlier in 0..at { result[earlier].to <= slip.from }
+  }
 
   // Every stretch with a rival is reported at its full length, unless it begins in an earlier slip.
   claim every from in 0..@answers.size { @is_accounted_for(from, result) }
@@ -165,6 +179,26 @@ pub fn Attempt.slips(self) -> List<Slip> {
 
 // Whom the listener was following at each call, where the answers show that.
 pub fn Attempt.attention(self) -> List<Vendor?> {
+  claim result.size == @answers.size
+
+  // The score shows each slip, and elsewhere it shows the target for just the right answers.
+  claim every slip in @slips() {
+    every at in slip.from..slip.to { result[at] == slip.vendor }
+  }
+
+  claim every at, followed in result {
+    (any slip in @slips() { slip.from <= at < slip.to })
+      or followed
+        == if @answers[at] == @round.target.calls[at] { some(@round.target.vendor) } else { none }
+  }
+
+  // The thread never runs through a call that the listener didn't enter.
+  claim every part in @round.parts() {
+    every at, followed in result {
+      if followed == part.vendor { @answers[at] == part.calls[at] }
+    }
+  }
+
   slips = @slips()
   List<Vendor?>.filled_by(@answers.size, at => {
     if slips.first_where(slip => slip.from <= at < slip.to) is some(slip) { return slip.vendor }

@@ -8,6 +8,13 @@ pub data Tally { key of: Trait, right: Int, total: Int }
 
 // A round in which two traits differ says nothing about either, so it isn't counted.
 pub fn tallies(attempts: [Attempt]) -> List<Tally> {
+  claim result.map(it => it.of) == [Trait.pitch, :vowel, :pace]
+  claim every tally in result {
+    telling = attempts.filter(it => turns_on(it.round, tally.of))
+    tally.right == telling.sum(it => it.right_count())
+      and tally.total == telling.sum(it => it.round.size())
+  }
+
   Trait.all.map(of => {
     telling = attempts.filter(it => isolates(it.round, of))
     Tally {
@@ -18,13 +25,29 @@ pub fn tallies(attempts: [Attempt]) -> List<Tally> {
   })
 }
 
+// Whether there are rivals, and each differs from the target in this trait and in no other.
+spec fn turns_on(round: Round, of: Trait) -> Bool {
+  target = round.target.voice
+  round.rivals.size > 0 and every rival in round.rivals {
+    (rival.voice.pitch != target.pitch) == (of is :pitch)
+      and (rival.voice.vowel != target.vowel) == (of is :vowel)
+      and (rival.voice.pace != target.pace) == (of is :pace)
+  }
+}
+
 fn isolates(round: Round, of: Trait) -> Bool {
+  claim result == turns_on(round, of)
+
   not round.rivals.is_empty()
     and round.rivals.all(rival => rival.voice.differences(round.target.voice) == [of])
 }
 
 // Tallies can be compared once each trait has had the same number of calls.
 pub fn are_comparable(tallies: [Tally]) -> Bool {
+  claim result == every a in tallies {
+    every b in tallies { a.total == b.total and a.total > 0 }
+  }
+
   tallies.all(it => it.total > 0 and it.total == tallies[0].total)
 }
 

@@ -33,6 +33,18 @@ test "tallies are comparable after a round of each trait, and not before any" {
   expect not are_comparable(tallies([]))
 }
 
+test "a whole morning gives each trait sixteen calls, whoever is followed" (
+  vendor: Vendor,
+  seed: Int,
+) {
+  target = Singer { vendor, voice: vendor.voice() }
+  attempts = morning.lessons(seed).map(lesson => {
+    Attempt(compose(target, lesson.rivals(vendor), lesson.call_count(), seed) else panic("refused"))
+  })
+
+  expect tallies(attempts).map(it => it.total) == [16, 16, 16]
+}
+
 test "a tie names every leader, and scores near chance name none" {
   expect leaders(12, 15, 9) == [:vowel]
   expect leaders(14, 9, 14) == [:pitch, :pace]

@@ -98,6 +98,8 @@ pub fn Round.size(self) -> Size { @target.calls.size }
 
 // Everyone who sings, with the target first.
 pub fn Round.parts(self) -> List<Part> {
+  claim result == [@target] + @rivals
+
   var parts = @rivals
   parts.insert(0, @target)
   parts
