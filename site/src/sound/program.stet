@@ -1,7 +1,7 @@
 // Who sings what, and when. A round is a series of turns, in each of which everyone sings one call.
 // Times are in seconds, and the first turn starts at zero.
 import random
-import ../rules/round { Round, Singer }
+import ../rules/round { Part, Round, Singer }
 import ../rules/vendor { Vendor }
 import ../rules/voice { Voice }
 import ./melody { Phrase }
@@ -28,6 +28,13 @@ pub fn solo(singer: Singer, phrase: Phrase) -> Program {
 
 // The target sings their signature phrase as a reminder, and then the turns begin.
 pub fn performance(round: Round) -> Program {
+  claim result.cues[0].phrase == :signature(round.target.vendor)
+  claim result.cues[0].voice == round.target.voice
+  claim is_true_to(round, result.cues[1..])
+
+  // Loudness never gives the target away.
+  claim every cue in result.cues { cue.gain == 1.0 }
+
   (vendor, voice) = (round.target.vendor, round.target.voice)
   var cues = turns(round)
   cues.insert(0, Cue { vendor, voice, phrase: :signature(vendor), start: -lead_in_seconds })
@@ -36,6 +43,17 @@ pub fn performance(round: Round) -> Program {
 
 // The turns again, with everyone but the featured vendor turned down, if there is one.
 pub fn replay(round: Round, featured: Vendor?) -> Program {
+  claim is_true_to(round, result.cues)
+
+  // A vendor who's up close is louder than four others put together, who can all still be heard.
+  claim every cue in result.cues {
+    if featured is none or featured == cue.vendor {
+      cue.gain == 1.0
+    } else {
+      0.1 <= cue.gain < 0.25
+    }
+  }
+
   var cues = turns(round)
   for edit cue in cues {
     if featured is some(vendor) and cue.vendor != vendor { cue.gain = background_gain }
@@ -44,13 +62,44 @@ pub fn replay(round: Round, featured: Vendor?) -> Program {
   Program { cues, end: turn_start(round.size()) }
 }
 
+// Whether each vendor has a cue for each of their calls, in their own voice and among that turn's
+// cues, with no cue left over.
+spec fn is_true_to(round: Round, cues: [Cue]) -> Bool {
+  cues.size == round.size() * round.parts().size
+    and every turn in 0..round.size() { has_turn(round, cues, turn) }
+}
+
+spec fn has_turn(round: Round, cues: [Cue], turn: Int) -> Bool {
+  first = turn * round.parts().size
+  every part in round.parts() {
+    any at in first..first + round.parts().size { cues[at].sings(part, turn) }
+  }
+}
+
+spec fn Cue.sings(self, part: Part, turn: Int) -> Bool {
+  @vendor == part.vendor
+    and @voice == part.voice
+    and @phrase is :call(call)
+    and part.calls.get(turn) == call
+}
+
 // The order of entry is shuffled for each turn, or the target could be found by counting.
 fn turns(round: Round) -> List<Cue> {
+  claim is_true_to(round, result)
+  claim every cue in result { cue.gain == 1.0 }
+
   var cues = List<Cue>(), parts = round.parts(), rng = random.stream(round.seed, 1)
   gap = entry_spread / F64(max(parts.size - 1, 2))
   for turn in 0..round.size() {
+    invariant is_permutation(parts, round.parts()) and cues.size == turn * parts.size
+    invariant every earlier in 0..turn { has_turn(round, cues, earlier) }
+
     rng.shuffle(edit parts)
+    spec before = cues
     for place, part in parts {
+      invariant cues.size == before.size + place and identical(cues[..before.size], before)
+      invariant every at in 0..place { cues[before.size + at].sings(parts[at], turn) }
+
       start = turn_start(turn) + gap * F64(place)
       cues.push(Cue {
         vendor: part.vendor,
@@ -59,6 +108,8 @@ fn turns(round: Round) -> List<Cue> {
         start,
       })
     }
+
+    prove has_turn(round, cues, turn)
   }
 
   cues

@@ -39,3 +39,8 @@ test "a replay has the same timing, and turns down all but the featured vendor" 
   expect replay(noon(1), none).cues == performance(noon(1)).cues[1..]
   expect replay(noon(1), :kofi).cues.all(it => (it.gain == 1.0) == (it.vendor == :kofi))
 }
+
+test "a vendor who's up close is louder than all the others together" (featured: Vendor) {
+  cues = replay(noon(1), featured).cues
+  expect cues.sum(it => if it.vendor == featured { it.gain } else { -it.gain }) > 0.0
+}
