@@ -7,7 +7,7 @@ pub fn Call.opposite(self) -> Call {
   if self is :rise { :fall } else { :rise }
 }
 
-// Draws the target's calls. Between a third and two thirds of them rise, so that pressing one
+// Draws the target's calls. To the nearest call, at least a third go each way, so that pressing one
 // button throughout never does well.
 pub fn draw(count: Size, edit rng: random.Rng) -> List<Call> {
   claim result.size == count

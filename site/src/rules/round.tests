@@ -19,3 +19,9 @@ test "the calls follow the seed" {
   expect compose(mira, [kofi], 8, 1) == compose(mira, [kofi], 8, 1)
   expect compose(mira, [kofi], 8, 1) != compose(mira, [kofi], 8, 2)
 }
+
+test "nothing about a turn can be learned from earlier rounds" {
+  at = each(0..8)
+  rounds = List.filled_by(60, seed => compose(mira, [kofi], 8, seed) else panic("refused"))
+  expect Set.of(rounds.map(it => (it.target.calls[at], it.rivals[0].calls[at]))).size == 4
+}

@@ -1,10 +1,12 @@
 import ../rules/morning { Lesson }
 import ../rules/round { compose }
 
-fn noon(seed: Int) -> Round {
+fn crowd(rivals: Size, seed: Int) -> Round {
   target = Singer { vendor: :mira, voice: Vendor.mira.voice() }
-  compose(target, Lesson.noon.rivals(:mira), 8, seed) else panic("refused")
+  compose(target, Lesson.noon.rivals(:mira)[..rivals], 8, seed) else panic("refused")
 }
+
+fn noon(seed: Int) -> Round { crowd(4, seed) }
 
 test "after the signature, everyone sings their own calls in their own voice" (seed: Int) {
   cues = performance(noon(seed)).cues
@@ -17,17 +19,35 @@ test "after the signature, everyone sings their own calls in their own voice" (s
 }
 
 test "the calls of a turn overlap, and leave a second in which to answer" (seed: Int) {
-  round = noon(seed)
-  for turn, cues in turns(round).chunks(5) {
-    expect cues[4].start < cues[0].start + 1.2
+  rivals = each(0..5)
+  round = crowd(rivals, seed)
+  for turn, cues in performance(round).cues[1..].chunks(rivals + 1) {
+    expect cues[rivals].start < cues[0].start + 1.2
     expect open_turn(round, cues[0].start + 0.4) == turn
-    expect open_turn(round, cues[4].start + 1.2 + 1.0) == turn
+    expect open_turn(round, cues[rivals].start + 1.2 + 1.0) == turn
+  }
+}
+
+// Voices that began together would be heard as one.
+test "no two vendors come in at once" (seed: Int) {
+  cues = turns(crowd(each(1..5), seed))
+  expect every at in 1..cues.size { cues[at].start - cues[at - 1].start > 0.1 }
+}
+
+test "the signature is heard alone, and a program outlasts its calls and answers" (seed: Int) {
+  round = crowd(each(0..5), seed)
+  Program { cues, end, .. } = performance(round)
+  expect cues[0].start + cues[0].phrase.seconds() + 1.0 < cues[1].start
+  expect open_turn(round, end - 0.01) == 7 and open_turn(round, end + 0.01) is none
+  for whole in [performance(round), replay(round, none)] {
+    expect whole.cues.all(it => whole.start <= it.start < whole.end - it.phrase.seconds())
   }
 }
 
 test "the target has no fixed place in the order of entry" {
   entries = turns(noon(1)).filter(it => it.vendor == :mira).map(it => it.start.floor_mod(3.0))
   expect Set.of(entries.map(it => it.to_fixed(2))).size >= 3
+  expect turns(noon(1)).map(it => it.vendor) != turns(noon(2)).map(it => it.vendor)
 }
 
 test "no answer is taken before the first call or after the last" {
