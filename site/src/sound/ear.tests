@@ -15,6 +15,11 @@ pub fn hertz_at(samples: [F32], seconds: F64) -> F64 {
   panic("the sound has no pitch at {seconds} s")
 }
 
+// The same pitch in MIDI's semitones, where middle C is 60.
+pub fn note_at(samples: [F32], seconds: F64) -> F64 {
+  60.0 + 12.0 * (hertz_at(samples, seconds) / 261.63).log2()
+}
+
 fn mismatch(samples: [F32], delay: Int) -> F64 {
   var product = 0.0, early = 0.0, late = 0.0
   for at in 0..300 {

@@ -40,3 +40,13 @@ test "a signature phrase moves at its vendor's pace" (vendor: Vendor) {
   shortest = Phrase.signature(vendor).notes(pace).map(it => it.length).min() else 0.0
   expect shortest.is_near(1.2 / F64(pace.syllables), 0.001)
 }
+
+test "a signature phrase is sung to its own tune" {
+  vendor = each(Vendor.all)
+  (voice, phrase) = (vendor.voice(), Phrase.signature(vendor))
+  sound = sing(voice, phrase)
+  for note in phrase.notes(voice.pace) {
+    heard = ear.note_at(sound, note.start + 0.08)
+    expect heard.is_near(F64(voice.pitch.note) + note.semitones, 0.4)
+  }
+}
