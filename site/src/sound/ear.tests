@@ -85,3 +85,9 @@ pub fn energy_near(samples: [F32], middle: Int) -> F64 {
 
   energy
 }
+
+// The level in decibels of each harmonic of the first syllable, up to 3,000 hertz.
+pub fn harmonics(samples: [F32]) -> List<F64> {
+  lowest = hertz_at(samples, 0.08).round().to_int_clamped()
+  List.filled_by(3000 / lowest, at => 10.0 * energy_near(samples, (at + 1) * lowest).log10())
+}

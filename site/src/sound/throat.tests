@@ -3,7 +3,7 @@ import ../rules/vendor { Vendor }
 import ../rules/voice { Pace, Pitch }
 import ./ear
 
-test "every voice can be heard to rise and fall at its own pace, and about as loud as any other" {
+test "every voice rises and falls at its own pitch and pace, and about as loud as any other" {
   set_time_limit(120s)
   for pitch in Pitch.all {
     for vowel in Vowel.all {
@@ -11,6 +11,8 @@ test "every voice can be heard to rise and fall at its own pace, and about as lo
         for call in Call.all {
           sound = sing(Voice { pitch, vowel, pace }, :call(call))
           expect ear.direction(sound) == call
+          middle = (ear.note_at(sound, 0.06) + ear.note_at(sound, 1.125)) / 2.0
+          expect middle.is_near(F64(pitch.note), 0.25)
           expect ear.syllables(sound) == pace.syllables
           expect ear.decibels(sound).is_near(-30.7, 1.0) and ear.peak(sound) < 0.45
         }
@@ -33,6 +35,22 @@ test "each vowel is the strongest of the five at its own two formants" {
   })
 
   expect strongest == vowel
+}
+
+// A high voice's harmonics can fall on either side of a formant, so this listens at the harmonics.
+test "at every pitch and pace, two vowels are 10 dB apart in a harmonic that isn't faint" {
+  set_time_limit(120s)
+  (pitch, pace) = (each(Pitch.all), each(Pace.all))
+  spectra = Vowel.all.map(vowel => ear.harmonics(sing(Voice { pitch, vowel, pace }, :call(:rise))))
+  for at, spectrum in spectra {
+    // The second formant of a soaring "ee" is 31 dB under its lowest harmonic, and has to count.
+    faint = (spectrum.max() else panic("a voice has harmonics")) - 35.0
+    for other in spectra[..at] {
+      expect any n, level in spectrum {
+        max(level, other[n]) > faint and (level - other[n]).abs() > 10.0
+      }
+    }
+  }
 }
 
 test "a signature phrase moves at its vendor's pace" (vendor: Vendor) {
