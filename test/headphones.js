@@ -1,0 +1,55 @@
+// This runs in the page, before the page's own script, and stands in for the sound card. The page
+// builds its real Web Audio graph, and Chromium renders it, but only as far as a test has listened.
+// So the sound's clock is exact however busy the machine is.
+{
+  const rate = 48000;
+  const longestVisit = 150;
+
+  // They're wireless, so the sound arrives late.
+  const lag = 0.4;
+
+  let context;
+
+  window.AudioContext = class extends OfflineAudioContext {
+    // What the page sends to its destination passes through here, where it can be read.
+    #wire = new AnalyserNode(this, { fftSize: 32768 });
+    #inTheAir = new Array(lag * rate).fill(0);
+    #isAwake = false;
+
+    constructor() {
+      super({ numberOfChannels: 2, length: longestVisit * rate, sampleRate: rate });
+      this.#wire.connect(super.destination);
+      context = this;
+    }
+
+    get destination() { return this.#wire; }
+
+    get outputLatency() { return lag; }
+
+    // As on a phone, nothing plays until the page asks.
+    async resume() { this.#isAwake = true; }
+
+    async nextSamples(count) {
+      if (!this.#isAwake) throw new Error("The page never resumed its sound.");
+
+      // The pause is rounded up to a block of samples, so this asks for it a little early.
+      const paused = this.suspend(this.currentTime + (count - 0.5) / rate);
+      if (this.currentTime === 0) this.startRendering(); else super.resume();
+      await paused;
+      const latest = new Float32Array(this.#wire.fftSize);
+      this.#wire.getFloatTimeDomainData(latest);
+      this.#inTheAir.push(...latest.slice(-count));
+      return this.#inTheAir.splice(0, count);
+    }
+  };
+
+  // Lets time pass, in fifths of a second, and returns the samples that reached the ear.
+  window.hear = async (seconds) => {
+    const pieces = [];
+    while (pieces.length < Math.round(seconds * 5)) {
+      pieces.push(await context.nextSamples(rate / 5));
+    }
+
+    return pieces.flat();
+  };
+}
