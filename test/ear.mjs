@@ -29,6 +29,53 @@ export function hertzAt(sound, seconds) {
 export const direction = (sound, start) =>
   hertzAt(sound, start + 1.1) > hertzAt(sound, start + 0.07) ? "rise" : "fall";
 
+// A sound's spectrum, in the form that `strength` takes. The bass is turned down, since two vowels
+// at one pitch are nearly alike there.
+export function spectrum(sound) {
+  const real = new Float64Array(2 ** 17), imaginary = new Float64Array(real.length);
+  real.set(sound.slice(2).map((sample, at) => sample - 2 * sound[at + 1] + sound[at]));
+  const energy = dot(real, real);
+  fourierTransform(real, imaginary);
+  return { real, imaginary, energy };
+}
+
+// How loud a known call is in a mixture, at the moment where it fits best. It's 1 if the call is as
+// loud as it was alone. A call that isn't there still gets up to 0.75, from others that are like it.
+export function strength(call, mixture) {
+  const [a, b, c, d] = [mixture.real, mixture.imaginary, call.real, call.imaginary];
+  const real = a.map((_, at) => a[at] * c[at] + b[at] * d[at]);
+  const imaginary = a.map((_, at) => a[at] * d[at] - b[at] * c[at]);
+  fourierTransform(real, imaginary);
+  return real.reduce((most, fit) => Math.max(most, fit)) / real.length / call.energy;
+}
+
+// Works in place, on a size that's a power of two.
+function fourierTransform(real, imaginary) {
+  const size = real.length;
+  for (let at = 1, mirror = 0; at < size; at++) {
+    let bit = size >> 1;
+    for (; mirror & bit; bit >>= 1) mirror ^= bit;
+    mirror ^= bit;
+    if (at > mirror) continue;
+    [real[at], real[mirror]] = [real[mirror], real[at]];
+    [imaginary[at], imaginary[mirror]] = [imaginary[mirror], imaginary[at]];
+  }
+
+  for (let half = 1; half < size; half *= 2) {
+    for (let first = 0; first < half; first++) {
+      const cos = Math.cos(Math.PI * first / half), sin = -Math.sin(Math.PI * first / half);
+      for (let low = first, high = low + half; low < size; low += 2 * half, high += 2 * half) {
+        const x = real[high] * cos - imaginary[high] * sin;
+        const y = real[high] * sin + imaginary[high] * cos;
+        real[high] = real[low] - x;
+        imaginary[high] = imaginary[low] - y;
+        real[low] += x;
+        imaginary[low] += y;
+      }
+    }
+  }
+}
+
 function dot(a, b) {
   let sum = 0;
   for (let at = 0; at < Math.min(a.length, b.length); at++) sum += a[at] * b[at];

@@ -5,9 +5,13 @@ import assert from "node:assert/strict";
 import { readFile } from "node:fs/promises";
 import { test } from "node:test";
 import { withPage } from "./chromium.mjs";
-import { between, direction, hertzAt, onset, peak, rate } from "./ear.mjs";
+import { between, direction, hertzAt, onset, peak, rate, spectrum, strength } from "./ear.mjs";
 
 const headphones = await readFile(new URL("headphones.js", import.meta.url), "utf8");
+
+// The page draws the same calls on every run, so that a failure repeats.
+const seed = Number(process.env.SEED ?? 1);
+const prelude = `${headphones}; crypto.getRandomValues = (numbers) => numbers.fill(${seed});`;
 
 listeningTest("a vendor is heard at their own pitch, and then falls silent", async (page) => {
   // A rise runs from two and a half semitones under the voice's pitch to as far over it.
@@ -55,9 +59,79 @@ listeningTest("a new phrase cuts off the one before", async (page) => {
   assertSilent(between(await page.hear(3), 2.3, 3));
 });
 
+// Where the sliders stand for each vendor's own voice. Kofi's differs from Odile's only in pitch,
+// from Tomas's only in vowel, and from Bruno's only in pace.
+const voices = {
+  Bruno: { pitch: 1, vowel: 1, pace: 1 },
+  Tomas: { pitch: 1, vowel: 3, pace: 3 },
+  Odile: { pitch: 3, vowel: 1, pace: 3 },
+  Kofi: { pitch: 1, vowel: 1, pace: 3 },
+};
+
+// Whose voice each vendor is given. No rival keeps their own, so the sliders have to be obeyed.
+const casting = { Mira: "Mira", Bruno: "Tomas", Tomas: "Odile", Odile: "Kofi", Kofi: "Bruno" };
+
+listeningTest("five voices sing what the score shows, and one can be up close", async (page) => {
+  const known = {};
+  for (const [name, voice] of Object.entries(casting)) known[name] = await learnCalls(page, voice);
+  await castTheCrowd(page);
+  await page.click("Listen");
+  await page.hear(4);
+  const turns = [];
+  while (turns.length < 8) turns.push(await hearTurn(page, known));
+  await page.hear(1);
+
+  for (const name of Object.keys(casting)) {
+    const written = await page.texts(`.line.vendor-${name.toLowerCase()} .call`);
+    assert.deepEqual(turns.map((turn) => turn[name].call), written);
+    for (const turn of turns) assertNear(turn[name].level, 1, 0.2, `${name}’s level`);
+  }
+
+  await page.click("Mira up close");
+  for (const [name, { level }] of Object.entries(await hearTurn(page, known))) {
+    if (name === "Mira") assertNear(level, 1, 0.2, "her level up close");
+    else assertNear(level, 0.2, 0.1, `${name}’s level behind her`);
+  }
+});
+
+async function learnCalls(page, name) {
+  async function learn(label) {
+    await page.click(label);
+    const sound = await page.hear(3);
+    return spectrum(between(sound, onset(sound), onset(sound) + 1.2));
+  }
+
+  await page.click(`Meet ${name}`);
+  await page.hear(4);
+  return { rise: await learn("A rising call"), fall: await learn("A falling call") };
+}
+
+async function castTheCrowd(page) {
+  for (const label of ["Meet Mira", "Build your own crowd", "Open a stall", "Open a stall"]) {
+    await page.click(label);
+  }
+
+  for (const rival of Object.keys(voices)) {
+    for (const [trait, step] of Object.entries(voices[casting[rival]])) {
+      await page.slide(`${rival}’s ${trait}`, step);
+    }
+  }
+}
+
+// Picks each vendor's call out of the next three seconds, and says how loud it was.
+async function hearTurn(page, known) {
+  const sound = await page.hear(3);
+  assert.ok(peak(sound) < 1, `the chorus clips, at ${peak(sound)}`);
+  const mixture = spectrum(between(sound, 0, 2.6));
+  return Object.fromEntries(Object.entries(known).map(([name, calls]) => {
+    const [rise, fall] = [strength(calls.rise, mixture), strength(calls.fall, mixture)];
+    return [name, { call: rise > fall ? "rise" : "fall", level: Math.max(rise, fall) }];
+  }));
+}
+
 // Each test has a fresh page.
 function listeningTest(title, steps) {
-  test(title, () => withPage(process.env.SITE, headphones, (run) => steps(controls(run))));
+  test(title, () => withPage(process.env.SITE, prelude, (run) => steps(controls(run))));
 }
 
 function controls(run) {
@@ -76,8 +150,15 @@ function controls(run) {
     button.click();
   }, label);
 
+  const slide = (label, value) => step((label, value) => {
+    const slider = document.querySelector(`[aria-label="${label}"]`);
+    slider.value = value;
+    slider.dispatchEvent(new Event("input", { bubbles: true }));
+  }, label, value);
+
   return {
     click,
+    slide,
     answer: (call) => click(call === "rise" ? "Up" : "Down"),
     hear: (seconds) => step((seconds) => hear(seconds), seconds),
     texts: (css) =>
