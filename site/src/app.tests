@@ -1,5 +1,6 @@
 import test_tabs { css, open_tab }
 import ./listener { FakeSpeaker, follow, last_played, open_market, play_for }
+import ./rules/voice { Voice }
 
 with test_tabs, Speaker = FakeSpeaker {}
 
@@ -29,6 +30,33 @@ test "the sample calls go the way that their buttons say" {
   tab.click("A falling call")
   expect last_played().cues.map(it => it.phrase) == [:call(:fall)]
   expect tab.texts(css(".sounding")) == ["A falling call"]
+}
+
+test "whoever is followed keeps the voice that they were met in, in the morning and in a crowd" {
+  set_time_limit(120s)
+  vendor = each(Vendor.all)
+  (name, initial) = (vendor.label, vendor.label.first_bytes(1))
+  tab = open_market()
+  tab.click("Meet {name}")
+  expect last_played().cues.map(it => it.voice) == [vendor.voice()]
+  for step in ["Follow {name}", "Listen"] { tab.click(step) }
+  expect singers_in(vendor.voice()) == [vendor]
+  follow(tab, initial.repeat(4))
+  expect tab.is_visible("You matched all 4 of {name}’s calls")
+
+  for step in ["Walk on", "Listen"] { tab.click(step) }
+  expect singers_in(vendor.voice()) == [vendor] and last_played().cues.size == 1 + 2 * 8
+
+  for step in ["Stop", "Choose another vendor", "Start again"] { tab.click(step) }
+  for step in ["Build your own crowd", "Open a stall", "Open a stall", "Listen"] { tab.click(step) }
+  expect singers_in(vendor.voice()) == [vendor] and last_played().cues.size == 1 + 5 * 8
+}
+
+// Who sang in this voice in the latest program.
+fn singers_in(voice: Voice) -> List<Vendor> {
+  Vendor.all.filter(
+    vendor => last_played().cues.any(it => it.vendor == vendor and it.voice == voice)
+  )
 }
 
 test "a browser with no sound is told so" with Speaker = FakeSpeaker { works: false } {

@@ -11,6 +11,7 @@ test "each answer goes to the call being sung, and can be changed until the next
   expect tab.texts(css(".answers li")) == ["1", "2", "3", "4"]
   play_for(5s)
   tab.click("Up")
+  expect tab.texts(css(".answers li")) == ["rise", "2", "3", "4"]
   tab.click("Down")
   play_for(6s)
   tab.press("up")
@@ -61,6 +62,15 @@ test "a round that's stopped or hidden falls silent, doesn't count, and has new 
   expect last_played() != first_try
   follow(tab, "MMMMMMMM")
   expect tab.is_visible("You matched all 8 of Mira’s calls")
+}
+
+test "a round that's stopped in its last second doesn't count either" {
+  tab = arrive_at(1)
+  tab.click("Listen")
+  play_for(15.5s)
+  expect tab.is_visible("Call 4 of 4")
+  tab.click("Stop")
+  expect tab.is_visible("That round was cut short, so it doesn’t count.")
 }
 
 test "only the open stalls sing, and their lips don't give the target away" {

@@ -33,6 +33,17 @@ test "the round is sung as its briefing said that it would be" {
   expect last_played().cues.count(it => it.vendor == :tomas and it.voice == voice) == 8
 }
 
+test "mornings don't all begin with the same trait" {
+  set_time_limit(120s)
+  var titles = Set<Text>()
+  for _ in 0..12 {
+    _ = titles.add(arrive_at(3).texts(css("h2"))[0])
+    if titles.size > 1 { break }
+  }
+
+  expect titles.size > 1
+}
+
 test "leaving asks first, but only if there are rounds to lose" {
   tab = arrive_at(2)
   tab.click("Choose another vendor")

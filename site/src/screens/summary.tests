@@ -22,6 +22,13 @@ test "a whole morning is added up by trait, and the next one starts clean" {
   for number in 1..=9 {
     title = tab.texts(css("h2"))[0]
     tab.click("Listen")
+
+    // Only the last try counts, even after a better one.
+    if title == "Closer in pace" {
+      follow(tab, "MMMMMMMM")
+      tab.click("Try new calls")
+    }
+
     follow(tab, script_for(title))
     titles.push(title)
     total = tab.count(css(".mark"))
@@ -38,9 +45,17 @@ test "a whole morning is added up by trait, and the next one starts clean" {
   for at, row in tab.texts(css(".hour")) { expect row.contains(titles[at]) }
   expect tab.texts(css(".legend li")) == ["with Mira", "2 slips to Bruno", "wrong", "no answer"]
 
+  // Rounds with a crowd of the listener's own aren't part of the morning.
   tab.click("Build your own crowd")
+  for step in ["Listen", "Try new calls"] {
+    tab.click(step)
+    follow(tab, "MMMMMMMM")
+  }
+
+  tab.click("Change the crowd")
   tab.click("Back")
   expect tab.texts(css("h2")) == ["Vowel helped you most"]
+  expect tab.texts(css(".hour .figure")) == figures
 
   tab.click("Follow someone else")
   tab.click("Meet Kofi")
