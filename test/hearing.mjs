@@ -22,6 +22,8 @@ listeningTest("a vendor is heard at their own pitch, and then falls silent", asy
     const sound = await page.hear(3);
     assertNear(hertzAt(sound, onset(sound) + 0.07), first, first * 0.03, "the first note");
     assertNear(hertzAt(sound, onset(sound) + 1.1), last, last * 0.03, "the last note");
+    const echo = peak(between(sound, onset(sound) + 1.2, 3)) / peak(sound);
+    assert.ok(echo < 0.1, `the echo would blur the syllables, at ${echo} of their level`);
     assertSilent(between(sound, 2.5, 3));
   }
 });

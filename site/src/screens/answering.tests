@@ -84,6 +84,13 @@ test "only the open stalls sing, and their lips don't give the target away" {
   for _ in 0..24 {
     play_for(250ms)
     _ = counts.add(tab.count(css(".stall.singing")))
+    if tab.count(css(".mouth")) == 0 { continue }
+    shapes = ["bruno", "mira", "tomas"].map(name => {
+      mouth = css(".stall.vendor-{name} .mouth")
+      (tab.attribute(mouth, "rx"), tab.attribute(mouth, "ry"))
+    })
+
+    expect shapes[0] == shapes[1] and shapes[1] == shapes[2]
   }
 
   expect counts == Set.of([0, 3])
