@@ -113,14 +113,6 @@ proof fn Attempt.a_longest_slip_accounts_for(self, slip: Slip, rival: Part, from
   require @longest_slip_from(slip.from) == slip
   require @round.rivals.has(rival) and @strays(rival, from, to) and slip.from <= from < slip.to
   claim slip.accounts_for(rival.vendor, from, to)
-
-  if rival.vendor == slip.vendor {
-    prove @strays(rival, slip.from, to)
-  } else {
-    prove every other in @round.rivals {
-      other.vendor == rival.vendor or not calls.agree_thrice(other.calls, rival.calls, from)
-    }
-  }
 }
 
 // Stretches with two rivals can share an answer or two. The earlier one keeps those, and what's
