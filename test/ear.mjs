@@ -40,7 +40,7 @@ export function spectrum(sound) {
 }
 
 // How loud a known call is in a mixture, at the moment where it fits best. It's 1 if the call is as
-// loud as it was alone. A call that isn't there still gets up to 0.75, from others that are like it.
+// loud as it was alone. A call that isn't there may still get 0.75, from others that are like it.
 export function strength(call, mixture) {
   const [a, b, c, d] = [mixture.real, mixture.imaginary, call.real, call.imaginary];
   const real = a.map((_, at) => a[at] * c[at] + b[at] * d[at]);
