@@ -42,3 +42,11 @@ test "trying again or walking on cuts a replay short" {
   expect tab.count(css(".stall.singing")) == 0
   expect tab.texts(css(".hours [aria-current=true]")) == ["7:00"]
 }
+
+test "stopping a second try leaves the score of the first" {
+  tab = arrive_at(1)
+  tab.click("Listen")
+  follow(tab, "MMxM")
+  for step in ["Try new calls", "Stop"] { tab.click(step) }
+  expect tab.texts(css("h2")) == ["You matched 3 of Mira’s 4 calls"]
+}
