@@ -1,5 +1,5 @@
 import test_tabs { css }
-import ../listener { FakeSpeaker, arrive_at, follow, last_played, play_for }
+import ../listener { FakeSpeaker, arrive_at, follow, last_played, open_market, play_for }
 import ../sound/speaker { Speaker }
 
 with test_tabs, Speaker = FakeSpeaker {}
@@ -49,4 +49,35 @@ test "stopping a second try leaves the score of the first" {
   follow(tab, "MMxM")
   for step in ["Try new calls", "Stop"] { tab.click(step) }
   expect tab.texts(css("h2")) == ["You matched 3 of Mira’s 4 calls"]
+}
+
+type Ending = finished | stopped | hidden
+type Endings = List<Ending> where 1 <= it.size <= 4
+
+test "however each try ends, the page holds the last one that was finished" (
+  is_own_crowd: Bool,
+  endings: Endings,
+) {
+  set_time_limit(120s)
+  tab = open_market()
+  tab.click(if is_own_crowd { "Build your own crowd" } else { "Follow Mira" })
+  shown = css("h2, .mark, .call, .actions button")
+  var expected = tab.texts(shown)
+  for at, ending in endings {
+    tab.click(if endings[..at].has(:finished) { "Try new calls" } else { "Listen" })
+    if ending is :finished {
+      // Each try gets a score of its own.
+      follow(tab, "M".repeat(at).pad_end(8, '-'))
+      expect tab.has_text(css("h2"), "You matched {at} of")
+      expected = tab.texts(shown)
+    } else {
+      play_for(5s)
+      tab.press("up")
+      if ending is :stopped { tab.click("Stop") } else { tab.hide() }
+      tab.show()
+    }
+
+    expect tab.texts(shown) == expected
+    expect tab.has_text(css("main"), "cut short") == (ending is not :finished)
+  }
 }
