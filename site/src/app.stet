@@ -59,7 +59,7 @@ view Screen() {
   match listening.phase {
     :singing(attempt) => <Answering attempt={attempt}/>
     :done(attempt) => <Review attempt={attempt}/>
-    :ready | :interrupted => {
+    :ready => {
       match visit.place {
         :meeting => <Meeting/>
         :summary => <Summary/>
@@ -76,7 +76,10 @@ view Notices() {
       "This browser can’t synthesize sound, and the market is nothing without it. Try another."
     </p>
   }
-  if listening.phase is :interrupted {
-    <p class="alert" role="status">"That round was cut short, so it doesn’t count."</p>
+  if listening.was_cut_short {
+    <p class="alert" role="status">
+      "That round was cut short, so it doesn’t count."
+      if listening.phase is :done(_) { " This is the last one that you finished." }
+    </p>
   }
 }

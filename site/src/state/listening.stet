@@ -5,9 +5,10 @@ import ../rules/round { Round }
 import ../sound/program
 import ./player
 
-pub type Phase = ready | interrupted | singing(Attempt) | done(Attempt)
+pub type Phase = ready | singing(Attempt) | done(Attempt)
 
 pub var phase = Phase.ready
+pub var was_cut_short = false
 
 pub live open_turn = if @phase is :singing(attempt) {
   program.open_turn(attempt.round, player.time)
@@ -16,16 +17,20 @@ pub live open_turn = if @phase is :singing(attempt) {
 }
 
 // A round that doesn't play to its end is thrown away, so that unheard calls never count as missed.
+// The listener goes back to where they were, which may be the score of an earlier try.
 pub action hear(round: Round) {
   restart if running
 
   performance = program.performance(round)
   player.play(performance)
   if player.has_no_sound { return }
+  earlier = @phase
   @phase = :singing(Attempt(round))
+  @was_cut_short = false
   await until player.playing is none
   :singing(attempt) = @phase else return
-  @phase = if player.time >= performance.end { :done(attempt) } else { :interrupted }
+  @was_cut_short = player.time < performance.end
+  @phase = if @was_cut_short { earlier } else { :done(attempt) }
 }
 
 pub fn answer(call: Call) {
@@ -36,4 +41,5 @@ pub fn answer(call: Call) {
 pub fn reset() {
   player.stop()
   @phase = :ready
+  @was_cut_short = false
 }
