@@ -52,23 +52,26 @@ test "stopping a second try leaves the score of the first" {
 }
 
 type Ending = finished | stopped | hidden
-type Endings = List<Ending> where 1 <= it.size <= 4
 
-test "however each try ends, the page holds the last one that was finished" (
-  is_own_crowd: Bool,
-  endings: Endings,
-) {
+// Each ending follows every ending, and tries are cut short both before and after one is finished.
+const endings: List<Ending> = [
+  :stopped, :stopped, :hidden, :hidden, :finished, :hidden, :stopped, :finished, :finished,
+  :stopped,
+]
+
+test "however each try ends, the page holds the last one that was finished" {
   set_time_limit(120s)
   tab = open_market()
-  tab.click(if is_own_crowd { "Build your own crowd" } else { "Follow Mira" })
+  tab.click(each("Follow Mira", "Build your own crowd"))
   shown = css("h2, .mark, .call, .actions button")
   var expected = tab.texts(shown)
   for at, ending in endings {
-    tab.click(if endings[..at].has(:finished) { "Try new calls" } else { "Listen" })
+    finished = endings[..at].count(it => it is :finished)
+    tab.click(if finished > 0 { "Try new calls" } else { "Listen" })
     if ending is :finished {
       // Each try gets a score of its own.
-      follow(tab, "M".repeat(at).pad_end(8, '-'))
-      expect tab.has_text(css("h2"), "You matched {at} of")
+      follow(tab, "M".repeat(finished).pad_end(8, '-'))
+      expect tab.has_text(css("h2"), "You matched {finished} of")
       expected = tab.texts(shown)
     } else {
       play_for(5s)
