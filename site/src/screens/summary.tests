@@ -57,7 +57,11 @@ test "a whole morning is added up by trait, and the next one starts clean" {
   expect tab.texts(css("h2")) == ["Vowel helped you most"]
   expect tab.texts(css(".hour .figure")) == figures
 
-  tab.click("Follow someone else")
+  // The morning isn't forgotten without a yes.
+  for step in ["Follow someone else", "Cancel"] { tab.click(step) }
+  expect tab.texts(css(".hour .figure")) == figures
+
+  for step in ["Follow someone else", "Start again"] { tab.click(step) }
   tab.click("Meet Kofi")
   tab.click("Follow Kofi")
   expect tab.texts(css(".hours [aria-current=true]")) == ["6:00"]
