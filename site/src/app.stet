@@ -1,3 +1,4 @@
+import widgets/dialog
 import widgets/shortcuts { Command }
 import ./rules/calls { Call }
 import ./rules/morning
@@ -15,6 +16,9 @@ import ./state/player
 import ./state/visit
 
 with Speaker = WebSpeaker {}
+
+// No screen starts the morning over, which forgets its rounds, until the listener has said yes.
+claim before visit.start_over() { dialog.confirm returned true }
 
 live daylight = match visit.place {
   :meeting => 0.0
