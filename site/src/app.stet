@@ -56,6 +56,7 @@ view Page() {
       <Notices/>
       <Screen/>
     </main>
+    <dialog.ConfirmDialog/>
   </div>
 }
 

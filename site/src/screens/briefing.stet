@@ -1,6 +1,5 @@
 // What the listener is told before each round of the morning.
 import icons { Icon }
-import widgets/dialog
 import ../rules/morning { Lesson }
 import ../state/visit
 import ./audition { Audition }
@@ -17,19 +16,8 @@ pub view Briefing(lesson: Lesson) {
     <button class="primary" on.click={visit.listen()}><Icon name={icons.ear}/>"Listen"</button>
   </div>
   <p class="footnote">
-    <button class="link" on.click={await leave()}>"Choose another vendor"</button>
+    <button class="link" on.click={await visit.leave_morning()}>"Choose another vendor"</button>
   </p>
-  <dialog.ConfirmDialog/>
-}
-
-fn leave() {
-  is_sure = visit.attempts.is_empty()
-    or await dialog.confirm(
-      "Start the morning again?",
-      detail: "The rounds that you’ve finished will be forgotten.",
-      accept: "Start again",
-    )
-  if is_sure { visit.start_over() }
 }
 
 // The hours of the morning, with the present one marked.

@@ -30,7 +30,7 @@ pub view Summary() {
   </div>
   <div class="actions">
     <button on.click={visit.go_to(:workshop)}>"Build your own crowd"</button>
-    <button class="primary" on.click={visit.start_over()}>"Follow someone else"</button>
+    <button class="primary" on.click={await visit.leave_morning()}>"Follow someone else"</button>
   </div>
 }
 

@@ -1,4 +1,5 @@
 // The listener's visit to the market: whom they follow, and how far through the morning they are.
+import widgets/dialog
 import ../rules/attempt { Attempt }
 import ../rules/morning { Lesson }
 import ../rules/round { Singer, compose }
@@ -38,6 +39,16 @@ pub fn go_to(next: Place) {
 pub fn begin_morning() {
   @lessons = morning.lessons(fresh_seed())
   go_to(:morning)
+}
+
+pub fn leave_morning() {
+  if @attempts.is_empty() { return go_to(:meeting) }
+  is_sure = await dialog.confirm(
+    "Start the morning again?",
+    detail: "The rounds that you’ve finished will be forgotten.",
+    accept: "Start again",
+  )
+  if is_sure { start_over() }
 }
 
 pub fn start_over() {
