@@ -36,3 +36,10 @@ test "a crowd has from one to four rivals" {
   tab.click("Back")
   expect tab.is_visible("Whose voice will you follow?")
 }
+
+test "a stall that's closed and opened again keeps the voice that it was given" {
+  tab = open_workshop()
+  tab.type("Tomas’s pitch", "4")
+  for step in ["Close a stall", "Open a stall"] { tab.click(step) }
+  expect tab.texts(css("section.vendor-tomas strong")) == ["soaring", "“oo”", "drawling"]
+}
