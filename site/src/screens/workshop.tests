@@ -43,3 +43,21 @@ test "a stall that's closed and opened again keeps the voice that it was given" 
   for step in ["Close a stall", "Open a stall"] { tab.click(step) }
   expect tab.texts(css("section.vendor-tomas strong")) == ["soaring", "“oo”", "drawling"]
 }
+
+test "wherever the listener goes, their crowd is as they left it" {
+  set_time_limit(120s)
+  tab = open_workshop()
+  for _ in 0..2 { tab.click("Open a stall") }
+  for rival in ["Bruno", "Tomas", "Odile", "Kofi"] { tab.type("{rival}’s pitch", "1") }
+  tuned = tab.texts(css(".singers strong"))
+  detours = [
+    "Listen, Stop",
+    "Back, Meet Kofi, Build your own crowd, Back, Meet Mira, Build your own crowd",
+    "Back, Follow Mira, Choose another vendor, Build your own crowd",
+    "Close a stall, Close a stall, Close a stall, Open a stall, Open a stall, Open a stall",
+  ]
+  for detour in detours {
+    for step in detour.split_text(", ") { tab.click(step) }
+    expect tab.texts(css(".singers strong")) == tuned
+  }
+}
