@@ -9,19 +9,22 @@ const newcomers = [
   Voice { pitch: :deep, vowel: :ah, pace: :racing },
 ]
 
-pub var voices: List<Voice> = [newcomers[0], newcomers[1]]
+// A stall keeps its voice while it's closed.
+var stalls = newcomers
+var open_count: Size = 2
 
-pub live can_add = @voices.size < newcomers.size
-pub live can_remove = @voices.size > 1
+pub live voices: List<Voice> = @stalls[..@open_count]
+pub live can_add = @open_count < @stalls.size
+pub live can_remove = @open_count > 1
 
 pub fn add() {
-  if @can_add { @voices.push(newcomers[@voices.size]) }
+  if @can_add { @open_count += 1 }
 }
 
 pub fn remove() {
-  if @can_remove { _ = @voices.pop() }
+  if @can_remove { @open_count -= 1 }
 }
 
 pub fn tune(rival: Size, of: Trait, step: Step) {
-  @voices[rival] = @voices[rival].with_step(of, step)
+  @stalls[rival] = @stalls[rival].with_step(of, step)
 }
