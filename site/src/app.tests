@@ -78,3 +78,21 @@ test "the screens fit a small phone" {
   follow(tab, "MMBBBBBB")
   expect tab.is_visible("Replay") and not tab.overflows_horizontally(css("html"))
 }
+
+test "the browser asks before a reload, just when there's a round or a tuned voice to lose" {
+  (made, can_be_lost) =
+    each(("nothing", false), ("a voice", true), ("a score", true), ("a round", true))
+  tab = open_market()
+  if made is "nothing" | "a voice" {
+    tab.click("Build your own crowd")
+    if made == "a voice" { tab.type("Bruno’s pace", "0") }
+    tab.click("Back")
+  } else {
+    for step in ["Follow Mira", "Listen"] { tab.click(step) }
+    follow(tab, "MMMM")
+    if made == "a round" { tab.click("Walk on") }
+  }
+
+  tab.reload()
+  expect tab.browser_messages().has("Leave site?") == can_be_lost
+}

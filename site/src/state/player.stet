@@ -32,6 +32,8 @@ task keep_time {
 
 // A hidden tab gets no frames and no answers, so it shouldn't sing on.
 task stop_when_hidden {
+  run while @playing is not none
+
   loop {
     await Window.wait_for(["visibilitychange"])
     if not Window.is_visible() { stop() }
