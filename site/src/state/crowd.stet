@@ -14,6 +14,7 @@ var stalls = newcomers
 var open_count: Size = 2
 
 pub live voices: List<Voice> = @stalls[..@open_count]
+pub live is_tuned = @stalls != newcomers
 pub live can_add = @open_count < @stalls.size
 pub live can_remove = @open_count > 1
 

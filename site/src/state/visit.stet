@@ -1,4 +1,5 @@
 // The listener's visit to the market: whom they follow, and how far through the morning they are.
+import router
 import widgets/dialog
 import ../rules/attempt { Attempt }
 import ../rules/morning { Lesson }
@@ -24,6 +25,13 @@ pub live lesson: Lesson? = if @place is :morning { @lessons.get(@attempts.size) 
 pub live rivals: List<Singer> = match @lesson {
   some(lesson) => lesson.rivals(@target)
   none => morning.cast(@target, crowd.voices)
+}
+
+// Nothing is saved, so the browser asks before a reload while there's something to lose.
+task warn_before_leaving {
+  run while not @attempts.is_empty() or listening.phase is not :ready or crowd.is_tuned
+
+  await router.ask_before_leaving("Leave the market? Your rounds and crowd will be forgotten.")
 }
 
 pub fn choose(vendor: Vendor) {
