@@ -1,4 +1,4 @@
-import test_tabs { css, open_tab }
+import test_tabs { BrowserTab, css, open_tab }
 import ./listener { FakeSpeaker, follow, last_played, open_market, play_for }
 import ./rules/voice { Voice }
 
@@ -95,4 +95,23 @@ test "the browser asks before a reload, just when there's a round or a tuned voi
 
   tab.reload()
   expect tab.browser_messages().has("Leave site?") == can_be_lost
+}
+
+fn is_in_view(tab: BrowserTab, target: Str, window_height: Int) -> Bool {
+  box = tab.bounding_box(target)
+  box.y > -1.0 and box.y + box.height < F64(window_height) + 1.0
+}
+
+test "on a phone that's held sideways, a round begins with Up and Down in view" {
+  set_time_limit(120s)
+  tab = open_market()
+  tab.resize(844, 340)
+  for step in ["Build your own crowd", "Open a stall", "Open a stall", "Listen"] { tab.click(step) }
+  expect is_in_view(tab, "Up", 340) and is_in_view(tab, "Down", 340)
+}
+
+test "coming back to the first screen brings the focus to its title" {
+  tab = open_market()
+  for step in ["Build your own crowd", "Back"] { tab.click(step) }
+  expect tab.is_focused(css("h2"))
 }
