@@ -115,3 +115,31 @@ test "coming back to the first screen brings the focus to its title" {
   for step in ["Build your own crowd", "Back"] { tab.click(step) }
   expect tab.is_focused(css("h2"))
 }
+
+test "each screen opens with its title focused and in view, along with any Up and Down" {
+  set_time_limit(120s)
+  (width, height) = each((844, 340), (667, 320), (320, 500), (1366, 625))
+  tab = open_market()
+  tab.resize(width, height)
+  tour = [
+    "Build your own crowd",
+    "Open a stall, Open a stall, Listen",
+    "Stop",
+    "Back",
+    "Follow Mira",
+    "Listen",
+    "answer",
+    "Try new calls",
+    "Stop",
+    "Walk on",
+    "Choose another vendor, Start again",
+  ]
+  for steps in tour {
+    for step in steps.split_text(", ") {
+      if step == "answer" { follow(tab, "MMMM") } else { tab.click(step) }
+    }
+
+    expect tab.is_focused(css("h2")) and is_in_view(tab, css("h2"), height)
+    if tab.is_visible("Stop") { expect is_in_view(tab, css(".choices"), height) }
+  }
+}
