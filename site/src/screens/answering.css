@@ -15,7 +15,7 @@
 .answers .answered { border-color: var(--ink); background: var(--ink); color: var(--cream); font-size: 1.3rem }
 .answers [aria-current=true] { border-color: var(--ink); box-shadow: 0 0 0 4px var(--color) }
 
-.choices { display: grid; grid-template-columns: 1fr 1fr; gap: 0.8rem; width: min(100%, 28.4rem); margin: 0 auto }
+.choices { display: grid; grid-template-columns: 1fr 1fr; gap: 0.8rem; width: min(100%, 28.4rem); margin: 0 auto; scroll-margin-bottom: 1rem }
 
 .choices button {
   height: 6.5rem;

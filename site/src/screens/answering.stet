@@ -10,6 +10,12 @@ import ./notation { Arrow, arrow_icon }
 import ./wording
 
 pub view Answering(attempt: Attempt) {
+  // The calls don't wait for someone with a short window to find the buttons.
+  task show_choices {
+    await next_draw()
+    Window.scroll_into_view("choices")
+  }
+
   target = attempt.round.target
 
   <Heading title="Does {target.vendor.label} go up or down?">
@@ -28,7 +34,7 @@ pub view Answering(attempt: Attempt) {
       </li>
     }
   </ol>
-  <div class="choices">
+  <div class="choices" id="choices">
     for call in Call.all {
       <button aria-disabled={listening.open_turn is none} on.click={listening.answer(call)}>
         <Icon name={arrow_icon(call)}/>

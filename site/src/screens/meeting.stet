@@ -5,17 +5,15 @@ import ../sound/melody { Phrase }
 import ../sound/program
 import ../state/player
 import ../state/visit
+import ./heading { Heading }
 import ./notation { Beads }
 import ./wording
 
 pub view Meeting() {
-  <hgroup>
-    <h2>"Whose voice will you follow?"</h2>
-    <p>
-      "It’s dawn, and still quiet. Pick a vendor and learn their call. "
-      "By noon, four rivals will be singing over it, in nearly the same voice."
-    </p>
-  </hgroup>
+  <Heading title="Whose voice will you follow?">
+    "It’s dawn, and still quiet. Pick a vendor and learn their call. "
+    "By noon, four rivals will be singing over it, in nearly the same voice."
+  </Heading>
   <div class="vendors" role="group" aria-label="Vendors">
     for vendor in Vendor.all {
       <button
