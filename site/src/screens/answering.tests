@@ -95,3 +95,10 @@ test "only the open stalls sing, and their lips don't give the target away" {
 
   expect counts == Set.of([0, 3])
 }
+
+test "a vendor who sings alone closes their mouth when the call ends" {
+  tab = arrive_at(1)
+  tab.click("Listen")
+  play_for(5.75s)
+  expect tab.count(css(".stall.singing")) == 0
+}
