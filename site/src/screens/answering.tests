@@ -1,5 +1,5 @@
 import test_tabs { css }
-import ../listener { FakeSpeaker, arrive_at, follow, last_played, play_for }
+import ../listener { FakeSpeaker, arrive_at, follow, last_played, open_market, play_for }
 import ../sound/speaker { Speaker }
 
 with test_tabs, Speaker = FakeSpeaker {}
@@ -101,4 +101,22 @@ test "a vendor who sings alone closes their mouth when the call ends" {
   tab.click("Listen")
   play_for(5.75s)
   expect tab.count(css(".stall.singing")) == 0
+}
+
+test "in a crowd of any size, lips move just while somebody can be heard" {
+  set_time_limit(120s)
+  rivals = each(0..5)
+  tab = open_market()
+  tab.click(if rivals == 0 { "Follow Mira" } else { "Build your own crowd" })
+  if rivals == 1 { tab.click("Close a stall") }
+  for _ in 2..rivals { tab.click("Open a stall") }
+  tab.click("Listen")
+  played = last_played()
+  play_for(1s)
+  while tab.is_visible("Stop") {
+    time = played.start + (Speaker.elapsed.calls.last()?.result else panic("no frame has run"))
+    is_heard = played.cues.any(it => 0.0 <= time - it.start < it.phrase.seconds())
+    expect (tab.count(css(".stall.singing")) > 0) == is_heard
+    play_for(250ms)
+  }
 }
