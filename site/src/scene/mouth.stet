@@ -28,8 +28,8 @@ pub fn mouth_at(playing: Program, time: F64, vendor: Vendor) -> Mouth? {
 
 // While the listener is answering, everyone mouths along together. If the lips were true, eyes
 // could do the ear's work.
-pub fn chorus_mouth(time: F64) -> Mouth? {
+pub fn chorus_mouth(playing: Program, time: F64) -> Mouth? {
+  if not playing.cues.any(it => it.start <= time < it.start + it.phrase.seconds()) { return none }
   into = time.floor_mod(program.turn_seconds)
-  if into > program.singing_seconds { return none }
   Mouth { width: 5, height: 3.0 + 3.0 * (pi * into / program.singing_seconds).sin() }
 }

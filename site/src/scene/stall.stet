@@ -7,8 +7,8 @@ import ./portrait { Figure }
 
 pub view Stall(vendor: Vendor, is_open: Bool, is_target: Bool) {
   live lips: Mouth? = match player.playing {
-    some(_) if listening.phase is :singing(_) and player.time >= 0.0 and is_open =>
-      chorus_mouth(player.time)
+    some(playing) if listening.phase is :singing(_) and player.time >= 0.0 and is_open =>
+      chorus_mouth(playing, player.time)
     some(playing) => mouth_at(playing, player.time, vendor)
     none => none
   }
