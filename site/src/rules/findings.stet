@@ -64,6 +64,11 @@ pub fn most_helpful(tallies: [Tally]) -> List<Tally> {
         and every other in tallies { other.right <= tally.right })
   }
 
+  // No leader is made up, or named twice.
+  claim every best in result {
+    result.count(it => it == best) == tallies.count(it => it == best)
+  }
+
   top = tallies.map(it => it.right).max() else return []
   tallies.filter(it => it.right == top and 3 * it.right > 2 * it.total)
 }

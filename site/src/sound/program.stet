@@ -29,7 +29,7 @@ pub fn solo(singer: Singer, phrase: Phrase) -> Program {
 // The target sings their signature phrase as a reminder, and then the turns begin.
 pub fn performance(round: Round) -> Program {
   claim result.cues[0].phrase == :signature(round.target.vendor)
-  claim result.cues[0].voice == round.target.voice
+  claim result.cues[0].vendor == round.target.vendor and result.cues[0].voice == round.target.voice
   claim is_true_to(round, result.cues[1..])
 
   // Loudness never gives the target away.
