@@ -129,7 +129,7 @@ pub fn Attempt.slips(self) -> List<Slip> {
   // A slip always goes to another stall.
   claim every slip in result { slip.vendor != @round.target.vendor }
 
-  // Nobody is told that they strayed for answers that were right, or for one stray finger.
+  // It takes two wrong answers to make a slip, though there may be right ones between them.
   claim every slip in result {
     @answers[slip.from] == @round.target.calls[slip.from].opposite()
       and @answers[slip.to - 1] == @round.target.calls[slip.to - 1].opposite()

@@ -52,6 +52,17 @@ test "what's left of the later stretch counts if it's a slip by itself" {
     == [Slip { vendor: :kofi, from: 0, to: 3 }, Slip { vendor: :tomas, from: 4, to: 8 }]
 }
 
+test "two separate mistakes can make a slip, and the right answers between them still count" {
+  attempt = answered(full_market(1), "....x..x")
+  expect attempt.slips() == [Slip { vendor: :tomas, from: 4, to: 8 }]
+  expect attempt.right_count() == 6
+}
+
+test "four answers that match a rival aren't a slip, if just one of them is wrong" {
+  attempt = answered(full_market(1), "----0000")
+  expect attempt.slips().is_empty() and attempt.right_count() == 3
+}
+
 test "a later answer replaces an earlier one" {
   var attempt = answered(full_market(1), "x.......")
   attempt.answer(0, full_market(1).target.calls[0])

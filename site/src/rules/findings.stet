@@ -3,7 +3,7 @@ import ./attempt { Attempt }
 import ./round { Round }
 import ./voice { Trait }
 
-// The calls that were followed when this trait was all that set the target apart.
+// The calls that were matched when this trait was all that set the target apart.
 pub data Tally { key of: Trait, right: Int, total: Int }
 
 // A round in which two traits differ says nothing about either, so it isn't counted.
@@ -51,7 +51,7 @@ pub fn are_comparable(tallies: [Tally]) -> Bool {
   tallies.all(it => it.total > 0 and it.total == tallies[0].total)
 }
 
-// The traits with the most calls followed, of which there are several in a tie. Guessing gets half
+// The traits with the most calls matched, of which there are several in a tie. Guessing gets half
 // of the calls, so a trait only counts as a help if it got more than two thirds.
 pub fn most_helpful(tallies: [Tally]) -> List<Tally> {
   claim every best in result {

@@ -17,7 +17,7 @@ pub view Summary() {
   </Heading>
   <div class="panels">
     <section>
-      <h3>"Calls followed by one difference alone"</h3>
+      <h3>"Calls matched by one difference alone"</h3>
       for tally in tallies {
         <Finding tally={tally} is_best={findings.most_helpful(tallies).has(tally)}/>
       }
