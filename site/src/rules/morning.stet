@@ -76,7 +76,7 @@ fn moved(voice: Voice, of: Trait, steps: Int) -> Voice {
   voice.with_step(of, Step(if from < 2 { from + steps } else { from - steps }))
 }
 
-// "Listen" would do nothing if its round were refused, and the morning couldn't be finished.
+// "Listen" would fail if its round were refused, and the morning couldn't be finished.
 pub proof fn every_lesson_makes_a_round(lesson: Lesson, vendor: Vendor, seed: Int) {
   spec target = Singer { vendor, voice: vendor.voice() }
   claim compose(target, lesson.rivals(vendor), lesson.call_count(), seed) is not none

@@ -37,7 +37,7 @@ pub view Summary() {
 view Finding(tally: Tally, is_best: Bool) {
   <div class="finding" class.best={is_best}>
     <strong>{tally.of.label}</strong>
-    <div class="bar"><div style.width="{100 * tally.right / max(tally.total, 1)}%"></div></div>
+    <div class="bar"><div style.width="{100 * tally.right / tally.total}%"></div></div>
     <span class="figure">"{tally.right} of {tally.total}"</span>
     <p>{explanation(tally.of)}</p>
   </div>
