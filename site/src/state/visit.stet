@@ -71,7 +71,8 @@ pub fn leave_workshop() {
 // The calls are new each time, so nothing can be remembered from an earlier try.
 pub fn listen() {
   count = @lesson?.call_count() else morning.full_round
-  round = compose(@singer, @rivals, count, fresh_seed()) else panic("Listen is disabled while the target has a twin")
+  round = compose(@singer, @rivals, count, fresh_seed())
+    else panic("Listen is disabled while the target has a twin")
   listening.hear(round)
 }
 
