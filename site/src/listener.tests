@@ -5,18 +5,21 @@ import ./rules/vendor { Vendor }
 import ./sound/program { Program }
 import ./sound/speaker { Speaker }
 
-pub data FakeSpeaker { works: Bool = true, started_at: Moment? = none }
+// Once it's suspended, its clock stands still until the next program.
+pub data FakeSpeaker { works: Bool = true, started_at: Moment? = none, suspended_at: Moment? = none }
 
 pub FakeSpeaker is Speaker {
   fn play(edit self, _program: Program) -> Bool {
     @started_at = Clock.now()
+    @suspended_at = none
     @works
   }
 
   fn stop(edit self) { @started_at = none }
 
   fn elapsed(self) -> F64 {
-    if @started_at is some(start) { F64((Clock.now() - start).ms()) / 1000.0 } else { 0.0 }
+    now = @suspended_at else Clock.now()
+    if @started_at is some(start) { F64((now - start).ms()) / 1000.0 } else { 0.0 }
   }
 }
 
