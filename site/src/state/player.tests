@@ -1,5 +1,5 @@
-import test_tabs { css }
-import ../listener { FakeSpeaker, arrive_at, follow, play_for }
+import test_tabs { BrowserTab, css }
+import ../listener { FakeSpeaker, arrive_at, follow, heard_from, open_market, play_for }
 
 with test_tabs, Speaker = FakeSpeaker {}
 
@@ -15,4 +15,36 @@ test "a round whose sound is suspended is cut short, and can be heard again" {
   tab.click("Listen")
   follow(tab, "MMMM")
   expect tab.is_visible("You matched all 4 of Mira’s calls")
+}
+
+fn after_steps(steps: Str) -> BrowserTab {
+  tab = open_market()
+  for step in steps.split_text(", ") {
+    if step == "answer" { follow(tab, "M".repeat(heard_from(:mira).size)) } else { tab.click(step) }
+  }
+
+  tab
+}
+
+test "whatever is playing, two seconds after it's suspended the page is as Stop would leave it" {
+  set_time_limit(120s)
+  (steps, stop_button) = each(
+    ("Follow Mira, Listen", "Stop"),
+    ("Build your own crowd, Listen", "Stop"),
+    ("Follow Mira, Listen, answer, Try new calls", "Stop"),
+    ("Follow Mira, Listen, answer, Replay", "Replay"),
+    ("Build your own crowd, Listen, answer, Mira up close", "Mira up close"),
+  )
+  heard_for = each(250ms, 6s, 11.75s)
+  shown = css("h2, .alert, .actions button, [aria-pressed=true], .playhead, .stall.singing")
+  stopped = after_steps(steps)
+  play_for(heard_for)
+  stopped.click(stop_button)
+  expected = stopped.texts(shown)
+
+  suspended = after_steps(steps)
+  play_for(heard_for)
+  Speaker.suspended_at = Clock.now()
+  play_for(2s)
+  expect suspended.texts(shown) == expected
 }
