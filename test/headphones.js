@@ -43,11 +43,18 @@
     }
   };
 
+  // Frames keep the listener's time too. Otherwise the sound would seem to be suspended whenever a
+  // test paused to think.
+  let secondsPassed = 0;
+  const requestFrame = window.requestAnimationFrame;
+  window.requestAnimationFrame = (draw) => requestFrame(() => draw(1000 * secondsPassed));
+
   // Lets time pass, in fifths of a second, and returns the samples that reached the ear.
   window.hear = async (seconds) => {
     const pieces = [];
     while (pieces.length < Math.round(seconds * 5)) {
       pieces.push(await context.nextSamples(rate / 5));
+      secondsPassed += 1 / 5;
     }
 
     return pieces.flat();

@@ -1,9 +1,11 @@
 import test_tabs { becomes_true, css, open_tab }
 
 // Web Audio keeps real time while the test's clock races ahead, which is why the waits look long.
+// Many frames slow the race, or the page could take a hiccup for suspended sound.
 test "the real speaker plays, changes program and comes to an end" with test_tabs {
   set_time_limit(120s)
   tab = open_tab("/")
+  tab.set_frame_rate(1000)
   tab.click("Meet Kofi")
   tab.click("Meet Odile")
   expect becomes_true(1h, () => tab.texts(css(".stall.singing .name")) == ["Odile"])

@@ -2,6 +2,11 @@
 import ../sound/program { Program }
 import ../sound/speaker { Speaker }
 
+// How long the speaker's clock may stand still, in the milliseconds that frames are timed in. It
+// gets longer before the first sound, since wireless headphones can be slow to wake.
+const longest_stall = 1000.0
+const longest_start = 5000.0
+
 pub var playing: Program? = none
 
 // The place in the latest program, by the speaker's own clock. It stays put when playing stops.
@@ -19,14 +24,19 @@ pub fn stop() {
   @playing = none
 }
 
+// The speaker's clock stands still if the browser suspends sound, and would never reach the end.
 task keep_time {
   run while @playing is not none
 
+  var moved_at = await Window.next_frame()
   loop {
-    _ = await Window.next_frame()
+    now = await Window.next_frame()
     Program { start, end, .. } = @playing else continue
+    before = @time
     @time = start + Speaker.elapsed()
-    if @time >= end { stop() }
+    if @time > before { moved_at = now }
+    patience = if @time > start { longest_stall } else { longest_start }
+    if @time >= end or now - moved_at >= patience { stop() }
   }
 }
 

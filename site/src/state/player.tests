@@ -48,3 +48,25 @@ test "whatever is playing, two seconds after it's suspended the page is as Stop 
   play_for(2s)
   expect suspended.texts(shown) == expected
 }
+
+test "sound that's slow to start is waited for, but not for ever" {
+  tab = arrive_at(1)
+  pressed_at = Clock.now()
+  tab.click("Listen")
+  Speaker.suspended_at = pressed_at
+  play_for(4s)
+  expect tab.is_visible("Stop")
+  play_for(2s)
+  expect tab.is_visible("That round was cut short, so it doesn’t count.")
+}
+
+test "a hiccup in the sound doesn't cost the round" {
+  tab = arrive_at(1)
+  tab.click("Listen")
+  play_for(8s)
+  Speaker.suspended_at = Clock.now()
+  play_for(500ms)
+  Speaker.suspended_at = none
+  play_for(9s)
+  expect tab.is_visible("You matched 0 of Mira’s 4 calls")
+}
