@@ -6,7 +6,11 @@ import ./sound/program { Program }
 import ./sound/speaker { Speaker }
 
 // Once it's suspended, its clock stands still until the next program.
-pub data FakeSpeaker { works: Bool = true, started_at: Moment? = none, suspended_at: Moment? = none }
+pub data FakeSpeaker {
+  works: Bool = true,
+  started_at: Moment? = none,
+  suspended_at: Moment? = none,
+}
 
 pub FakeSpeaker is Speaker {
   fn play(edit self, _program: Program) -> Bool {
