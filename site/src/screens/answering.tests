@@ -152,3 +152,31 @@ test "a late click where Down stood doesn't skip the first score" {
   tab.click("Walk on")
   expect tab.texts(css("h2")) == ["A second stall opens"]
 }
+
+test "however a round ends, a click where Up or Down stood does nothing for a second" {
+  set_time_limit(120s)
+  (width, height, place) =
+    each((1280, 800, "Follow Mira"), (844, 340, "Follow Mira"), (390, 800, "Build your own crowd"))
+  ending = each("played out", "stopped", "suspended", "hidden")
+  tab = open_market()
+  tab.resize(width, height)
+  for step in [place, "Listen"] { tab.click(step) }
+  play_for(500ms)
+  choices = tab.bounding_box(css(".choices"))
+  match ending {
+    "stopped" => tab.press_in("Stop", "enter")
+    "suspended" => Speaker.suspended_at = Clock.now()
+    "hidden" => {
+      tab.hide()
+      tab.show()
+    }
+    else => {}
+  }
+
+  while tab.is_visible("Stop") { play_for(250ms) }
+  play_for(500ms)
+  before = tab.screen()
+  click_all_over(tab, choices)
+  expect tab.screen() == before and Speaker.play.calls.size == 1
+  expect tab.is_focused(css("h2"))
+}
