@@ -4,7 +4,7 @@ import ./rules/calls { Call }
 import ./rules/morning
 import ./rules/vendor { Vendor }
 import ./scene/market { Market }
-import ./screens/answering { Answering }
+import ./screens/answering { Answering, Shield }
 import ./screens/briefing { Briefing, Hours }
 import ./screens/meeting { Meeting }
 import ./screens/review { Review }
@@ -13,9 +13,10 @@ import ./screens/workshop { Workshop }
 import ./sound/speaker { Speaker, WebSpeaker }
 import ./state/listening
 import ./state/player
+import ./state/shield { PageRuler, Ruler }
 import ./state/visit
 
-with Speaker = WebSpeaker {}
+with Speaker = WebSpeaker {}, Ruler = PageRuler {}
 
 // No screen starts the morning over, which forgets its rounds, until the listener has said yes.
 claim before visit.start_over() { dialog.confirm returned true }
@@ -56,6 +57,7 @@ view Page() {
       <Notices/>
       <Screen/>
     </main>
+    <Shield/>
     <dialog.ConfirmDialog/>
   </div>
 }

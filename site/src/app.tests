@@ -1,8 +1,8 @@
 import test_tabs { BrowserTab, css, open_tab }
-import ./listener { FakeSpeaker, follow, last_played, open_market, play_for }
+import ./listener { FakeRuler, FakeSpeaker, follow, last_played, open_market, play_for }
 import ./rules/voice { Voice }
 
-with test_tabs, Speaker = FakeSpeaker {}
+with test_tabs, Speaker = FakeSpeaker {}, Ruler = FakeRuler {}
 
 test "the chosen vendor is marked in the market" {
   tab = open_tab("/")

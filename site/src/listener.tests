@@ -1,9 +1,11 @@
 // What the page tests share: a speaker that makes no sound, and ways to hear what it was given.
+import page { Rect }
 import test_tabs { BrowserTab, open_tab, wait }
 import ./rules/calls { Call }
 import ./rules/vendor { Vendor }
 import ./sound/program { Program }
 import ./sound/speaker { Speaker }
+import ./state/shield { Ruler }
 
 // Once it's suspended, its clock stands still until the next program.
 pub data FakeSpeaker {
@@ -25,6 +27,13 @@ pub FakeSpeaker is Speaker {
     now = @suspended_at else Clock.now()
     if @started_at is some(start) { F64((now - start).ms()) / 1000.0 } else { 0.0 }
   }
+}
+
+// With this, nothing is shielded after a round.
+pub data FakeRuler {}
+
+pub FakeRuler is Ruler {
+  fn find_choices(self) -> Rect? { none }
 }
 
 // The fake speaker's clock only catches up between waits, so time has to pass in small steps.

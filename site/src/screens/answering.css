@@ -31,3 +31,5 @@
 
 .choices button:active { translate: 0 3px; box-shadow: 0 1px 0 var(--ink) }
 .choices [aria-disabled=true] { opacity: 0.35 }
+
+.shield { position: fixed; z-index: 2 }

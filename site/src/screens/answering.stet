@@ -5,6 +5,7 @@ import ../rules/attempt { Attempt }
 import ../rules/calls { Call }
 import ../state/listening
 import ../state/player
+import ../state/shield
 import ./heading { Heading }
 import ./notation { Arrow, arrow_icon }
 import ./wording
@@ -49,4 +50,19 @@ pub view Answering(attempt: Attempt) {
     "You can change an answer until the next call begins."
   </p>
   <div class="actions"><button class="ghost" on.click={player.stop()}>"Stop"</button></div>
+}
+
+// Takes a click that comes too late for Up or Down, so that it can't press what's there now, or
+// move the focus.
+pub view Shield() {
+  if shield.covered is some(box) {
+    <div
+      class="shield"
+      style.left="{box.x}px"
+      style.top="{box.y}px"
+      style.width="{box.width}px"
+      style.height="{box.height}px"
+      on.mousedown.prevent={}
+    ></div>
+  }
 }

@@ -1,10 +1,11 @@
 import test_tabs { BrowserTab, css }
-import ../listener { FakeSpeaker, arrive_at, last_played }
+import ../listener { FakeRuler, FakeSpeaker, arrive_at, last_played }
 import ../rules/vendor { Vendor }
 import ../rules/voice { Trait }
 import ../sound/speaker { Speaker }
+import ../state/shield { Ruler }
 
-with test_tabs, Speaker = FakeSpeaker {}
+with test_tabs, Speaker = FakeSpeaker {}, Ruler = FakeRuler {}
 
 // Where a vendor's face is on each scale, counting from 1.
 fn places(tab: BrowserTab, vendor: Vendor) -> List<Int> {

@@ -1,8 +1,9 @@
 import test_tabs { css }
-import ../listener { FakeSpeaker, arrive_at, follow, last_played, open_market, play_for }
+import ../listener { FakeRuler, FakeSpeaker, arrive_at, follow, last_played, open_market, play_for }
 import ../sound/speaker { Speaker }
+import ../state/shield { Ruler }
 
-with test_tabs, Speaker = FakeSpeaker {}
+with test_tabs, Speaker = FakeSpeaker {}, Ruler = FakeRuler {}
 
 test "a replay repeats the round, moves along the score, and changes no answers" {
   tab = arrive_at(2)

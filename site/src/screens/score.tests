@@ -1,8 +1,9 @@
 import test_tabs { css }
-import ../listener { FakeSpeaker, arrive_at, follow, heard_from }
+import ../listener { FakeRuler, FakeSpeaker, arrive_at, follow, heard_from }
 import ../sound/speaker { Speaker }
+import ../state/shield { Ruler }
 
-with test_tabs, Speaker = FakeSpeaker {}
+with test_tabs, Speaker = FakeSpeaker {}, Ruler = FakeRuler {}
 
 test "each line of the score shows what that stall sang, and how its voice differed" {
   tab = arrive_at(2)

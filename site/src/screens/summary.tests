@@ -1,8 +1,9 @@
 import test_tabs { css }
-import ../listener { FakeSpeaker, arrive_at, follow }
+import ../listener { FakeRuler, FakeSpeaker, arrive_at, follow }
 import ../sound/speaker { Speaker }
+import ../state/shield { Ruler }
 
-with test_tabs, Speaker = FakeSpeaker {}
+with test_tabs, Speaker = FakeSpeaker {}, Ruler = FakeRuler {}
 
 table script_for(title: Str) -> Str {
   "The empty square"   => "MMM-"

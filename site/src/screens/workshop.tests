@@ -1,9 +1,10 @@
 import test_tabs { BrowserTab, css }
-import ../listener { FakeSpeaker, follow, last_played, open_market }
+import ../listener { FakeRuler, FakeSpeaker, follow, last_played, open_market }
 import ../rules/voice { Voice }
 import ../sound/speaker { Speaker }
+import ../state/shield { Ruler }
 
-with test_tabs, Speaker = FakeSpeaker {}
+with test_tabs, Speaker = FakeSpeaker {}, Ruler = FakeRuler {}
 
 fn open_workshop() -> BrowserTab {
   tab = open_market()

@@ -4,6 +4,7 @@ import ../rules/calls { Call }
 import ../rules/round { Round }
 import ../sound/program
 import ./player
+import ./shield
 
 pub type Phase = ready | singing(Attempt) | done(Attempt)
 
@@ -29,6 +30,7 @@ pub action hear(round: Round) {
   @was_cut_short = false
   await until player.playing is none
   :singing(attempt) = @phase else return
+  shield.raise()
   @was_cut_short = player.time < performance.end
   @phase = if @was_cut_short { earlier } else { :done(attempt) }
 }

@@ -1,7 +1,8 @@
 import test_tabs { BrowserTab, css }
-import ../listener { FakeSpeaker, arrive_at, follow, heard_from, open_market, play_for }
+import ../listener { FakeRuler, FakeSpeaker, arrive_at, follow, heard_from, open_market, play_for }
+import ./shield { Ruler }
 
-with test_tabs, Speaker = FakeSpeaker {}
+with test_tabs, Speaker = FakeSpeaker {}, Ruler = FakeRuler {}
 
 test "a round whose sound is suspended is cut short, and can be heard again" {
   tab = arrive_at(1)
