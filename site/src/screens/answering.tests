@@ -33,7 +33,8 @@ test "a key that's held down answers only one call" {
 test "a round is marked against what was sung" {
   (script, share, remark) = each(
     ("MMMM", "all 4 of Mira’s", "never left"),
-    ("Mx-M", "2 of Mira’s 4", "lost the thread"),
+    ("MMxM", "3 of Mira’s 4", "1 wrong answer."),
+    ("Mx-M", "2 of Mira’s 4", "1 wrong answer, and 1 call unanswered."),
     ("----", "0 of Mira’s 4", "No answers came in"),
   )
   tab = arrive_at(1)
