@@ -49,6 +49,23 @@ pub fn Attempt.right_count(self) -> Int {
   count
 }
 
+// The wrong answers to the calls in from..to.
+pub fn Attempt.wrong_count(self, from: Size, to: Size) -> Int {
+  require from <= to <= @answers.size
+  claim result == @contrary_count(from, to)
+
+  var count = 0
+  for at in from..to {
+    if @is_wrong(at) { count += 1 }
+  }
+
+  count
+}
+
+pub spec fn Attempt.contrary_count(self, from: Int, to: Int) -> Int {
+  range_list(from, to).count(at => @answers[at] == @round.target.calls[at].opposite())
+}
+
 // Whether the answers in from..to are evidence of following this rival. They have to begin and end
 // with a wrong answer, since a right one at either end is better explained by the target.
 fn Attempt.follows(self, rival: Part, from: Size, to: Size) -> Bool {

@@ -74,7 +74,22 @@ pub fn slips(attempt: Attempt) -> Text {
     return "No answers came in. Press Up or Down after each call, while the singing goes on."
   }
 
-  "You lost the thread, but followed no other stall for long enough to call it a slip."
+  misses(attempt)
+}
+
+fn misses(attempt: Attempt) -> Text {
+  wrong = attempt.wrong_count(0, attempt.round.size())
+  unanswered = attempt.answers.count(it => it is none)
+  var counts = List<Text>()
+  if wrong > 0 {
+    counts.push(wrong.with_noun("wrong answer", "wrong answers"))
+  }
+
+  if unanswered > 0 {
+    counts.push("{unanswered.with_noun("call", "calls")} unanswered")
+  }
+
+  "{counts.join(", and ")}."
 }
 
 pub fn mark(attempt: Attempt, at: Int, followed: Vendor?) -> Text {
