@@ -4,6 +4,7 @@ import ./round { Part, Round }
 import ./vendor { Vendor }
 
 pub const shortest_slip = 3
+const fewest_wrong_in_clear_slip = 4
 
 // An answer is none if the call went by without one.
 pub type Attempt { pub readonly round: Round, pub readonly answers: List<Call?> }
@@ -184,6 +185,13 @@ pub fn Attempt.slips(self) -> List<Slip> {
   }
 
   found
+}
+
+// Luck often makes a slip out of two or three wrong answers, so such a slip is only possible.
+pub fn Attempt.is_clear(self, slip: Slip) -> Bool {
+  claim result == (@contrary_count(slip.from, slip.to) >= 4)
+
+  @wrong_count(slip.from, slip.to) >= fewest_wrong_in_clear_slip
 }
 
 // Whom the listener was following at each call, where the answers show that.

@@ -68,3 +68,23 @@ test "a later answer replaces an earlier one" {
   attempt.answer(0, full_market(1).target.calls[0])
   expect attempt.right_count() == 8
 }
+
+// README.md gives this figure. Only where the rivals go against the target matters, and there are
+// seven ways to deal that.
+test "a guesser in a full market gets a clear slip in about 8% of rounds" {
+  deals = Map.of(List.filled_by(60, full_market), round => {
+    (List.filled_by(3, at => round.rivals[0].calls[at] == round.target.calls[at]), round)
+  })
+
+  expect deals.size == 7
+  var clear = 0
+  for _, round in deals {
+    for guesses in 0..256 {
+      script = List.filled_by(8, at => if (guesses >> at) % 2 == 0 { "." } else { "x" }).join("")
+      attempt = answered(round, script)
+      if attempt.slips().any(it => attempt.is_clear(it)) { clear += 1 }
+    }
+  }
+
+  expect (100.0 * F64(clear) / (7.0 * 256.0)).round() == 8.0
+}

@@ -36,7 +36,8 @@ test "a slip is named, and the thread crosses to that stall for just those calls
   follow(tab, "MTTTTTTM")
   strayed = [1, 2, 3, 4, 5, 6].filter(at => heard_from(:tomas)[at] != heard_from(:mira)[at])
   (first, last) = (strayed[0], strayed[strayed.size - 1])
-  expect tab.is_visible("Your answers slipped to Tomas for calls {first + 1} to {last + 1}.")
+  verb = if strayed.size >= 4 { "slipped" } else { "may have slipped" }
+  expect tab.is_visible("Your answers {verb} to Tomas for calls {first + 1} to {last + 1}.")
   for at in 0..8 {
     vendor = if first <= at <= last { Vendor.tomas } else { Vendor.mira }
     expect tab.count(css(".marks li:nth-child({at + 1}) .vendor-{vendor.name}")) == 1

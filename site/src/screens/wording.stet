@@ -1,5 +1,5 @@
 // The sentences that the page builds from its data.
-import ../rules/attempt { Attempt }
+import ../rules/attempt { Attempt, Slip }
 import ../rules/calls { Call }
 import ../rules/findings { Tally }
 import ../rules/morning { Lesson }
@@ -64,17 +64,28 @@ pub fn outcome(attempt: Attempt) -> Text {
 }
 
 pub fn slips(attempt: Attempt) -> Text {
-  stretches = attempt.slips().map(it => "{it.vendor.label} for calls {it.from + 1} to {it.to}")
-  if not stretches.is_empty() {
-    return "Your answers slipped to {stretches.join(", and to ")}."
+  clear = attempt.slips().filter(it => attempt.is_clear(it))
+  possible = attempt.slips().filter(it => not attempt.is_clear(it))
+  var sentences = List<Text>()
+  if not clear.is_empty() {
+    sentences.push("Your answers slipped to {stretches(clear)}.")
   }
 
+  if not possible.is_empty() {
+    sentences.push("Your answers may have slipped to {stretches(possible)}.")
+  }
+
+  if not sentences.is_empty() { return sentences.join(" ") }
   if attempt.right_count() == attempt.round.size() { return "Your ear never left the stall." }
   if attempt.answers.all(it => it is none) {
     return "No answers came in. Press Up or Down after each call, while the singing goes on."
   }
 
   misses(attempt)
+}
+
+fn stretches(found: [Slip]) -> Text {
+  found.map(it => "{it.vendor.label} for calls {it.from + 1} to {it.to}").join(", and to ")
 }
 
 fn misses(attempt: Attempt) -> Text {

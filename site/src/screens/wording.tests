@@ -62,3 +62,43 @@ test "any round with answers, misses and no slip gets its two counts, and no oth
     }
   }
 }
+
+// Answers at noon, with "u" for up and "d" for down.
+fn entered(keys: Str) -> Attempt {
+  var attempt = Attempt(round_of(:noon, 1))
+  for at, key in keys.bytes {
+    attempt.answer(at, if key == 'u' { :rise } else { :fall })
+  }
+
+  attempt
+}
+
+test "a slip with four wrong answers is stated, and one with fewer is only possible" {
+  expect outcome(entered("uuududdu")) == "You matched 4 of Mira’s 8 calls"
+  expect slips(entered("uuududdu")) == "Your answers slipped to Bruno for calls 2 to 6."
+  expect outcome(entered("uddududd")) == "You matched 6 of Mira’s 8 calls"
+  expect slips(entered("uddududd")) == "Your answers may have slipped to Tomas for calls 5 to 8."
+}
+
+test "each kind of slip has one sentence, and the clear one comes first" {
+  expect slips(entered("duuuddud"))
+    == "Your answers slipped to Tomas for calls 1 to 5. Your answers may have slipped to Kofi for calls 6 to 8."
+  noon = round_of(:noon, 1)
+  expect slips(answered(noon, "111..333"))
+    == "Your answers may have slipped to Tomas for calls 1 to 3, and to Kofi for calls 6 to 8."
+}
+
+test "whatever the answers, a slip is stated as fact just if four of its answers are wrong" {
+  round = round_of(:noon, each(1, 2, 3))
+  for number in 0..3.pow(8) {
+    script = script_number(number, 8)
+    attempt = answered(round, script)
+    (stated, doubted) = slips(attempt).cut_text("Your answers may have slipped")
+    for slip in attempt.slips() {
+      is_clear = script.bytes[slip.from..slip.to].count(it => it == 'x') >= 4
+      named = "to {slip.vendor.label} for calls {slip.from + 1} to {slip.to}"
+      expect stated.contains(named) == is_clear
+      expect (doubted else "").contains(named) == not is_clear
+    }
+  }
+}
