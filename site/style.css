@@ -24,6 +24,9 @@ h3 { font-size: 1.2rem }
 .vendor-odile { --color: #9350a8; --deep: #6f3483; --on-color: white }
 .vendor-kofi { --color: #319560; --deep: #1c6b41; --on-color: white }
 
+/* A slip that's only possible has a tint of its vendor's color. */
+.possible { --faint: color-mix(in srgb, var(--color) 30%, var(--cream)) }
+
 .screen {
   display: grid;
   grid-template-columns: minmax(0, 1fr);

@@ -92,3 +92,12 @@ pub fn arrive_at(round: Int) -> BrowserTab {
 
   tab
 }
+
+// Starts a round of five voices in which "xxxMxxxx" slips to Tomas for calls 1 to 5, and to Kofi
+// for the rest. One round in seven is dealt like that.
+pub fn listen_for_two_slips(tab: BrowserTab) {
+  tab.click("Listen")
+  while List.filled_by(3, at => heard_from(:tomas)[at] != heard_from(:mira)[at]).has(false) {
+    for step in ["Stop", "Listen"] { tab.click(step) }
+  }
+}

@@ -222,3 +222,20 @@ pub fn Attempt.attention(self) -> List<Vendor?> {
     if @is_right(at) { @round.target.vendor } else { none }
   })
 }
+
+// Whether this answer is put down to a rival by a slip that's only possible.
+pub fn Attempt.is_in_doubt(self, at: Size) -> Bool {
+  require at < @answers.size
+  claim result == any slip in @slips() {
+    slip.from <= at < slip.to and @contrary_count(slip.from, slip.to) < 4
+  }
+
+  // An answer is never given to a rival for sure on fewer than four wrong answers.
+  claim if not result and @attention()[at] is some(vendor) and vendor != @round.target.vendor {
+    any slip in @slips() {
+      slip.vendor == vendor and slip.from <= at < slip.to and @contrary_count(slip.from, slip.to) >= 4
+    }
+  }
+
+  @slips().any(slip => slip.from <= at < slip.to and not @is_clear(slip))
+}

@@ -34,7 +34,9 @@ pub view Review(attempt: Attempt) {
   </div>
   <p class="footnote">
     "The dark thread runs through the calls that you followed. It crosses to another stall only "
-    "where three or more answers in a row match that stall, which luck can sometimes do too."
+    "where three or more answers in a row match that stall. With four or more wrong answers among "
+    "them, that’s a clear slip, which luck makes only now and then. With fewer it’s a possible "
+    "slip, which may well be luck, and is drawn fainter."
   </p>
 }
 

@@ -26,6 +26,10 @@ li { display: grid; grid-template-columns: minmax(0, 1fr); place-items: center; 
 .playhead { fill: var(--ink); opacity: 0.12; transition: x 0.25s }
 .lost { stroke-dasharray: 0 8; opacity: 0.45 }
 
+.mark.possible, .call.possible { background: var(--faint); color: var(--deep) }
+.call.possible { box-shadow: 0 0 0 2px color-mix(in srgb, var(--ink) 25%, var(--cream)) }
+.thread.possible { opacity: 0.25 }
+
 @media (max-width: 46rem) {
   .score { --who-width: 5.6rem; padding-inline: 0.5rem }
   .who { grid-template-columns: 1fr }

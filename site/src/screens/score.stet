@@ -10,8 +10,6 @@ import ./notation { Arrow, Beads }
 import ./wording
 
 pub view Score(attempt: Attempt) {
-  attention = attempt.attention()
-
   <div class="score" role="group" aria-label="The score">
     <div class="line you">
       <div class="who"><strong>"You"</strong></div>
@@ -26,7 +24,7 @@ pub view Score(attempt: Attempt) {
             <strong>{part.vendor.label}</strong>
             <small>{wording.contrast(part.voice, attempt.round.target.voice)}</small>
           </div>
-          <Calls part={part} attention={attention}/>
+          <Calls part={part} attempt={attempt}/>
         </div>
       }
     </div>
@@ -41,6 +39,7 @@ pub view Answers(attempt: Attempt) {
       <li>
         <span
           class="mark vendor-{followed?.name else "unknown"}"
+          class.possible={attempt.is_in_doubt(at)}
           class.missed={attempt.answers[at] is none}
           class.wrong={attempt.is_wrong(at)}
           title={remark}
@@ -53,11 +52,18 @@ pub view Answers(attempt: Attempt) {
   </ol>
 }
 
-view Calls(part: Part, attention: [Vendor?]) {
+view Calls(part: Part, attempt: Attempt) {
+  attention = attempt.attention()
+
   <ol class="calls">
     for at, call in part.calls key at {
+      is_followed = attention[at] == part.vendor
       <li>
-        <span class="call" class.followed={attention[at] == part.vendor}>
+        <span
+          class="call"
+          class.followed={is_followed}
+          class.possible={is_followed and attempt.is_in_doubt(at)}
+        >
           <Beads phrase={:call(call)} pace={part.voice.pace}/>
           <span class="sr-only">{call.name}</span>
         </span>
@@ -66,7 +72,8 @@ view Calls(part: Part, attention: [Vendor?]) {
   </ol>
 }
 
-// The picture has a unit for each call and each line. The thread is dotted where it skips calls.
+// The picture has a unit for each call and each line. The thread is dotted where it skips calls,
+// and faint into, along and out of a possible slip.
 view Thread(attempt: Attempt) {
   stops = thread_stops(attempt)
 
@@ -80,6 +87,7 @@ view Thread(attempt: Attempt) {
       (from, to) = (stops[at - 1], stops[at])
       <path
         class="thread"
+        class.possible={attempt.is_in_doubt(from.call) or attempt.is_in_doubt(to.call)}
         class.lost={to.call > from.call + 1}
         d="M{from.call} {from.line}C{to.call} {from.line} {from.call} {to.line} {to.call} {to.line}"
       />
@@ -96,7 +104,7 @@ view Playhead() {
   }
 }
 
-type Stop { call: Int, line: Int }
+type Stop { call: Size, line: Int }
 
 fn thread_stops(attempt: Attempt) -> List<Stop> {
   parts = attempt.round.parts()

@@ -1,5 +1,7 @@
 import test_tabs { css }
-import ../listener { FakeRuler, FakeSpeaker, arrive_at, follow, heard_from }
+import ../listener {
+  FakeRuler, FakeSpeaker, arrive_at, follow, heard_from, listen_for_two_slips, open_market,
+}
 import ../sound/speaker { Speaker }
 import ../state/shield { Ruler }
 
@@ -46,4 +48,29 @@ test "a slip is named, and the thread crosses to that stall for just those calls
 
   crossing = tab.attribute(css(".thread:nth-child({first})"), "d") else ""
   expect crossing.starts_with("M{first - 1} 0C") and crossing.ends_with(" {first} 2")
+}
+
+test "a possible slip is marked as such wherever it's drawn, and a clear one isn't" {
+  tab = open_market()
+  for step in ["Build your own crowd", "Open a stall", "Open a stall"] { tab.click(step) }
+  listen_for_two_slips(tab)
+  follow(tab, "xxxMxxxx")
+  expect tab.texts(css("hgroup p")) == [
+    "Your answers slipped to Tomas for calls 1 to 5. Your answers may have slipped to Kofi for calls 6 to 8.",
+  ]
+  for at in 1..=8 {
+    (name, remark) = if at <= 5 { ("tomas", "with Tomas") } else { ("kofi", "maybe with Kofi") }
+    faint = if at <= 5 { 0 } else { 1 }
+    expect tab.texts(css(".marks li:nth-child({at}) .sr-only:last-child")) == [remark]
+    expect tab.count(css(".marks li:nth-child({at}) .vendor-{name}.possible")) == faint
+    expect tab.count(css(".line.vendor-{name} li:nth-child({at}) .followed.possible")) == faint
+    if at > 1 {
+      expect tab.count(css(".thread.possible:nth-child({at - 1})")) == faint
+    }
+  }
+
+  expect tab.count(css(".possible")) == 3 * 3
+  expect tab.texts(css("[aria-pressed]"))
+    == ["Replay", "Mira up close", "Tomas up close", "Kofi up close"]
+  expect tab.has_text(css(".footnote"), "With fewer it’s a possible slip")
 }

@@ -18,6 +18,7 @@ small { color: var(--soft-ink) }
 .legend { display: flex; flex-wrap: wrap; gap: 0.1rem 0.9rem; margin: 0.4rem 0 0; padding: 0; font-size: 0.8rem; list-style: none }
 .legend li { display: flex; align-items: center; gap: 0.3rem; margin: 0 }
 .legend li::before { content: ""; width: 0.8rem; height: 0.8rem; border-radius: 50%; background: var(--color) }
+.legend .possible::before { background: var(--faint) }
 .legend .astray::before { background: #ddd5cc }
 .legend .silent::before { border: 2px dashed #b3a59c; background: none }
 

@@ -60,12 +60,23 @@ view WholeScore() {
   <ul class="legend">
     <li class="vendor-{visit.target.name}">"with {visit.target.label}"</li>
     for vendor in Vendor.all {
-      slips = visit.attempts.sum(it => it.slips().count(slip => slip.vendor == vendor))
-      if slips > 0 {
-        <li class="vendor-{vendor.name}">"{slips.with_noun("slip", "slips")} to {vendor.label}"</li>
-      }
+      <SlipCount vendor={vendor} is_clear={true}/>
+      <SlipCount vendor={vendor} is_clear={false}/>
     }
     <li class="astray">"wrong"</li>
     <li class="silent">"no answer"</li>
   </ul>
+}
+
+view SlipCount(vendor: Vendor, is_clear: Bool) {
+  kind = if is_clear { "clear" } else { "possible" }
+  count = visit.attempts.sum(attempt => {
+    attempt.slips().count(slip => slip.vendor == vendor and attempt.is_clear(slip) == is_clear)
+  })
+
+  if count > 0 {
+    <li class="vendor-{vendor.name}" class.possible={not is_clear}>
+      "{count.with_noun("{kind} slip", "{kind} slips")} to {vendor.label}"
+    </li>
+  }
 }

@@ -1,5 +1,5 @@
 import test_tabs { css }
-import ../listener { FakeRuler, FakeSpeaker, arrive_at, follow }
+import ../listener { FakeRuler, FakeSpeaker, arrive_at, follow, listen_for_two_slips }
 import ../sound/speaker { Speaker }
 import ../state/shield { Ruler }
 
@@ -44,7 +44,7 @@ test "a whole morning is added up by trait, and the next one starts clean" {
   expect tab.attribute(css(".best .bar div"), "style")?.contains("87%") == true
   expect tab.texts(css(".hour .figure")) == figures
   for at, row in tab.texts(css(".hour")) { expect row.contains(titles[at]) }
-  expect tab.texts(css(".legend li")) == ["with Mira", "2 slips to Bruno", "wrong", "no answer"]
+  expect tab.texts(css(".legend li")) == ["with Mira", "2 clear slips to Bruno", "wrong", "no answer"]
 
   // Rounds with a crowd of the listener's own aren't part of the morning.
   tab.click("Build your own crowd")
@@ -67,4 +67,16 @@ test "a whole morning is added up by trait, and the next one starts clean" {
   tab.click("Follow Kofi")
   expect tab.texts(css(".hours [aria-current=true]")) == ["6:00"]
   expect tab.texts(css(".stall.open .name")) == ["Kofi"]
+}
+
+test "the summary counts clear and possible slips apart" {
+  set_time_limit(120s)
+  tab = arrive_at(9)
+  listen_for_two_slips(tab)
+  follow(tab, "xxxMxxxx")
+  tab.click("Walk on")
+  expect tab.texts(css(".legend li"))
+    == ["with Mira", "1 clear slip to Tomas", "1 possible slip to Kofi", "wrong", "no answer"]
+  expect tab.texts(css(".legend .possible")) == ["1 possible slip to Kofi"]
+  expect tab.texts(css(".mark.possible .sr-only:last-child")) == List.filled(3, "maybe with Kofi")
 }

@@ -103,8 +103,11 @@ fn misses(attempt: Attempt) -> Text {
   "{counts.join(", and ")}."
 }
 
-pub fn mark(attempt: Attempt, at: Int, followed: Vendor?) -> Text {
-  if followed is some(vendor) { return "with {vendor.label}" }
+pub fn mark(attempt: Attempt, at: Size, followed: Vendor?) -> Text {
+  if followed is some(vendor) {
+    return if attempt.is_in_doubt(at) { "maybe with {vendor.label}" } else { "with {vendor.label}" }
+  }
+
   if attempt.answers[at] is none { "no answer" } else { "wrong" }
 }
 
