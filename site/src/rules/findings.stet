@@ -51,17 +51,25 @@ pub fn are_comparable(tallies: [Tally]) -> Bool {
   tallies.all(it => it.total > 0 and it.total == tallies[0].total)
 }
 
-// The traits with the most calls matched, of which there are several in a tie. Guessing gets half
-// of the calls, so a trait only counts as a help if it got more than two thirds.
+// The traits within two calls of the highest tally, since luck easily makes a lead that small.
+// Guessing gets half of the calls, so there are none unless the highest got over three quarters.
 pub fn most_helpful(tallies: [Tally]) -> List<Tally> {
-  claim every best in result {
-    every other in tallies { best.right >= other.right }
+  spec is_clear = any top in tallies {
+    4 * top.right > 3 * top.total and every other in tallies { other.right <= top.right }
   }
 
   claim every tally in tallies {
-    result.has(tally)
-      == (3 * tally.right > 2 * tally.total
-        and every other in tallies { other.right <= tally.right })
+    result.has(tally) == (is_clear and every other in tallies { other.right <= tally.right + 2 })
+  }
+
+  // A difference is named alone only if it leads each of the others by three calls or more.
+  claim if result.size == 1 {
+    every other in tallies { other == result[0] or result[0].right >= other.right + 3 }
+  }
+
+  // Nothing is named while a trait that did as well is left out.
+  claim every best in result {
+    every other in tallies { result.has(other) or other.right < best.right }
   }
 
   // No leader is made up, or named twice.
@@ -70,5 +78,6 @@ pub fn most_helpful(tallies: [Tally]) -> List<Tally> {
   }
 
   top = tallies.map(it => it.right).max() else return []
-  tallies.filter(it => it.right == top and 3 * it.right > 2 * it.total)
+  if not tallies.any(it => it.right == top and 4 * it.right > 3 * it.total) { return [] }
+  tallies.filter(it => it.right >= top - 2)
 }

@@ -45,9 +45,10 @@ test "a whole morning gives each trait sixteen calls, whoever is followed" (
   expect tallies(attempts).map(it => it.total) == [16, 16, 16]
 }
 
-test "a tie names every leader, and scores near chance name none" {
+test "traits within two calls of the highest lead with it, if that has over three quarters" {
   expect leaders(12, 15, 9) == [:vowel]
   expect leaders(14, 9, 14) == [:pitch, :pace]
-  expect leaders(11, 8, 0) == [:pitch]
-  expect leaders(10, 8, 0).is_empty()
+  expect leaders(13, 11, 10) == [:pitch, :vowel]
+  expect leaders(13, 8, 0) == [:pitch]
+  expect leaders(12, 8, 0).is_empty() and leaders(12, 12, 12).is_empty()
 }

@@ -12,8 +12,9 @@ pub view Summary() {
   tallies = findings.tallies(visit.attempts)
 
   <Heading title={wording.verdict(tallies)}>
-    "In six of the rounds, just one thing set {visit.target.label} apart. One morning is a small "
-    "sample, so a lead of a call or two may be luck."
+    "In six of the rounds, just one thing set {visit.target.label} apart. Since luck "
+    "plays a part, a difference is named only if the best one got more than three quarters of its "
+    "calls, and any within two calls of the best count as about equal."
   </Heading>
   <div class="panels">
     <section>

@@ -9,8 +9,8 @@ table script_for(title: Str) -> Str {
   "The empty square"   => "MMM-"
   "Only pitch differs" => "MMMMMMMM"
   "Closer in pitch"    => "MM--MxM-"
-  "Only vowel differs" => "MMMxMMMM"
-  "Closer in vowel"    => "MMMMMM-M"
+  "Only vowel differs" => "M-MxM-MM"
+  "Closer in vowel"    => "MMMMMMMM"
   "Only pace differs"  => "M-M-M-M-"
   "Closer in pace"     => "--------"
   else                 => "BBBBBBBB"
@@ -38,13 +38,15 @@ test "a whole morning is added up by trait, and the next one starts clean" {
     tab.click("Walk on")
   }
 
-  expect tab.texts(css("h2")) == ["Vowel helped you most"]
-  expect tab.texts(css(".finding .figure")) == ["12 of 16", "14 of 16", "4 of 16"]
-  expect tab.texts(css(".best strong")) == ["Vowel"]
-  expect tab.attribute(css(".best .bar div"), "style")?.contains("87%") == true
+  expect tab.texts(css("h2")) == ["Pitch and vowel helped you about equally"]
+  expect tab.texts(css(".finding .figure")) == ["12 of 16", "13 of 16", "4 of 16"]
+  expect tab.texts(css(".best strong")) == ["Pitch", "Vowel"]
+  expect tab.attribute(css(".best + .best .bar div"), "style")?.contains("81%") == true
+  expect tab.has_text(css("hgroup p"), "more than three quarters of its calls, and any within two")
   expect tab.texts(css(".hour .figure")) == figures
   for at, row in tab.texts(css(".hour")) { expect row.contains(titles[at]) }
-  expect tab.texts(css(".legend li")) == ["with Mira", "2 clear slips to Bruno", "wrong", "no answer"]
+  expect tab.texts(css(".legend li"))
+    == ["with Mira", "2 clear slips to Bruno", "wrong", "no answer"]
 
   // Rounds with a crowd of the listener's own aren't part of the morning.
   tab.click("Build your own crowd")
@@ -55,7 +57,7 @@ test "a whole morning is added up by trait, and the next one starts clean" {
 
   tab.click("Change the crowd")
   tab.click("Back")
-  expect tab.texts(css("h2")) == ["Vowel helped you most"]
+  expect tab.texts(css("h2")) == ["Pitch and vowel helped you about equally"]
   expect tab.texts(css(".hour .figure")) == figures
 
   // The morning isn't forgotten without a yes.

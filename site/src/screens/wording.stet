@@ -129,9 +129,9 @@ pub fn contrast(voice: Voice, target: Voice) -> Text {
 
 pub fn verdict(tallies: [Tally]) -> Text {
   match findings.most_helpful(tallies) {
-    [] => "No difference was enough by itself"
+    [] => "No difference clearly helped"
     [best] => "{best.of.label} helped you most"
-    [a, b] => "{a.of.label} and {b.of.name} helped you most"
-    else => "All three differences helped you equally"
+    [a, b] => "{a.of.label} and {b.of.name} helped you about equally"
+    else => "All three differences helped you about equally"
   }
 }

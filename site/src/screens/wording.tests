@@ -13,14 +13,30 @@ fn script_number(number: Int, size: Int) -> Text {
   List.filled_by(size, at => [".", "x", "-"][number / 3.pow(at) % 3]).join("")
 }
 
-fn verdict_on(scores: [Int]) -> Text {
-  verdict(Trait.all.map(of => Tally { of, right: scores[Int(of)], total: 16 }))
+fn verdict_on(scores: [Int], total: Int = 16) -> Text {
+  verdict(Trait.all.map(of => Tally { of, right: scores[Int(of)], total }))
 }
 
-test "the verdict owns up to ties and to guessing" {
-  expect verdict_on([9, 15, 15]) == "Vowel and pace helped you most"
-  expect verdict_on([16, 16, 16]) == "All three differences helped you equally"
-  expect verdict_on([8, 8, 8]) == "No difference was enough by itself"
+test "the verdict owns up to small leads and to guessing" {
+  expect verdict_on([12, 8, 8]) == "No difference clearly helped"
+  expect verdict_on([13, 10, 10]) == "Pitch helped you most"
+  expect verdict_on([11, 8, 13]) == "Pitch and pace helped you about equally"
+  expect verdict_on([9, 15, 15]) == "Vowel and pace helped you about equally"
+  expect verdict_on([16, 14, 15]) == "All three differences helped you about equally"
+  expect verdict_on([16, 16, 16]) == "All three differences helped you about equally"
+  expect verdict_on([8, 8, 8]) == "No difference clearly helped"
+  expect verdict_on([6, 3, 3], total: 8) == "No difference clearly helped"
+  expect verdict_on([4, 7, 4], total: 8) == "Vowel helped you most"
+}
+
+test "whatever the tallies, a difference is said to help most just if it's high and three ahead" {
+  total = each(8, 16)
+  scores = [each(0..=total), each(0..=total), each(0..=total)]
+  for at, of in Trait.all {
+    is_ahead = scores.count(it => it > scores[at] - 3) == 1
+    expect (verdict_on(scores, total: total) == "{of.label} helped you most")
+      == (is_ahead and scores[at] > total * 3 / 4)
+  }
 }
 
 test "a rival's voice is set against the target's, in the right direction and degree" {
