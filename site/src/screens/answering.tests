@@ -1,5 +1,8 @@
-import test_tabs { css }
-import ../listener { FakeRuler, FakeSpeaker, arrive_at, follow, last_played, open_market, play_for }
+import test_tabs { css, wait }
+import ../listener {
+  FakeRuler, FakeSpeaker, arrive_at, follow, heard_from, last_played, open_market, play_for,
+}
+import ../sound/program { Program }
 import ../sound/speaker { Speaker }
 import ../state/shield { Ruler }
 
@@ -66,13 +69,62 @@ test "a round that's stopped or hidden falls silent, doesn't count, and has new 
   expect tab.is_visible("You matched all 8 of Mira’s calls")
 }
 
-test "a round that's stopped in its last second doesn't count either" {
+test "a round that's stopped in its last second doesn't count, if its last call has no answer" {
   tab = arrive_at(1)
   tab.click("Listen")
   play_for(15.5s)
   expect tab.is_visible("Call 4 of 4")
   tab.click("Stop")
   expect tab.is_visible("That round was cut short, so it doesn’t count.")
+}
+
+test "a round that's answered and stopped just after its last note counts" {
+  tab = arrive_at(1)
+  tab.click("Listen")
+  play_for(2s)
+  for call in heard_from(:mira) {
+    play_for(3s)
+    tab.click(wording.direction(call))
+  }
+
+  play_for(250ms)
+  tab.click("Stop")
+  expect tab.texts(css("h2")) == ["You matched all 4 of Mira’s calls"]
+  expect not tab.has_text(css("main"), "cut short")
+  tab.click("Walk on")
+  expect tab.texts(css(".hours [aria-current=true]")) == ["7:00"]
+}
+
+// No frame sees the last note end, so the page has to read the clock afresh when it stops.
+test "however it's ended, a round counts once the last of the crowd has sung its answered last call" {
+  set_time_limit(120s)
+  rivals = each(0, 1, 4)
+  ending = each("stopped", "hidden", "suspended")
+  (margin, is_answered) = each((-20ms, true), (20ms, true), (20ms, false))
+  tab = open_market()
+  tab.click(if rivals == 0 { "Follow Mira" } else { "Build your own crowd" })
+  if rivals == 1 { tab.click("Close a stall") }
+  for _ in 2..rivals { tab.click("Open a stall") }
+  tab.click("Listen")
+  Program { cues, start, .. } = last_played()
+  last_entry =
+    cues.map(it => ((it.start - start) * 1000.0).to_int_clamped()).max() else panic("no cues")
+  last_note_ends =
+    (Speaker.started_at else panic("it's silent")) + Duration.from_ms(last_entry) + 1.2s
+  play_for(last_note_ends - 50ms - Clock.now())
+  if is_answered { tab.press("up") }
+  wait(last_note_ends + margin - Clock.now())
+  match ending {
+    "stopped" => tab.click("Stop")
+    "hidden" => tab.hide()
+    else => Speaker.suspended_at = Clock.now()
+  }
+
+  play_for(2s)
+  tab.show()
+  counts = is_answered and margin > 0s
+  expect tab.has_text(css("h2"), "You matched") == counts
+  expect tab.has_text(css("main"), "cut short") == not counts
 }
 
 test "only the open stalls sing, and their lips don't give the target away" {

@@ -1,6 +1,7 @@
 // Who sings what, and when. A round is a series of turns, in each of which everyone sings one call.
 // Times are in seconds, and the first turn starts at zero.
 import random
+import ../rules/attempt { Attempt }
 import ../rules/round { Part, Round, Singer }
 import ../rules/vendor { Vendor }
 import ../rules/voice { Voice }
@@ -120,4 +121,23 @@ fn turn_start(turn: Int) -> F64 { F64(turn) * turn_seconds }
 // The call to which an answer at this time belongs, if any.
 pub fn open_turn(round: Round, time: F64) -> Size? {
   Size.of(try ((time - reaction_seconds) / turn_seconds).floor().to_int(high: round.size() - 1))
+}
+
+// Whether a round counts if its performance stops at this time. Unheard calls must never count as
+// missed, and nor must a last call that there was still time to answer.
+pub fn is_finished(attempt: Attempt, time: F64) -> Bool {
+  spec played = performance(attempt.round)
+  spec is_answered = attempt.answers.last() is some(some(_))
+
+  // A round that was heard to its last note, with its last call answered, is never thrown away.
+  claim if is_answered and every cue in played.cues { cue.start + cue.phrase.seconds() <= time } { result }
+
+  // One that's stopped any sooner counts only if its time was up.
+  claim if not is_answered or any cue in played.cues { time < cue.start + cue.phrase.seconds() } {
+    result == (time >= played.end)
+  }
+
+  Program { cues, end, .. } = performance(attempt.round)
+  is_sung = cues.all(it => it.start + it.phrase.seconds() <= time)
+  time >= end or (is_sung and attempt.answers.last() is some(some(_)))
 }

@@ -17,13 +17,12 @@ pub live open_turn = if @phase is :singing(attempt) {
   none
 }
 
-// A round that doesn't play to its end is thrown away, so that unheard calls never count as missed.
+// A round that isn't finished is thrown away, so that unheard calls never count as missed.
 // The listener goes back to where they were, which may be the score of an earlier try.
 pub action hear(round: Round) {
   restart if running
 
-  performance = program.performance(round)
-  player.play(performance)
+  player.play(program.performance(round))
   if player.has_no_sound { return }
   earlier = @phase
   @phase = :singing(Attempt(round))
@@ -31,7 +30,7 @@ pub action hear(round: Round) {
   await until player.playing is none
   :singing(attempt) = @phase else return
   shield.raise()
-  @was_cut_short = player.time < performance.end
+  @was_cut_short = not program.is_finished(attempt, player.time)
   @phase = if @was_cut_short { earlier } else { :done(attempt) }
 }
 

@@ -19,9 +19,16 @@ pub fn play(take next: Program) {
   @playing = if @has_no_sound { none } else { next }
 }
 
+// The last frame may have been a while ago, and a round can hang on whether its last note was
+// heard.
 pub fn stop() {
+  read_clock()
   Speaker.stop()
   @playing = none
+}
+
+fn read_clock() {
+  if @playing is some(playing) { @time = playing.start + Speaker.elapsed() }
 }
 
 // The speaker's clock stands still if the browser suspends sound, and would never reach the end.
@@ -33,7 +40,7 @@ task keep_time {
     now = await Window.next_frame()
     Program { start, end, .. } = @playing else continue
     before = @time
-    @time = start + Speaker.elapsed()
+    read_clock()
     if @time > before { moved_at = now }
     patience = if @time > start { longest_stall } else { longest_start }
     if @time >= end or now - moved_at >= patience { stop() }
