@@ -11,6 +11,7 @@ import ./screens/review { Review }
 import ./screens/summary { Summary }
 import ./screens/workshop { Workshop }
 import ./sound/speaker { Speaker, WebSpeaker }
+import ./state/finished
 import ./state/listening
 import ./state/player
 import ./state/shield { PageRuler, Ruler }
@@ -20,10 +21,11 @@ with Speaker = WebSpeaker {}, Ruler = PageRuler {}
 
 // No screen starts the morning over, which forgets its rounds, until the listener has said yes.
 claim before visit.start_over() { dialog.confirm returned true }
+claim before finished.forget() { dialog.confirm returned true }
 
 live daylight = match visit.place {
   :meeting => 0.0
-  :morning => F64(visit.attempts.size) / F64(morning.times.size - 1)
+  :morning => F64(finished.attempts.size) / F64(morning.times.size - 1)
   :summary | :workshop => 1.0
 }
 

@@ -233,7 +233,9 @@ pub fn Attempt.is_in_doubt(self, at: Size) -> Bool {
   // An answer is never given to a rival for sure on fewer than four wrong answers.
   claim if not result and @attention()[at] is some(vendor) and vendor != @round.target.vendor {
     any slip in @slips() {
-      slip.vendor == vendor and slip.from <= at < slip.to and @contrary_count(slip.from, slip.to) >= 4
+      slip.vendor == vendor
+        and slip.from <= at < slip.to
+        and @contrary_count(slip.from, slip.to) >= 4
     }
   }
 

@@ -3,13 +3,14 @@ import ../rules/findings { Tally }
 import ../rules/morning
 import ../rules/vendor { Vendor }
 import ../rules/voice { Trait }
+import ../state/finished
 import ../state/visit
 import ./heading { Heading }
 import ./score { Answers }
 import ./wording
 
 pub view Summary() {
-  tallies = findings.tallies(visit.attempts)
+  tallies = findings.tallies(finished.attempts)
 
   <Heading title={wording.verdict(tallies)}>
     "In six of the rounds, just one thing set {visit.target.label} apart. Since luck "
@@ -51,7 +52,7 @@ table explanation(of: Trait) -> Str {
 }
 
 view WholeScore() {
-  for at, attempt in visit.attempts key at {
+  for at, attempt in finished.attempts key at {
     <div class="hour">
       <span><small>{morning.times[at]}</small> {wording.title(visit.lessons[at])}</span>
       <Answers attempt={attempt}/>
@@ -71,7 +72,7 @@ view WholeScore() {
 
 view SlipCount(vendor: Vendor, is_clear: Bool) {
   kind = if is_clear { "clear" } else { "possible" }
-  count = visit.attempts.sum(attempt => {
+  count = finished.attempts.sum(attempt => {
     attempt.slips().count(slip => slip.vendor == vendor and attempt.is_clear(slip) == is_clear)
   })
 

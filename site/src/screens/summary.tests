@@ -48,6 +48,13 @@ test "a whole morning is added up by trait, and the next one starts clean" {
   expect tab.texts(css(".legend li"))
     == ["with Mira", "2 clear slips to Bruno", "wrong", "no answer"]
 
+  // Tuning a crowd leaves the morning as it was.
+  summary = tab.screen()
+  tab.click("Build your own crowd")
+  tab.type("Bruno’s pace", "0")
+  tab.click("Back")
+  expect tab.screen() == summary and tab.count(css(".hour")) == 9
+
   // Rounds with a crowd of the listener's own aren't part of the morning.
   tab.click("Build your own crowd")
   for step in ["Listen", "Try new calls"] {

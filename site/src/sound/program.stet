@@ -130,7 +130,9 @@ pub fn is_finished(attempt: Attempt, time: F64) -> Bool {
   spec is_answered = attempt.answers.last() is some(some(_))
 
   // A round that was heard to its last note, with its last call answered, is never thrown away.
-  claim if is_answered and every cue in played.cues { cue.start + cue.phrase.seconds() <= time } { result }
+  claim if is_answered and every cue in played.cues { cue.start + cue.phrase.seconds() <= time } {
+    result
+  }
 
   // One that's stopped any sooner counts only if its time was up.
   claim if not is_answered or any cue in played.cues { time < cue.start + cue.phrase.seconds() } {

@@ -1,12 +1,12 @@
 // The listener's visit to the market: whom they follow, and how far through the morning they are.
 import router
 import widgets/dialog
-import ../rules/attempt { Attempt }
 import ../rules/morning { Lesson }
 import ../rules/round { Singer, compose }
 import ../rules/vendor { Vendor }
 import ../sound/program
 import ./crowd
+import ./finished
 import ./listening
 import ./player
 
@@ -16,11 +16,13 @@ pub var place = Place.meeting
 pub var target = Vendor.mira
 pub var lessons: List<Lesson> = []
 
-// The rounds that the listener has finished and moved on from.
-pub var attempts: List<Attempt> = []
-
 pub live singer = Singer { vendor: @target, voice: @target.voice() }
-pub live lesson: Lesson? = if @place is :morning { @lessons.get(@attempts.size) } else { none }
+
+pub live lesson: Lesson? = if @place is :morning {
+  @lessons.get(finished.attempts.size)
+} else {
+  none
+}
 
 pub live rivals: List<Singer> = match @lesson {
   some(lesson) => lesson.rivals(@target)
@@ -29,7 +31,7 @@ pub live rivals: List<Singer> = match @lesson {
 
 // Nothing is saved, so the browser asks before a reload while there's something to lose.
 task warn_before_leaving {
-  run while not @attempts.is_empty() or listening.phase is not :ready or crowd.is_tuned
+  run while not finished.attempts.is_empty() or listening.phase is not :ready or crowd.is_tuned
 
   await router.ask_before_leaving("Leave the market? Your rounds and crowd will be forgotten.")
 }
@@ -50,7 +52,7 @@ pub fn begin_morning() {
 }
 
 pub fn leave_morning() {
-  if @attempts.is_empty() { return go_to(:meeting) }
+  if finished.attempts.is_empty() { return go_to(:meeting) }
   is_sure = await dialog.confirm(
     "Start the morning again?",
     detail: "The rounds that you’ve finished will be forgotten.",
@@ -60,12 +62,12 @@ pub fn leave_morning() {
 }
 
 pub fn start_over() {
-  @attempts = []
+  finished.forget()
   go_to(:meeting)
 }
 
 pub fn leave_workshop() {
-  go_to(if @attempts.is_empty() { :meeting } else { :summary })
+  go_to(if finished.attempts.is_empty() { :meeting } else { :summary })
 }
 
 // The calls are new each time, so nothing can be remembered from an earlier try.
@@ -78,8 +80,8 @@ pub fn listen() {
 
 pub fn move_on() {
   :done(attempt) = listening.phase else return
-  @attempts.push(attempt)
-  go_to(if @attempts.size < @lessons.size { :morning } else { :summary })
+  finished.add(attempt)
+  go_to(if finished.attempts.size < @lessons.size { :morning } else { :summary })
 }
 
 fn fresh_seed() -> Int { Random.below(1 << 30) }
