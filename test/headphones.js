@@ -29,8 +29,11 @@
     // As on a phone, nothing plays until the page asks.
     async resume() { this.#isAwake = true; }
 
+    // This is what the browser does for a phone call.
+    interrupt() { this.#isAwake = false; }
+
     async nextSamples(count) {
-      if (!this.#isAwake) throw new Error("The page never resumed its sound.");
+      if (!this.#isAwake) return new Array(count).fill(0);
 
       // The pause is rounded up to a block of samples, so this asks for it a little early.
       const paused = this.suspend(this.currentTime + (count - 0.5) / rate);
@@ -48,6 +51,8 @@
   let secondsPassed = 0;
   const requestFrame = window.requestAnimationFrame;
   window.requestAnimationFrame = (draw) => requestFrame(() => draw(1000 * secondsPassed));
+
+  window.suspendSound = () => context.interrupt();
 
   // Lets time pass, in fifths of a second, and returns the samples that reached the ear.
   window.hear = async (seconds) => {

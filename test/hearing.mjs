@@ -55,6 +55,27 @@ listeningTest("a round that's stopped falls silent, and stays so", async (page) 
   assertSilent(between(await page.hear(8), 1.2, 8));
 });
 
+listeningTest("suspended sound cuts a round short, and Listen brings it back", async (page) => {
+  await page.click("Follow Mira");
+  await page.click("Listen");
+  await page.hear(8.4);
+  assert.deepEqual(await page.texts("hgroup p"), ["Call 2 of 4"]);
+  await page.suspendSound();
+  assertSilent(await page.hear(2));
+  assert.deepEqual(await page.texts("h2"), ["The empty square"]);
+  assert.deepEqual(await page.texts(".alert"), ["That round was cut short, so it doesn’t count."]);
+
+  await page.click("Listen");
+  assert.ok(peak(between(await page.hear(4), 1, 4)) > 0.1, "the sound wasn’t resumed");
+  for (let turn = 0; turn < 4; turn++) {
+    const call = await page.hear(3);
+    await page.answer(direction(call, onset(call)));
+  }
+
+  await page.hear(1);
+  assert.deepEqual(await page.texts("h2"), ["You matched all 4 of Mira’s calls"]);
+});
+
 listeningTest("a new phrase cuts off the one before", async (page) => {
   await page.click("Signature phrase");
   await page.click("A rising call");
@@ -163,6 +184,7 @@ function controls(run) {
     slide,
     answer: (call) => click(call === "rise" ? "Up" : "Down"),
     hear: (seconds) => step((seconds) => hear(seconds), seconds),
+    suspendSound: () => step(() => suspendSound()),
     texts: (css) =>
       step((css) => [...document.querySelectorAll(css)].map((it) => it.textContent), css),
   };

@@ -41,6 +41,9 @@ pub WebSpeaker is Speaker {
 }
 
 fn start(program: Program) -> Bool {
+  // Every program asks for suspended sound to be resumed, and not just the first.
+  claim not result or wake called
+
   if @square is none and window.supports("AudioContext") { @square = build_square() }
   Square { context, input } = @square else return false
   wake(context)
