@@ -71,3 +71,13 @@ test "a hiccup in the sound doesn't cost the round" {
   play_for(9s)
   expect tab.is_visible("You matched 0 of Mira’s 4 calls")
 }
+
+// The clock allows for the headphones' lag, which the browser may revise between two readings.
+test "a round that has played out counts, even if the clock then steps back" {
+  tab = arrive_at(1)
+  tab.click("Listen")
+  play_for(15.5s)
+  Speaker.elapsed.answer_next(16.31)
+  play_for(1s)
+  expect tab.is_visible("You matched 0 of Mira’s 4 calls")
+}
