@@ -63,7 +63,7 @@ pub fn Attempt.wrong_count(self, from: Size, to: Size) -> Int {
   count
 }
 
-pub spec fn Attempt.contrary_count(self, from: Int, to: Int) -> Int {
+spec fn Attempt.contrary_count(self, from: Int, to: Int) -> Int {
   range_list(from, to).count(at => @answers[at] == @round.target.calls[at].opposite())
 }
 

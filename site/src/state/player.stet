@@ -23,6 +23,10 @@ pub fn play(take next: Program) {
 // heard.
 pub fn stop() {
   read_clock()
+  fall_silent()
+}
+
+fn fall_silent() {
   Speaker.stop()
   @playing = none
 }
@@ -43,7 +47,7 @@ task keep_time {
     read_clock()
     if @time > before { moved_at = now }
     patience = if @time > start { longest_stall } else { longest_start }
-    if @time >= end or now - moved_at >= patience { stop() }
+    if @time >= end or now - moved_at >= patience { fall_silent() }
   }
 }
 
