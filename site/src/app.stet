@@ -11,7 +11,7 @@ import ./screens/review { Review }
 import ./screens/summary { Summary }
 import ./screens/workshop { Workshop }
 import ./sound/speaker { Speaker, WebSpeaker }
-import ./state/finished
+import ./state/current
 import ./state/listening
 import ./state/player
 import ./state/shield { PageRuler, Ruler }
@@ -21,11 +21,11 @@ with Speaker = WebSpeaker {}, Ruler = PageRuler {}
 
 // No screen starts the morning over, which forgets its rounds, until the listener has said yes.
 claim before visit.start_over() { dialog.confirm returned true }
-claim before finished.forget() { dialog.confirm returned true }
+claim before current.abandon() { dialog.confirm returned true }
 
 live daylight = match visit.place {
   :meeting => 0.0
-  :morning => F64(finished.attempts.size) / F64(morning.times.size - 1)
+  :morning => F64(current.walked.size) / F64(morning.times.size - 1)
   :summary | :workshop => 1.0
 }
 
@@ -71,7 +71,7 @@ view Screen() {
     :ready => {
       match visit.place {
         :meeting => <Meeting/>
-        :summary => <Summary/>
+        :summary => if current.morning is some(played) { <Summary played={played}/> }
         :workshop => <Workshop/>
         :morning => if visit.lesson is some(lesson) { <Briefing lesson={lesson}/> }
       }

@@ -1,7 +1,7 @@
 // What the listener is told before each round of the morning.
 import icons { Icon }
 import ../rules/morning { Lesson }
-import ../state/finished
+import ../state/current
 import ../state/visit
 import ./audition { Audition }
 import ./heading { Heading }
@@ -23,11 +23,9 @@ pub view Briefing(lesson: Lesson) {
 
 // The hours of the morning, with the present one marked.
 pub view Hours() {
-  <ol class="hours" aria-label="Round {finished.attempts.size + 1} of {morning.times.size}">
+  <ol class="hours" aria-label="Round {current.walked.size + 1} of {morning.times.size}">
     for at, time in morning.times key at {
-      <li class.past={at < finished.attempts.size} aria-current={at == finished.attempts.size}>
-        {time}
-      </li>
+      <li class.past={at < current.walked.size} aria-current={at == current.walked.size}>{time}</li>
     }
   </ol>
 }

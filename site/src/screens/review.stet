@@ -4,7 +4,7 @@ import ../rules/attempt { Attempt }
 import ../rules/findings
 import ../rules/vendor { Vendor }
 import ../sound/program { Program }
-import ../state/finished
+import ../state/current
 import ../state/player
 import ../state/visit
 import ./heading { Heading }
@@ -43,7 +43,7 @@ pub view Review(attempt: Attempt) {
 
 // This shows after each set of three rounds, when every trait has had the same chance.
 view VerdictSoFar(latest: Attempt) {
-  tallies = findings.tallies(finished.attempts + [latest])
+  tallies = findings.tallies(current.walked + [latest])
 
   if visit.lesson is some(:wide(_) | :narrow(_)) and findings.are_comparable(tallies) {
     " " <strong>"So far: {wording.verdict(tallies)}."</strong>

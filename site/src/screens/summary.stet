@@ -1,19 +1,19 @@
 // The end of the morning: which difference helped most, and every answer in one score.
 import ../rules/findings { Tally }
 import ../rules/morning
+import ../rules/progress { Morning }
 import ../rules/vendor { Vendor }
 import ../rules/voice { Trait }
-import ../state/finished
 import ../state/visit
 import ./heading { Heading }
 import ./score { Answers }
 import ./wording
 
-pub view Summary() {
-  tallies = findings.tallies(finished.attempts)
+pub view Summary(played: Morning) {
+  tallies = findings.tallies(played.walked)
 
   <Heading title={wording.verdict(tallies)}>
-    "In six of the rounds, just one thing set {visit.target.label} apart. Since luck "
+    "In six of the rounds, just one thing set {played.target.label} apart. Since luck "
     "plays a part, a difference is named only if the best one got more than three quarters of its "
     "calls, and any within two calls of the best count as about equal."
   </Heading>
@@ -27,7 +27,7 @@ pub view Summary() {
     </section>
     <section>
       <h3>"Where your attention went"</h3>
-      <WholeScore/>
+      <WholeScore played={played}/>
     </section>
   </div>
   <div class="actions">
@@ -51,28 +51,28 @@ table explanation(of: Trait) -> Str {
   :pace  => "Sounds that swell and fade together are heard as one thing, and a different pulse lets you listen in the others’ gaps."
 }
 
-view WholeScore() {
-  for at, attempt in finished.attempts key at {
+view WholeScore(played: Morning) {
+  for at, attempt in played.walked key at {
     <div class="hour">
-      <span><small>{morning.times[at]}</small> {wording.title(visit.lessons[at])}</span>
+      <span><small>{morning.times[at]}</small> {wording.title(played.lessons()[at])}</span>
       <Answers attempt={attempt}/>
       <span class="figure">"{attempt.right_count()}/{attempt.round.size()}"</span>
     </div>
   }
   <ul class="legend">
-    <li class="vendor-{visit.target.name}">"with {visit.target.label}"</li>
+    <li class="vendor-{played.target.name}">"with {played.target.label}"</li>
     for vendor in Vendor.all {
-      <SlipCount vendor={vendor} is_clear={true}/>
-      <SlipCount vendor={vendor} is_clear={false}/>
+      <SlipCount played={played} vendor={vendor} is_clear={true}/>
+      <SlipCount played={played} vendor={vendor} is_clear={false}/>
     }
     <li class="astray">"wrong"</li>
     <li class="silent">"no answer"</li>
   </ul>
 }
 
-view SlipCount(vendor: Vendor, is_clear: Bool) {
+view SlipCount(played: Morning, vendor: Vendor, is_clear: Bool) {
   kind = if is_clear { "clear" } else { "possible" }
-  count = finished.attempts.sum(attempt => {
+  count = played.walked.sum(attempt => {
     attempt.slips().count(slip => slip.vendor == vendor and attempt.is_clear(slip) == is_clear)
   })
 

@@ -3,6 +3,7 @@ import ../rules/attempt { Attempt }
 import ../rules/calls { Call }
 import ../rules/round { Round }
 import ../sound/program
+import ./current
 import ./player
 import ./shield
 
@@ -19,7 +20,7 @@ pub live open_turn = if @phase is :singing(attempt) {
 
 // A round that isn't finished is thrown away, so that unheard calls never count as missed.
 // The listener goes back to where they were, which may be the score of an earlier try.
-pub action hear(round: Round) {
+pub action hear(round: Round, is_in_morning: Bool) {
   restart if running
 
   player.play(program.performance(round))
@@ -32,6 +33,7 @@ pub action hear(round: Round) {
   shield.raise()
   @was_cut_short = not program.is_finished(attempt, player.time)
   @phase = if @was_cut_short { earlier } else { :done(attempt) }
+  if is_in_morning and not @was_cut_short { current.record(attempt) }
 }
 
 pub fn answer(call: Call) {

@@ -6,7 +6,7 @@ import ../rules/round { Singer, compose }
 import ../rules/vendor { Vendor }
 import ../sound/program
 import ./crowd
-import ./finished
+import ./current
 import ./listening
 import ./player
 
@@ -14,12 +14,11 @@ pub type Place = meeting | morning | summary | workshop
 
 pub var place = Place.meeting
 pub var target = Vendor.mira
-pub var lessons: List<Lesson> = []
 
 pub live singer = Singer { vendor: @target, voice: @target.voice() }
 
 pub live lesson: Lesson? = if @place is :morning {
-  @lessons.get(finished.attempts.size)
+  current.morning?.lessons().get(current.walked.size)
 } else {
   none
 }
@@ -31,7 +30,7 @@ pub live rivals: List<Singer> = match @lesson {
 
 // Nothing is saved, so the browser asks before a reload while there's something to lose.
 task warn_before_leaving {
-  run while not finished.attempts.is_empty() or listening.phase is not :ready or crowd.is_tuned
+  run while current.has_rounds_to_lose or listening.phase is not :ready or crowd.is_tuned
 
   await router.ask_before_leaving("Leave the market? Your rounds and crowd will be forgotten.")
 }
@@ -47,12 +46,12 @@ pub fn go_to(next: Place) {
 }
 
 pub fn begin_morning() {
-  @lessons = morning.lessons(fresh_seed())
+  current.begin(@target, fresh_seed())
   go_to(:morning)
 }
 
 pub fn leave_morning() {
-  if finished.attempts.is_empty() { return go_to(:meeting) }
+  if current.put_away() { return go_to(:meeting) }
   is_sure = await dialog.confirm(
     "Start the morning again?",
     detail: "The rounds that you’ve finished will be forgotten.",
@@ -62,12 +61,12 @@ pub fn leave_morning() {
 }
 
 pub fn start_over() {
-  finished.forget()
+  current.abandon()
   go_to(:meeting)
 }
 
 pub fn leave_workshop() {
-  go_to(if finished.attempts.is_empty() { :meeting } else { :summary })
+  go_to(if current.morning is none { :meeting } else { :summary })
 }
 
 // The calls are new each time, so nothing can be remembered from an earlier try.
@@ -75,13 +74,13 @@ pub fn listen() {
   count = @lesson?.call_count() else morning.full_round
   round = compose(@singer, @rivals, count, fresh_seed())
     else panic("Listen is disabled while the target has a twin")
-  listening.hear(round)
+  listening.hear(round, @place is :morning)
 }
 
 pub fn move_on() {
-  :done(attempt) = listening.phase else return
-  finished.add(attempt)
-  go_to(if finished.attempts.size < @lessons.size { :morning } else { :summary })
+  if listening.phase is not :done(_) { return }
+  current.walk_on()
+  go_to(if @lesson is none { :summary } else { :morning })
 }
 
 fn fresh_seed() -> Int { Random.below(1 << 30) }
