@@ -14,6 +14,7 @@ import ./sound/speaker { Speaker, WebSpeaker }
 import ./state/current
 import ./state/listening
 import ./state/player
+import ./state/saving
 import ./state/shield { PageRuler, Ruler }
 import ./state/visit
 
@@ -84,6 +85,12 @@ view Notices() {
     <p class="alert danger" role="alert">
       "This browser can’t synthesize sound, and the market is nothing without it. Try another."
     </p>
+  }
+  if saving.is_refused {
+    <p class="alert warning" role="status">"This browser isn't saving your mornings."</p>
+  }
+  if current.is_unreadable {
+    <p class="alert warning" role="status">"Some saved results couldn't be read."</p>
   }
   if listening.was_cut_short {
     <p class="alert" role="status">

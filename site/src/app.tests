@@ -1,5 +1,7 @@
 import test_tabs { BrowserTab, css, open_tab }
-import ./listener { FakeRuler, FakeSpeaker, follow, last_played, open_market, play_for }
+import ./listener {
+  FakeRuler, FakeSpeaker, asks_to_reload, follow, heard_from, last_played, open_market, play_for,
+}
 import ./rules/voice { Voice }
 
 with test_tabs, Speaker = FakeSpeaker {}, Ruler = FakeRuler {}
@@ -79,22 +81,29 @@ test "the screens fit a small phone" {
   expect tab.is_visible("Replay") and not tab.overflows_horizontally(css("html"))
 }
 
-test "the browser asks before a reload, just when there's a round or a tuned voice to lose" {
-  (made, can_be_lost) =
-    each(("nothing", false), ("a voice", true), ("a score", true), ("a round", true))
+test "the browser asks before a reload, just when something unsaved would be lost" {
+  (made, is_saved) = each(
+    ("nothing", true),
+    ("a voice", false),
+    ("a score", true),
+    ("a round", true),
+    ("a crowd's score", false),
+  )
+  is_full = each(false, true)
   tab = open_market()
+  tab.set_storage_full(is_full)
   if made is "nothing" | "a voice" {
     tab.click("Build your own crowd")
     if made == "a voice" { tab.type("Bruno’s pace", "0") }
     tab.click("Back")
   } else {
-    for step in ["Follow Mira", "Listen"] { tab.click(step) }
-    follow(tab, "MMMM")
+    tab.click(if made == "a crowd's score" { "Build your own crowd" } else { "Follow Mira" })
+    tab.click("Listen")
+    follow(tab, "M".repeat(heard_from(:mira).size))
     if made == "a round" { tab.click("Walk on") }
   }
 
-  tab.reload()
-  expect tab.browser_messages().has("Leave site?") == can_be_lost
+  expect asks_to_reload(tab) == (made != "nothing" and (is_full or not is_saved))
 }
 
 fn is_in_view(tab: BrowserTab, target: Str, window_height: Int) -> Bool {

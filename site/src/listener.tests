@@ -46,10 +46,18 @@ pub fn last_played() -> Program {
 }
 
 // Opens the page at a low frame rate, since a whole morning has minutes of frames.
-pub fn open_market() -> BrowserTab {
-  tab = open_tab("/")
+pub fn open_market(browser: Str = "tab") -> BrowserTab {
+  tab = open_tab("/", browser: browser)
   tab.set_frame_rate(4)
   tab
+}
+
+// Reloads the page, and says whether the browser asked first.
+pub fn asks_to_reload(tab: BrowserTab) -> Bool {
+  asked = tab.browser_messages().size
+  tab.reload()
+  tab.set_frame_rate(4)
+  tab.browser_messages().size > asked
 }
 
 // The calls that a vendor sang in the latest program.
@@ -81,16 +89,21 @@ pub fn follow(tab: BrowserTab, script: Str) {
 }
 
 // Follows Mira without a fault, up to the briefing for the given round, of which the first is 1.
-pub fn arrive_at(round: Int) -> BrowserTab {
-  tab = open_market()
-  tab.click("Follow Mira")
-  for number in 1..round {
+pub fn arrive_at(round: Int, browser: Str = "tab") -> BrowserTab {
+  tab = open_market(browser: browser)
+  begin_and_walk(tab, :mira, round - 1)
+  tab
+}
+
+// From the first screen, follows a vendor through this many rounds without a fault.
+pub fn begin_and_walk(tab: BrowserTab, vendor: Vendor, rounds: Int) {
+  if not tab.is_visible("Follow {vendor.label}") { tab.click("Meet {vendor.label}") }
+  tab.click("Follow {vendor.label}")
+  for _ in 0..rounds {
     tab.click("Listen")
-    follow(tab, if number == 1 { "MMMM" } else { "MMMMMMMM" })
+    follow(tab, vendor.label.first_bytes(1).repeat(heard_from(vendor).size))
     tab.click("Walk on")
   }
-
-  tab
 }
 
 // Starts a round of five voices in which "xxxMxxxx" slips to Tomas for calls 1 to 5, and to Kofi

@@ -19,6 +19,11 @@ pub fn Attempt.new(take round: Round) -> Attempt {
   Attempt { answers: List<Call?>.filled(round.size(), none), round }
 }
 
+// There's none unless there are as many answers as calls.
+pub fn Attempt.of(take round: Round, take answers: List<Call?>) -> Attempt? {
+  if answers.size == round.size() { Attempt { round, answers } } else { none }
+}
+
 // A later answer to the same call replaces the earlier one.
 pub fn Attempt.answer(edit self, at: Size, call: Call) {
   require at < @round.size()

@@ -1,7 +1,9 @@
-// One morning, as far as the listener has got with it.
+// One morning, as far as the listener has got with it, and the form in which it's saved.
+import json { Json }
 import ./attempt { Attempt }
+import ./calls { Call }
 import ./morning { Lesson }
-import ./round { Round, Singer, compose }
+import ./round { Part, Round, Singer, compose }
 import ./vendor { Vendor }
 
 // The seed gives the order of the rounds. `walked` has those that the listener has walked on from,
@@ -37,6 +39,17 @@ pub fn Morning.lessons(self) -> List<Lesson> { morning.lessons(@seed) }
 
 pub fn Morning.has_rounds(self) -> Bool { not @walked.is_empty() or @score is not none }
 
+// Every round that has a score.
+fn Morning.rounds(self) -> List<Attempt> {
+  if @score is some(attempt) { @walked + [attempt] } else { @walked }
+}
+
+// Whether this is the same morning as `other`, with all of its scores.
+pub fn Morning.includes(self, other: Morning) -> Bool {
+  (mine, theirs) = (@rounds(), other.rounds())
+  @id == other.id and theirs.size <= mine.size and mine[..theirs.size] == theirs
+}
+
 pub fn Morning.is_over(self) -> Bool { @walked.size == morning.times.size }
 
 // A later try at the same round replaces the earlier one.
@@ -53,4 +66,79 @@ pub fn Morning.walk_on(edit self) {
     and self == Morning { ..old self, walked: old @walked + [attempt], score: none }
 
   if @score.take() is some(attempt) { @walked.push(attempt) }
+}
+
+// The seed would be enough to deal the round again. The parts are saved too, so that a damaged seed
+// can't bring back a different round.
+pub data SavedRound { seed: Int, parts: List<Part>, answers: List<Call?> }
+
+pub data SavedMorning {
+  id: Text,
+  target: Vendor,
+  seed: Int,
+  walked: List<SavedRound>,
+  score: SavedRound?,
+}
+
+pub SavedMorning is Json { is_saved = true }
+
+fn saved_round(attempt: Attempt) -> SavedRound {
+  SavedRound { seed: attempt.round.seed, parts: attempt.round.parts(), answers: attempt.answers }
+}
+
+pub fn Morning.saved(self) -> SavedMorning {
+  SavedMorning {
+    id: @id,
+    target: @target,
+    seed: @seed,
+    walked: @walked.map(saved_round),
+    score: @score.map(saved_round),
+  }
+}
+
+fn SavedRound.restore(self, target: Vendor, seed: Int, hour: Size) -> Attempt? {
+  claim if result is some(attempt) {
+    is_dealt(attempt.round, target, seed, hour) and saved_round(attempt) == self
+  }
+
+  claim every attempt: Attempt {
+    if is_dealt(attempt.round, target, seed, hour) and saved_round(attempt) == self {
+      result == attempt
+    }
+  }
+
+  round = try deal(target, try morning.lessons(seed).get(hour), @seed)
+  if round.parts() != @parts { return none }
+  Attempt.of(round, @answers)
+}
+
+// There's none if any round isn't what the page would have dealt.
+pub fn SavedMorning.restore(self) -> Morning? {
+  claim if result is some(restored) { restored.saved() == self }
+  claim every played: Morning {
+    if played.saved() == self { result == played }
+  }
+
+  var walked = List<Attempt>()
+  for hour, round in @walked { walked.push(try round.restore(@target, @seed, hour)) }
+  score = if @score is some(round) {
+    some(try round.restore(@target, @seed, walked.size))
+  } else {
+    none
+  }
+
+  Morning { id: @id, target: @target, seed: @seed, walked, score }
+}
+
+pub fn Morning.encode(self) -> Text { json.encode(@saved()) }
+
+pub fn decode_unfinished(text: Str) -> Morning? {
+  restored = try json.try_decode<SavedMorning>(text)?.restore()
+  if restored.is_over() { none } else { restored }
+}
+
+// A replay and a score are made from these values alone.
+pub proof fn an_unfinished_morning_comes_back_as_it_was(played: Morning) {
+  require played.walked.size < 9
+  claim decode_unfinished(played.encode()) == played
 }

@@ -21,3 +21,39 @@ test "a morning keeps the last try at each round, and is over after nine" (
   expect played.is_over() and played.score is none
   expect played.walked.map(it => it.right_count()) == List.filled(9, 1)
 }
+
+// Three rounds that were walked on from, and the score of a fourth.
+fn under_way(target: Vendor, seed: Int) -> Morning {
+  var played = Morning("a", target, seed)
+  for hour in 0..4 {
+    if hour > 0 { played.walk_on() }
+    played.record(next_try(played, 7 + hour, ".x-."))
+  }
+
+  played
+}
+
+test "an unfinished morning comes back as it was" (target: Vendor, seed: Int) {
+  played = under_way(target, seed)
+  expect decode_unfinished(played.encode()) == played
+}
+
+type Damage = twin | echo | crowded | short | unanswerable | reseeded | reordered | other_vendor
+
+test "a saved morning is refused if any round breaks the page's rules" {
+  var saved = under_way(:kofi, 1).saved()
+  (first, second) = (copy saved.walked[1], copy saved.walked[2])
+  edit round = if each(true, false) { saved.walked[2] } else { saved.score else panic("no score") }
+  match each(Damage.all) {
+    :twin => round.parts[1].voice = round.parts[0].voice
+    :echo => round.parts[1].calls = copy round.parts[0].calls
+    :crowded => for _ in 0..4 { round.parts.push(second.parts[1]) }
+    :short => round.parts[1].calls.truncate(7)
+    :unanswerable => round.answers.push(none)
+    :reseeded => round.seed += 1
+    :reordered => round = first
+    :other_vendor => round.parts[0].vendor = :odile
+  }
+
+  expect decode_unfinished(json.encode(saved)) is none
+}

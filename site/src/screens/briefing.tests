@@ -37,8 +37,8 @@ test "the round is sung as its briefing said that it would be" {
 test "mornings don't all begin with the same trait" {
   set_time_limit(120s)
   var titles = Set<Text>()
-  for _ in 0..12 {
-    _ = titles.add(arrive_at(3).texts(css("h2"))[0])
+  for number in 0..12 {
+    _ = titles.add(arrive_at(3, browser: "browser {number}").texts(css("h2"))[0])
     if titles.size > 1 { break }
   }
 

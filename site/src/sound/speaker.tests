@@ -13,14 +13,14 @@ test "the real speaker plays, changes program and comes to an end" with test_tab
 }
 
 // These two need the real speaker, since a page that's unloading can't call a test's fake one.
-test "a reload in the middle of a round asks first, and then starts a new morning" with test_tabs {
+test "a reload in the middle of a round asks first, and then drops the try" with test_tabs {
   set_time_limit(120s)
   tab = open_tab("/")
   tab.click("Follow Mira")
   tab.click("Listen")
   tab.reload()
   expect tab.browser_messages() == ["Leave site?"]
-  expect tab.is_visible("Whose voice will you follow?")
+  expect tab.texts(css("h2")) == ["The empty square"]
 }
 
 test "clicking about at random breaks nothing" with test_tabs {

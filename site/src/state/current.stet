@@ -4,32 +4,67 @@ import page
 import ../rules/attempt { Attempt }
 import ../rules/progress { Morning }
 import ../rules/vendor { Vendor }
+import ./saving
 
-pub var morning: Morning? = none
+// Only one unfinished morning is saved, which may be another tab's.
+live stored: Morning? = if saving.morning_text is some(text) {
+  progress.decode_unfinished(text)
+} else {
+  none
+}
+
+live has_stored_rounds = @stored is some(kept) and kept.has_rounds()
+
+pub var morning: Morning? = @stored
 
 pub live walked: List<Attempt> = @morning?.walked else []
 pub live has_rounds_to_lose = @morning is some(morning) and morning.has_rounds()
+pub live is_unreadable = saving.morning_text is not none and @stored is none
+
+pub live is_unsaved = @has_rounds_to_lose
+  and not (@morning is some(mine) and @stored is some(kept) and kept.includes(mine))
 
 pub fn begin(target: Vendor, seed: Int) {
   if not put_away() { panic("a morning begins only from the first screen") }
   @morning = Morning(page.uuid(), target, seed)
+  save()
 }
 
 pub fn record(take attempt: Attempt) {
   edit played = @morning else panic("a round of the morning needs a morning")
   played.record(attempt)
+  save()
 }
 
 pub fn walk_on() {
   edit played = @morning else panic("a round of the morning needs a morning")
   played.walk_on()
+  if played.is_over() { clear_saved() } else { save() }
 }
 
 // Returns false, and keeps the morning, if it has rounds to lose.
 pub fn put_away() -> Bool {
   if @has_rounds_to_lose { return false }
+  saving.read_again()
+  if not @has_stored_rounds { clear_saved() }
   @morning = none
   true
 }
 
-pub fn abandon() { @morning = none }
+pub fn abandon() {
+  clear_saved()
+  @morning = none
+}
+
+// A morning with no rounds yet doesn't take the place of another tab's rounds.
+fn save() {
+  played = @morning else return
+  saving.read_again()
+  if played.has_rounds() or not @has_stored_rounds { saving.save_morning(played.encode()) }
+}
+
+// Another tab's morning is left alone.
+fn clear_saved() {
+  saving.read_again()
+  if @stored is some(kept) and kept.id == @morning?.id { saving.clear_morning() }
+}

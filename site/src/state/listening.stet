@@ -9,7 +9,7 @@ import ./shield
 
 pub type Phase = ready | singing(Attempt) | done(Attempt)
 
-pub var phase = Phase.ready
+pub var phase: Phase = if current.morning?.score is some(attempt) { :done(attempt) } else { :ready }
 pub var was_cut_short = false
 
 pub live open_turn = if @phase is :singing(attempt) {

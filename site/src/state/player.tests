@@ -18,8 +18,8 @@ test "a round whose sound is suspended is cut short, and can be heard again" {
   expect tab.is_visible("You matched all 4 of Mira’s calls")
 }
 
-fn after_steps(steps: Str) -> BrowserTab {
-  tab = open_market()
+fn after_steps(steps: Str, browser: Str) -> BrowserTab {
+  tab = open_market(browser: browser)
   for step in steps.split_text(", ") {
     if step == "answer" { follow(tab, "M".repeat(heard_from(:mira).size)) } else { tab.click(step) }
   }
@@ -38,12 +38,12 @@ test "whatever is playing, two seconds after it's suspended the page is as Stop 
   )
   heard_for = each(250ms, 6s, 11.75s)
   shown = css("h2, .alert, .actions button, [aria-pressed=true], .playhead, .stall.singing")
-  stopped = after_steps(steps)
+  stopped = after_steps(steps, "one")
   play_for(heard_for)
   stopped.click(stop_button)
   expected = stopped.texts(shown)
 
-  suspended = after_steps(steps)
+  suspended = after_steps(steps, "another")
   play_for(heard_for)
   Speaker.suspended_at = Clock.now()
   play_for(2s)

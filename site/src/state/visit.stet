@@ -12,8 +12,8 @@ import ./player
 
 pub type Place = meeting | morning | summary | workshop
 
-pub var place = Place.meeting
-pub var target = Vendor.mira
+pub var place: Place = if current.morning is none { :meeting } else { :morning }
+pub var target: Vendor = current.morning?.target else :mira
 
 pub live singer = Singer { vendor: @target, voice: @target.voice() }
 
@@ -28,11 +28,14 @@ pub live rivals: List<Singer> = match @lesson {
   none => morning.cast(@target, crowd.voices)
 }
 
-// Nothing is saved, so the browser asks before a reload while there's something to lose.
-task warn_before_leaving {
-  run while current.has_rounds_to_lose or listening.phase is not :ready or crowd.is_tuned
+// Neither a try that's still playing nor a round with the listener's own crowd is ever saved.
+live has_unsaved_round =
+  listening.phase is :singing(_) or (listening.phase is :done(_) and @place is :workshop)
 
-  await router.ask_before_leaving("Leave the market? Your rounds and crowd will be forgotten.")
+task warn_before_leaving {
+  run while @has_unsaved_round or current.is_unsaved or crowd.is_tuned
+
+  await router.ask_before_leaving("Leave the market? What isn’t saved will be forgotten.")
 }
 
 pub fn choose(vendor: Vendor) {

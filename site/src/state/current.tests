@@ -1,0 +1,118 @@
+import test_tabs { BrowserTab, css }
+import ../listener {
+  FakeRuler, FakeSpeaker, arrive_at, asks_to_reload, begin_and_walk, follow, last_played,
+  open_market, play_for,
+}
+import ../sound/speaker { Speaker }
+import ./shield { Ruler }
+
+with test_tabs, Speaker = FakeSpeaker {}, Ruler = FakeRuler {}
+
+fn hour(tab: BrowserTab) -> List<Text> { tab.texts(css(".hours [aria-current=true]")) }
+
+test "a reload returns in silence to the score that wasn't walked on from, or else the briefing" {
+  set_time_limit(120s)
+  tab = open_market()
+  begin_and_walk(tab, :kofi, 3)
+  tab.click("Listen")
+  sung = last_played().cues[1..]
+  follow(tab, "KKKxKKKK")
+  (score, plays) = (tab.screen(), Speaker.play.calls.size)
+  expect not asks_to_reload(tab)
+  play_for(5s)
+  expect tab.screen() == score and Speaker.play.calls.size == plays
+  tab.click("Replay")
+  expect last_played().cues == sung
+
+  // A page that's unloading can't call a fake speaker, so this hides it first, as a reload does.
+  // test/hearing.mjs reloads while the real one sings.
+  tab.click("Try new calls")
+  play_for(11s)
+  expect tab.is_visible("Call 3 of 8") and open_market().screen() == score
+  tab.hide()
+  _ = asks_to_reload(tab)
+  tab.show()
+  expect tab.screen() == score
+
+  tab.click("Walk on")
+  briefing = tab.screen()
+  expect not asks_to_reload(tab)
+  expect tab.screen() == briefing and hour(tab) == ["9:00"]
+  for _ in 5..=9 {
+    tab.click("Listen")
+    follow(tab, "KKKKKKKK")
+    tab.click("Walk on")
+  }
+
+  expect tab.texts(css(".hour .figure"))
+    == ["4/4", "8/8", "8/8", "7/8", "8/8", "8/8", "8/8", "8/8", "8/8"]
+  expect tab.texts(css(".finding .figure")).sorted() == ["15 of 16", "16 of 16", "16 of 16"]
+}
+
+test "a morning that has only begun is returned to, and one that's abandoned isn't" {
+  rounds = each(0, 1)
+  tab = open_market()
+  begin_and_walk(tab, :odile, rounds)
+  briefing = tab.screen()
+  expect not asks_to_reload(tab) and tab.screen() == briefing
+  tab.click("Choose another vendor")
+  if rounds > 0 { tab.click("Start again") }
+  expect not asks_to_reload(tab) and tab.is_visible("Whose voice will you follow?")
+}
+
+test "of two tabs' unfinished mornings the last saved is kept, and the other tab asks before a reload" {
+  (first, second) = (open_market(), open_market())
+  begin_and_walk(first, :kofi, 2)
+  begin_and_walk(second, :bruno, 1)
+  expect asks_to_reload(first) and first.screen() == second.screen()
+}
+
+test "a tab that has nothing of its own to lose doesn't ask, though another has gone further" {
+  first = arrive_at(2)
+  second = open_market()
+  first.click("Listen")
+  follow(first, "MMMMMMMM")
+  expect not asks_to_reload(second) and second.screen() == first.screen()
+}
+
+test "beginning or leaving a morning in one tab doesn't lose another tab's rounds" {
+  (first, second) = (open_market(), open_market())
+  begin_and_walk(second, :bruno, 1)
+  begin_and_walk(first, :kofi, 2)
+  for step in ["Choose another vendor", "Start again", "Follow Bruno", "Choose another vendor"] {
+    second.click(step)
+  }
+
+  expect not asks_to_reload(first) and hour(first) == ["8:00"]
+}
+
+test "a tab that had no rounds doesn't clear those that another has since played in its morning" {
+  first = arrive_at(1)
+  second = open_market()
+  first.click("Listen")
+  follow(first, "MMMM")
+  second.click("Choose another vendor")
+  expect not asks_to_reload(first) and first.is_visible("You matched all 4 of Mira’s calls")
+}
+
+test "an unfinished morning that's damaged is never played, and the page says so" {
+  (sound, damaged) = each(("}", ""), (`"pitch":"deep"`, `"pitch":"high"`))
+  tab = arrive_at(3)
+  text = tab.stored(:unsent, "one-voice/morning") else panic("nothing is saved")
+  tab.store(:unsent, "one-voice/morning", text.replace(sound, damaged))
+  expect asks_to_reload(tab) and tab.is_visible("Whose voice will you follow?")
+  expect tab.texts(css(".alert")) == ["Some saved results couldn't be read."]
+  tab.click("Follow Mira")
+  expect hour(tab) == ["6:00"] and tab.count(css(".alert")) == 0
+}
+
+test "the page says that it isn't saving, until it is again" {
+  tab = arrive_at(2)
+  tab.set_storage_full(true)
+  tab.click("Listen")
+  follow(tab, "MMMMMMMM")
+  expect tab.texts(css(".alert")) == ["This browser isn't saving your mornings."]
+  tab.set_storage_full(false)
+  tab.click("Walk on")
+  expect tab.count(css(".alert")) == 0 and not asks_to_reload(tab) and hour(tab) == ["8:00"]
+}
