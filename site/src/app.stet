@@ -11,6 +11,7 @@ import ./screens/review { Review }
 import ./screens/summary { Summary }
 import ./screens/workshop { Workshop }
 import ./sound/speaker { Speaker, WebSpeaker }
+import ./state/crowd
 import ./state/current
 import ./state/listening
 import ./state/player
@@ -89,7 +90,7 @@ view Notices() {
   if saving.is_refused {
     <p class="alert warning" role="status">"This browser isn't saving your mornings."</p>
   }
-  if current.is_unreadable {
+  if current.is_unreadable or crowd.is_unreadable {
     <p class="alert warning" role="status">"Some saved results couldn't be read."</p>
   }
   if listening.was_cut_short {

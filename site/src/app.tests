@@ -84,7 +84,7 @@ test "the screens fit a small phone" {
 test "the browser asks before a reload, just when something unsaved would be lost" {
   (made, is_saved) = each(
     ("nothing", true),
-    ("a voice", false),
+    ("a voice", true),
     ("a score", true),
     ("a round", true),
     ("a crowd's score", false),

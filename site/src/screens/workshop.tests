@@ -1,5 +1,5 @@
 import test_tabs { BrowserTab, css }
-import ../listener { FakeRuler, FakeSpeaker, follow, last_played, open_market }
+import ../listener { FakeRuler, FakeSpeaker, asks_to_reload, follow, last_played, open_market }
 import ../rules/voice { Voice }
 import ../sound/speaker { Speaker }
 import ../state/shield { Ruler }
@@ -61,4 +61,53 @@ test "wherever the listener goes, their crowd is as they left it" {
     for step in detour.split_text(", ") { tab.click(step) }
     expect tab.texts(css(".singers strong")) == tuned
   }
+}
+
+test "after a reload the crowd is as it was left, round the same vendor, closed stalls and all" {
+  tab = open_market()
+  for step in ["Meet Kofi", "Build your own crowd", "Open a stall", "Open a stall"] {
+    tab.click(step)
+  }
+
+  tab.type("Odile’s pitch", "4")
+  tab.type("Mira’s vowel", "1")
+  tab.click("Close a stall")
+  workshop = tab.screen()
+  expect not asks_to_reload(tab)
+  tab.click("Build your own crowd")
+  expect tab.screen() == workshop
+  tab.click("Open a stall")
+  expect tab.texts(css("section.vendor-odile strong")) == ["soaring", "“ah”", "racing"]
+}
+
+test "a twin that's tuned in another tab doesn't get into this tab's crowd" {
+  tab = open_workshop()
+  tab.click("Listen")
+  follow(tab, "MMMMMMMM")
+  other = open_workshop()
+  for (of, step) in [("pitch", "3"), ("vowel", "3"), ("pace", "1")] {
+    other.type("Tomas’s {of}", step)
+  }
+
+  expect other.is_disabled("Listen")
+  tab.click("Try new calls")
+  expect tab.is_visible("Stop")
+}
+
+test "a saved crowd that's damaged gives way to a new one, and the page says so" {
+  (sound, damaged) = each(
+    ("}", ""),
+    (`"open_count":3`, `"open_count":0`),
+    (`"open_count":3`, `"open_count":5`),
+    ("deep", "bass"),
+  )
+  tab = open_workshop()
+  fresh = tab.texts(css(".singers strong"))
+  tab.click("Open a stall")
+  text = tab.stored(:unsent, "one-voice/crowd") else panic("nothing is saved")
+  tab.store(:unsent, "one-voice/crowd", text.replace(sound, damaged))
+  tab.reload()
+  expect tab.texts(css(".alert")) == ["Some saved results couldn't be read."]
+  tab.click("Build your own crowd")
+  expect tab.texts(css(".singers strong")) == fresh
 }

@@ -13,7 +13,7 @@ import ./player
 pub type Place = meeting | morning | summary | workshop
 
 pub var place: Place = if current.morning is none { :meeting } else { :morning }
-pub var target: Vendor = current.morning?.target else :mira
+pub var target: Vendor = current.morning?.target else crowd.built_around
 
 pub live singer = Singer { vendor: @target, voice: @target.voice() }
 
@@ -33,7 +33,7 @@ live has_unsaved_round =
   listening.phase is :singing(_) or (listening.phase is :done(_) and @place is :workshop)
 
 task warn_before_leaving {
-  run while @has_unsaved_round or current.is_unsaved or crowd.is_tuned
+  run while @has_unsaved_round or current.is_unsaved or crowd.is_unsaved
 
   await router.ask_before_leaving("Leave the market? What isn’t saved will be forgotten.")
 }
