@@ -14,6 +14,7 @@ import ./sound/speaker { Speaker, WebSpeaker }
 import ./state/crowd
 import ./state/current
 import ./state/listening
+import ./state/notebook
 import ./state/player
 import ./state/saving
 import ./state/shield { PageRuler, Ruler }
@@ -87,10 +88,10 @@ view Notices() {
       "This browser can’t synthesize sound, and the market is nothing without it. Try another."
     </p>
   }
-  if saving.is_refused {
+  if saving.is_refused or notebook.has_unsaved {
     <p class="alert warning" role="status">"This browser isn't saving your mornings."</p>
   }
-  if current.is_unreadable or crowd.is_unreadable {
+  if current.is_unreadable or notebook.has_unreadable or crowd.is_unreadable {
     <p class="alert warning" role="status">"Some saved results couldn't be read."</p>
   }
   if listening.was_cut_short {

@@ -67,11 +67,9 @@ test "a whole morning is added up by trait, and the next one starts clean" {
   expect tab.texts(css("h2")) == ["Pitch and vowel helped you about equally"]
   expect tab.texts(css(".hour .figure")) == figures
 
-  // The morning isn't forgotten without a yes.
-  for step in ["Follow someone else", "Cancel"] { tab.click(step) }
-  expect tab.texts(css(".hour .figure")) == figures
-
-  for step in ["Follow someone else", "Start again"] { tab.click(step) }
+  // The morning is in the notebook, so nothing is asked.
+  tab.click("Follow someone else")
+  expect tab.stored_keys(:unsent).count(it => it.starts_with("one-voice/notebook/")) == 1
   tab.click("Meet Kofi")
   tab.click("Follow Kofi")
   expect tab.texts(css(".hours [aria-current=true]")) == ["6:00"]

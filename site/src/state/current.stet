@@ -4,6 +4,7 @@ import page
 import ../rules/attempt { Attempt }
 import ../rules/progress { Morning }
 import ../rules/vendor { Vendor }
+import ./notebook
 import ./saving
 
 // Only one unfinished morning is saved, which may be another tab's.
@@ -13,16 +14,21 @@ live stored: Morning? = if saving.morning_text is some(text) {
   none
 }
 
-live has_stored_rounds = @stored is some(kept) and kept.has_rounds()
+live resumable: Morning? = if @stored is some(kept) and not was_entered(kept) { kept } else { none }
+live has_stored_rounds = @resumable is some(kept) and kept.has_rounds()
 
-pub var morning: Morning? = @stored
+pub var morning: Morning? = @resumable
 
 pub live walked: List<Attempt> = @morning?.walked else []
-pub live has_rounds_to_lose = @morning is some(morning) and morning.has_rounds()
+pub live has_rounds_to_lose = @morning is some(mine) and mine.has_rounds() and not mine.is_over()
 pub live is_unreadable = saving.morning_text is not none and @stored is none
 
 pub live is_unsaved = @has_rounds_to_lose
-  and not (@morning is some(mine) and @stored is some(kept) and kept.includes(mine))
+  and @morning is some(mine)
+  and not was_entered(mine)
+  and not (@stored is some(kept) and kept.includes(mine))
+
+fn was_entered(played: Morning) -> Bool { saving.entry_texts.has(played.id) }
 
 pub fn begin(target: Vendor, seed: Int) {
   if not put_away() { panic("a morning begins only from the first screen") }
@@ -39,7 +45,12 @@ pub fn record(take attempt: Attempt) {
 pub fn walk_on() {
   edit played = @morning else panic("a round of the morning needs a morning")
   played.walk_on()
-  if played.is_over() { clear_saved() } else { save() }
+  if not played.is_over() { return save() }
+  finished = copy played
+  notebook.enter(finished)
+
+  // If the entry was refused, a reload can still come back to the rounds that were saved.
+  if was_entered(finished) { clear_saved() }
 }
 
 // Returns false, and keeps the morning, if it has rounds to lose.
@@ -56,11 +67,16 @@ pub fn abandon() {
   @morning = none
 }
 
-// A morning with no rounds yet doesn't take the place of another tab's rounds.
+// A morning with no rounds yet, or one that another tab has finished, doesn't take the place of
+// another tab's rounds.
 fn save() {
   played = @morning else return
   saving.read_again()
-  if played.has_rounds() or not @has_stored_rounds { saving.save_morning(played.encode()) }
+  if not was_entered(played) and (played.has_rounds() or not @has_stored_rounds) {
+    saving.save_morning(played.encode())
+  }
+
+  notebook.save_held()
 }
 
 // Another tab's morning is left alone.

@@ -5,19 +5,42 @@ import storage
 const prefix = "one-voice/"
 const morning_key = "{prefix}morning"
 const crowd_key = "{prefix}crowd"
+const entry_prefix = "{prefix}notebook/"
 
 // In the other areas, a browser that's killed can lose a minute of saves.
 const area = page.StorageArea.unsent
 
-// This follows what's stored, whichever tab stores it.
+// These two follow what's stored, whichever tab stores it.
 pub var morning_text = Storage.get(area, morning_key)
+pub var entry_texts = read_entries()
 
 // Whether the browser refused the latest save.
 pub var is_refused = false
 
 live other_tabs = storage.watch(prefix, on.outside_change: read_again())
 
-pub fn read_again() { @morning_text = Storage.get(area, morning_key) }
+pub fn read_again() {
+  @morning_text = Storage.get(area, morning_key)
+  @entry_texts = read_entries()
+}
+
+// Each entry has a key of its own, so that no tab's save, and no damage, can take another with it.
+fn read_entries() -> Map<Text, Text> {
+  var texts = Map<Text, Text>()
+  for key in Storage.keys(area) {
+    id = key.strip_prefix(entry_prefix) else continue
+    if Storage.get(area, key) is some(text) { texts[id] = text }
+  }
+
+  texts
+}
+
+// If something is saved under this id already, that stands.
+pub fn add_entry(id: Str, text: Str) {
+  _ = Storage.set_if_unchanged(area, "{entry_prefix}{id}", none, text)
+  read_again()
+  @is_refused = not @entry_texts.has(id)
+}
 
 pub fn save_morning(text: Str) {
   @is_refused = not Storage.set(area, morning_key, text)

@@ -8,6 +8,7 @@ import ../sound/program
 import ./crowd
 import ./current
 import ./listening
+import ./notebook
 import ./player
 
 pub type Place = meeting | morning | summary | workshop
@@ -33,7 +34,7 @@ live has_unsaved_round =
   listening.phase is :singing(_) or (listening.phase is :done(_) and @place is :workshop)
 
 task warn_before_leaving {
-  run while @has_unsaved_round or current.is_unsaved or crowd.is_unsaved
+  run while @has_unsaved_round or current.is_unsaved or notebook.has_unsaved or crowd.is_unsaved
 
   await router.ask_before_leaving("Leave the market? What isn’t saved will be forgotten.")
 }

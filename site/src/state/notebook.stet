@@ -1,0 +1,28 @@
+// The mornings that the listener has finished, in this tab or any other.
+import ../rules/entries { Entry }
+import ../rules/progress { Morning }
+import ./saving
+
+live saved: List<Entry> = saving.entry_texts.map((id, text) => entries.decode(id, text)).filter_map(it => it)
+
+// Those that the browser has refused last until the page is left, or until it takes them.
+var held: List<Entry> = []
+live unsaved = @held.filter(it => not saving.entry_texts.has(it.morning.id))
+
+pub live listed = entries.newest_first(@saved + @unsaved)
+pub live has_unsaved = not @unsaved.is_empty()
+pub live has_unreadable = @saved.size < saving.entry_texts.size
+
+pub fn find(id: Str) -> Entry? { @listed.first_where(it => it.morning.id == id) }
+
+// A morning is entered just once, so if two tabs finish it, the first stands.
+pub fn enter(take morning: Morning) {
+  saving.read_again()
+  if find(morning.id) is none { @held.push(Entry(morning, Clock.now(), @listed)) }
+  save_held()
+}
+
+pub fn save_held() {
+  for entry in copy @unsaved { saving.add_entry(entry.morning.id, entry.encode()) }
+  @held = @unsaved
+}
