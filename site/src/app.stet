@@ -7,6 +7,7 @@ import ./scene/market { Market }
 import ./screens/answering { Answering, Shield }
 import ./screens/briefing { Briefing, Hours }
 import ./screens/meeting { Meeting }
+import ./screens/mornings { Notebook }
 import ./screens/review { Review }
 import ./screens/summary { Summary }
 import ./screens/workshop { Workshop }
@@ -29,11 +30,11 @@ claim before current.abandon() { dialog.confirm returned true }
 live daylight = match visit.place {
   :meeting => 0.0
   :morning => F64(current.walked.size) / F64(morning.times.size - 1)
-  :summary | :workshop => 1.0
+  :summary | :workshop | :notebook => 1.0
 }
 
 live open_stalls = Vendor.all.filter(vendor => {
-  visit.place is :meeting | :summary
+  visit.place is :meeting | :summary | :notebook
     or vendor == visit.target
     or visit.rivals.any(it => it.vendor == vendor)
 })
@@ -76,6 +77,7 @@ view Screen() {
         :meeting => <Meeting/>
         :summary => if current.morning is some(played) { <Summary played={played}/> }
         :workshop => <Workshop/>
+        :notebook => <Notebook/>
         :morning => if visit.lesson is some(lesson) { <Briefing lesson={lesson}/> }
       }
     }

@@ -1,8 +1,13 @@
 // What the page tests share: a speaker that makes no sound, and ways to hear what it was given.
 import page { Rect }
-import test_tabs { BrowserTab, open_tab, wait }
+import test_tabs { BrowserTab, css, open_tab, wait }
 import ./rules/calls { Call }
+import ./rules/entries { Entry }
+import ./rules/morning { Lesson }
+import ./rules/scripts { at_noon, share_of }
 import ./rules/vendor { Vendor }
+import ./rules/voice { Trait }
+import ./screens/wording
 import ./sound/program { Program }
 import ./sound/speaker { Speaker }
 import ./state/shield { Ruler }
@@ -113,4 +118,37 @@ pub fn listen_for_two_slips(tab: BrowserTab) {
   while List.filled_by(3, at => heard_from(:tomas)[at] != heard_from(:mira)[at]).has(false) {
     for step in ["Stop", "Listen"] { tab.click(step) }
   }
+}
+
+// From the first screen, plays a whole morning to these tallies for pitch, vowel and pace.
+pub fn play_morning(tab: BrowserTab, vendor: Vendor, tallies: [Int]) {
+  begin_and_walk(tab, vendor, 2)
+  for _ in 3..=9 {
+    title = tab.texts(css("h2"))[0]
+    lesson = Trait.all.flat_map(of => [Lesson.wide(of), Lesson.narrow(of)]).first_where(it => wording.title(it) == title) else :noon
+    tab.click("Listen")
+    follow(tab, vendor.label.first_bytes(1).repeat(share_of(tallies, lesson)).pad_end(8, 'x'))
+    tab.click("Walk on")
+  }
+}
+
+// Opens the page in a browser that has saved these entries.
+pub fn open_with(saved: [Entry]) -> BrowserTab {
+  tab = open_market()
+  for entry in saved { tab.store(:unsent, "one-voice/notebook/{entry.morning.id}", entry.encode()) }
+  expect not asks_to_reload(tab)
+  tab
+}
+
+// Finishes a morning with these tallies, and saves minutes of frames by reopening it at noon.
+pub fn finish_from_noon(tab: BrowserTab, id: Str, vendor: Vendor, tallies: [Int]) {
+  tab.store(:unsent, "one-voice/morning", at_noon(id, vendor, tallies).encode())
+  expect not asks_to_reload(tab)
+  tab.click("Walk on")
+}
+
+// The notebook's rows, each as its vendor and three tallies.
+pub fn listed(tab: BrowserTab) -> List<Text> {
+  cells = tab.texts(css("tbody td:is(:nth-child(2), :nth-child(3), :nth-child(4), :nth-child(5))"))
+  cells.chunks(4).map(it => it.join(" "))
 }

@@ -6,6 +6,7 @@ import ../sound/program
 import ../state/player
 import ../state/visit
 import ./heading { Heading }
+import ./mornings { NotebookButton }
 import ./notation { Beads }
 import ./wording
 
@@ -35,6 +36,7 @@ pub view Meeting() {
   </div>
   <div class="actions">
     <button class="ghost" on.click={visit.go_to(:workshop)}>"Build your own crowd"</button>
+    <NotebookButton/>
     <button class="primary" on.click={visit.begin_morning()}>"Follow {visit.target.label}"</button>
   </div>
   <p class="footnote">"Nine rounds, about six minutes. Turn your sound on. Headphones help."</p>

@@ -4,12 +4,29 @@ import ../rules/morning
 import ../rules/progress { Morning }
 import ../rules/vendor { Vendor }
 import ../rules/voice { Trait }
+import ../state/notebook
 import ../state/visit
 import ./heading { Heading }
+import ./mornings { NotebookButton }
 import ./score { Answers }
 import ./wording
 
+// The summary of the morning that has just been finished.
 pub view Summary(played: Morning) {
+  <Results played={played}>
+    if notebook.find(played.id) is some(entry) and entry.morning != played {
+      <p class="alert" role="status">"Another tab finished this morning first, and the notebook keeps that tab’s answers."</p>
+    }
+  </Results>
+  <div class="actions">
+    <button on.click={visit.go_to(:workshop)}>"Build your own crowd"</button>
+    <NotebookButton/>
+    <button class="primary" on.click={await visit.leave_morning()}>"Follow someone else"</button>
+  </div>
+}
+
+// The children go under the verdict.
+pub view Results(played: Morning, children: view()) {
   tallies = findings.tallies(played.walked)
 
   <Heading title={wording.verdict(tallies)}>
@@ -17,7 +34,8 @@ pub view Summary(played: Morning) {
     "plays a part, a difference is named only if the best one got more than three quarters of its "
     "calls, and any within two calls of the best count as about equal."
   </Heading>
-  <div class="panels">
+  children()
+  <div class="panels vendor-{played.target.name}">
     <section>
       <h3>"Calls matched by one difference alone"</h3>
       for tally in tallies {
@@ -29,10 +47,6 @@ pub view Summary(played: Morning) {
       <h3>"Where your attention went"</h3>
       <WholeScore played={played}/>
     </section>
-  </div>
-  <div class="actions">
-    <button on.click={visit.go_to(:workshop)}>"Build your own crowd"</button>
-    <button class="primary" on.click={await visit.leave_morning()}>"Follow someone else"</button>
   </div>
 }
 

@@ -29,7 +29,7 @@ pub view Workshop() {
     </p>
   }
   <div class="actions">
-    <button class="ghost" on.click={visit.leave_workshop()}>"Back"</button>
+    <button class="ghost" on.click={visit.go_back()}>"Back"</button>
     <button disabled={not crowd.can_remove} on.click={crowd.remove(visit.target)}>
       "Close a stall"
     </button>

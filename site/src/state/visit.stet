@@ -10,8 +10,9 @@ import ./current
 import ./listening
 import ./notebook
 import ./player
+import ./saving
 
-pub type Place = meeting | morning | summary | workshop
+pub type Place = meeting | morning | summary | workshop | notebook
 
 pub var place: Place = if current.morning is none { :meeting } else { :morning }
 pub var target: Vendor = current.morning?.target else crowd.built_around
@@ -69,7 +70,15 @@ pub fn start_over() {
   go_to(:meeting)
 }
 
-pub fn leave_workshop() {
+// A tab that was frozen may have missed what others have saved.
+pub fn open_notebook() {
+  saving.read_again()
+  go_to(:notebook)
+}
+
+// Leaves the workshop or the notebook, for the summary of a morning that has just been finished or
+// else the first screen.
+pub fn go_back() {
   go_to(if current.morning is none { :meeting } else { :summary })
 }
 

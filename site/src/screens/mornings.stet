@@ -1,0 +1,87 @@
+// The notebook, which lists every finished morning and opens its summary.
+import fields
+import icons { Icon }
+import locale
+import extra/data_table
+import ../rules/entries { Entry }
+import ../state/notebook
+import ../state/visit
+import ./heading { Heading }
+import ./summary { Results }
+import ./wording
+
+pub view NotebookButton() {
+  if not notebook.listed.is_empty() {
+    <button on.click={visit.open_notebook()}><Icon name={icons.notebook_text}/>"Notebook"</button>
+  }
+}
+
+pub view Notebook() {
+  var opened: Text? = none
+
+  // This outlasts an opened morning, so the list comes back at the same page.
+  live table = data_table.table(notebook.listed.map(row_for), row => row.id, columns)
+
+  if @opened is some(id) and notebook.find(id) is some(entry) {
+    <Results played={entry.morning}>
+      <p class="footnote">"You finished this morning on {locale.date_time(entry.finished_at)}."</p>
+    </Results>
+    <div class="actions"><button on.click={@opened = none}>"Back to the notebook"</button></div>
+  } else {
+    <Heading title="Your notebook">
+      "Every morning that you’ve finished, newest first. It stays in this browser."
+    </Heading>
+    <div class="mornings">
+      <data_table.Table table={@table} label="Your mornings" empty="There are no mornings in it.">
+        view cell(row, field) {
+          match field {
+            "actions" => {
+              <button aria-label="Open {row.name()}" on.click={@opened = row.id}>"Open"</button>
+            }
+            else => "{@table.cell_text(row, field)}"
+          }
+        }
+      </data_table.Table>
+      if @table.page_count > 1 { <data_table.Footer table={@table}/> }
+    </div>
+    <div class="actions"><button class="primary" on.click={visit.go_back()}>"Back"</button></div>
+  }
+}
+
+data Row {
+  id: Text,
+  finished: Text,
+  vendor: Text,
+  pitch: Int,
+  vowel: Int,
+  pace: Int,
+  verdict: Text,
+}
+
+Row is fields.Fields
+
+// Nothing can be sorted, since the order says which mornings are the latest.
+const columns: List<data_table.Column> = [
+  data_table.column("finished", "Finished", sortable: false),
+  data_table.column("vendor", "Vendor", sortable: false),
+  data_table.column("pitch", "Pitch", sortable: false, numeric: true),
+  data_table.column("vowel", "Vowel", sortable: false, numeric: true),
+  data_table.column("pace", "Pace", sortable: false, numeric: true),
+  data_table.column("verdict", "Verdict", sortable: false),
+  data_table.actions_column("Actions", width: 170),
+]
+
+fn row_for(entry: Entry) -> Row {
+  tallies = entry.tallies()
+  Row {
+    id: entry.morning.id,
+    finished: locale.date_time(entry.finished_at),
+    vendor: entry.morning.target.label,
+    pitch: tallies[0].right,
+    vowel: tallies[1].right,
+    pace: tallies[2].right,
+    verdict: wording.verdict(tallies),
+  }
+}
+
+fn Row.name(self) -> Text { "the morning with {@vendor} on {@finished}" }

@@ -1,0 +1,59 @@
+import test_tabs { css, open_blank_tab }
+import ../listener {
+  FakeRuler, FakeSpeaker, asks_to_reload, finish_from_noon, listed, open_market, open_with,
+  play_morning,
+}
+import ../rules/scripts { entries_of }
+import ../sound/speaker { Speaker }
+import ../state/shield { Ruler }
+
+with test_tabs, Speaker = FakeSpeaker {}, Ruler = FakeRuler {}
+
+test "two mornings are listed newest first after a reload, and one opens as it was" {
+  set_time_limit(120s)
+  tab = open_market()
+  expect not tab.is_visible("Notebook")
+  play_morning(tab, :mira, [14, 12, 11])
+  expect tab.texts(css("h2")) == ["Pitch and vowel helped you about equally"]
+  results = css("hgroup, .finding, .best strong, .hour, .legend li")
+  miras = tab.texts(results)
+  expect tab.count(css(".hour")) == 9 and tab.has_text(css(".legend"), "slip")
+  for step in ["Notebook", "Back"] { tab.click(step) }
+  expect tab.texts(results) == miras
+
+  tab.click("Follow someone else")
+  play_morning(tab, :bruno, [14, 11, 12])
+  expect tab.texts(css("h2")) == ["Pitch and pace helped you about equally"]
+  expect not asks_to_reload(tab) and tab.is_visible("Whose voice will you follow?")
+  tab.click("Notebook")
+  expect listed(tab) == ["Bruno 14 11 12", "Mira 14 12 11"]
+  expect tab.texts(css("tbody td:nth-child(6)"))
+    == ["Pitch and pace helped you about equally", "Pitch and vowel helped you about equally"]
+  tab.click(css("tbody tr:nth-child(2) button", text: "Open"))
+  expect tab.texts(results) == miras
+  for step in ["Back to the notebook", "Back"] { tab.click(step) }
+  expect tab.is_visible("Whose voice will you follow?")
+}
+
+test "a morning is dated by when it was walked on from, in the listener's own time zone" {
+  tab = open_blank_tab()
+  tab.set_time_zone("Pacific/Honolulu")
+  tab.visit("/")
+  finish_from_noon(tab, "a", :odile, [8, 8, 8])
+  tab.click("Notebook")
+  expect tab.texts(css("tbody td:first-child")) == ["Feb 28, 2027, 11:00 PM"]
+}
+
+test "a long notebook is in pages, which between them list every morning" {
+  set_time_limit(120s)
+  tab = open_with(entries_of(List.filled_by(30, at => [at / 10, at % 10, 0])))
+  tab.click("Notebook")
+  first_page = listed(tab)
+  tab.click("Next page")
+  for step in [css("tbody tr:first-child button", text: "Open"), "Back to the notebook"] {
+    tab.click(step)
+  }
+
+  expect first_page + listed(tab)
+    == List.filled_by(30, at => "Mira {at / 10} {at % 10} 0").reversed()
+}
