@@ -152,3 +152,8 @@ pub fn listed(tab: BrowserTab) -> List<Text> {
   cells = tab.texts(css("tbody td:is(:nth-child(2), :nth-child(3), :nth-child(4), :nth-child(5))"))
   cells.chunks(4).map(it => it.join(" "))
 }
+
+// Presses "Remove" in a row of the notebook, of which the first is 1.
+pub fn press_remove(tab: BrowserTab, row: Int) {
+  tab.click(css("tbody tr:nth-child({row}) button", text: "Remove"))
+}

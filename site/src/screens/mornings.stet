@@ -31,12 +31,15 @@ pub view Notebook() {
     <Heading title="Your notebook">
       "Every morning that you’ve finished, newest first. It stays in this browser."
     </Heading>
-    <div class="mornings">
+    <div class="mornings" tabindex="-1">
       <data_table.Table table={@table} label="Your mornings" empty="There are no mornings in it.">
         view cell(row, field) {
           match field {
             "actions" => {
               <button aria-label="Open {row.name()}" on.click={@opened = row.id}>"Open"</button>
+              <button class="ghost" aria-label="Remove {row.name()}" on.click={await remove(row)}>
+                "Remove"
+              </button>
             }
             else => "{@table.cell_text(row, field)}"
           }
@@ -44,8 +47,31 @@ pub view Notebook() {
       </data_table.Table>
       if @table.page_count > 1 { <data_table.Footer table={@table}/> }
     </div>
-    <div class="actions"><button class="primary" on.click={visit.go_back()}>"Back"</button></div>
+    <div class="actions" tabindex="-1">
+      if not notebook.all_ids.is_empty() {
+        <button class="ghost" on.click={await remove_all()}>"Empty the notebook"</button>
+      }
+      <button class="primary" on.click={visit.go_back()}>"Back"</button>
+    </div>
   }
+}
+
+fn remove(row: Row) {
+  await visit.ask_to_remove(
+    [row.id],
+    "Remove this morning?",
+    "This deletes {row.name()} for good.",
+    "Yes, remove it",
+  )
+}
+
+fn remove_all() {
+  await visit.ask_to_remove(
+    notebook.all_ids,
+    "Empty the notebook?",
+    "This deletes every morning in it for good.",
+    "Yes, empty it",
+  )
 }
 
 data Row {

@@ -1,7 +1,7 @@
 import test_tabs { css, open_blank_tab }
 import ../listener {
   FakeRuler, FakeSpeaker, asks_to_reload, finish_from_noon, listed, open_market, open_with,
-  play_morning,
+  play_morning, press_remove,
 }
 import ../rules/scripts { entries_of }
 import ../sound/speaker { Speaker }
@@ -56,4 +56,33 @@ test "a long notebook is in pages, which between them list every morning" {
 
   expect first_page + listed(tab)
     == List.filled_by(30, at => "Mira {at / 10} {at % 10} 0").reversed()
+}
+
+test "just the chosen morning is removed, and only after a yes" {
+  row = each(1, 2, 3)
+  tab = open_with(entries_of([[3, 3, 3], [2, 2, 2], [1, 1, 1]]))
+  tab.click("Notebook")
+  all = listed(tab)
+  press_remove(tab, row)
+  if each(true, false) { tab.click("Cancel") } else { tab.press("escape") }
+  expect listed(tab) == all and all.size == 3
+  press_remove(tab, row)
+  tab.click("Yes, remove it")
+  rest = all.filter(it => it != "Mira {row} {row} {row}")
+  expect listed(tab) == rest and not asks_to_reload(tab)
+  tab.click("Notebook")
+  expect listed(tab) == rest and tab.count(css(".alert")) == 0
+}
+
+test "the notebook is emptied only after a yes, and nothing of its mornings is left" {
+  tab = open_with(entries_of([[3, 3, 3], [2, 2, 2]]))
+  finish_from_noon(tab, "a", :kofi, [1, 1, 1])
+  for step in ["Notebook", "Empty the notebook", "Cancel"] { tab.click(step) }
+  expect listed(tab) == ["Kofi 1 1 1", "Mira 2 2 2", "Mira 3 3 3"]
+  for step in ["Empty the notebook", "Yes, empty it"] { tab.click(step) }
+  expect tab.is_visible("There are no mornings in it.") and not tab.is_visible("Empty the notebook")
+  tab.click("Back")
+  expect tab.is_visible("Whose voice will you follow?") and not tab.is_visible("Notebook")
+  expect not asks_to_reload(tab) and not tab.is_visible("Notebook")
+  expect tab.stored_keys(:unsent).all(key => tab.stored(:unsent, key) == "removed")
 }

@@ -14,8 +14,11 @@ import ./wording
 // The summary of the morning that has just been finished.
 pub view Summary(played: Morning) {
   <Results played={played}>
-    if notebook.find(played.id) is some(entry) and entry.morning != played {
-      <p class="alert" role="status">"Another tab finished this morning first, and the notebook keeps that tab’s answers."</p>
+    match notebook.find(played.id) {
+      none => <p class="alert" role="status">"This morning is no longer in your notebook."</p>
+      some(entry) => if entry.morning != played {
+        <p class="alert" role="status">"Another tab finished this morning first, and the notebook keeps that tab’s answers."</p>
+      }
     }
   </Results>
   <div class="actions">

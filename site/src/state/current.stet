@@ -50,20 +50,20 @@ pub fn walk_on() {
   notebook.enter(finished)
 
   // If the entry was refused, a reload can still come back to the rounds that were saved.
-  if was_entered(finished) { clear_saved() }
+  if was_entered(finished) { clear_saved([finished.id]) }
 }
 
 // Returns false, and keeps the morning, if it has rounds to lose.
 pub fn put_away() -> Bool {
   if @has_rounds_to_lose { return false }
   saving.read_again()
-  if not @has_stored_rounds { clear_saved() }
+  if @morning is some(mine) and not @has_stored_rounds { clear_saved([mine.id]) }
   @morning = none
   true
 }
 
 pub fn abandon() {
-  clear_saved()
+  if @morning is some(mine) { clear_saved([mine.id]) }
   @morning = none
 }
 
@@ -79,8 +79,8 @@ fn save() {
   notebook.save_held()
 }
 
-// Another tab's morning is left alone.
-fn clear_saved() {
+// The saved morning is left alone unless it's one of these, since it may be another tab's.
+pub fn clear_saved(ids: [Text]) {
   saving.read_again()
-  if @stored is some(kept) and kept.id == @morning?.id { saving.clear_morning() }
+  if @stored is some(kept) and ids.has(kept.id) { saving.clear_morning() }
 }

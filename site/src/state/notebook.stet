@@ -3,6 +3,7 @@ import ../rules/entries { Entry }
 import ../rules/progress { Morning }
 import ./saving
 
+live saved_ids = saving.entry_texts.filter((_, text) => text != saving.removed_mark).keys()
 live saved: List<Entry> = saving.entry_texts.map((id, text) => entries.decode(id, text)).filter_map(it => it)
 
 // Those that the browser has refused last until the page is left, or until it takes them.
@@ -11,7 +12,10 @@ live unsaved = @held.filter(it => not saving.entry_texts.has(it.morning.id))
 
 pub live listed = entries.newest_first(@saved + @unsaved)
 pub live has_unsaved = not @unsaved.is_empty()
-pub live has_unreadable = @saved.size < saving.entry_texts.size
+pub live has_unreadable = @saved.size < @saved_ids.size
+
+// These include the entries that can't be read.
+pub live all_ids: List<Text> = @saved_ids + @unsaved.map(it => it.morning.id)
 
 pub fn find(id: Str) -> Entry? { @listed.first_where(it => it.morning.id == id) }
 
@@ -25,4 +29,11 @@ pub fn enter(take morning: Morning) {
 pub fn save_held() {
   for entry in copy @unsaved { saving.add_entry(entry.morning.id, entry.encode()) }
   @held = @unsaved
+}
+
+// That may make room for those that were refused.
+pub fn remove(ids: [Text]) {
+  @held.retain(it => not ids.has(it.morning.id))
+  saving.erase_entries(ids)
+  save_held()
 }

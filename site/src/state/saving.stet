@@ -10,6 +10,10 @@ const entry_prefix = "{prefix}notebook/"
 // In the other areas, a browser that's killed can lose a minute of saves.
 const area = page.StorageArea.unsent
 
+// This is left in place of a removed entry, so that a tab that's still on that morning can't bring
+// it back.
+pub const removed_mark = "removed"
+
 // These two follow what's stored, whichever tab stores it.
 pub var morning_text = Storage.get(area, morning_key)
 pub var entry_texts = read_entries()
@@ -40,6 +44,17 @@ pub fn add_entry(id: Str, text: Str) {
   _ = Storage.set_if_unchanged(area, "{entry_prefix}{id}", none, text)
   read_again()
   @is_refused = not @entry_texts.has(id)
+}
+
+pub fn erase_entries(ids: [Text]) {
+  for id in ids {
+    // Storage that's full may refuse even the mark.
+    key = "{entry_prefix}{id}"
+    if Storage.set(area, key, removed_mark) { continue }
+    if not Storage.set(area, key, none) { @is_refused = true }
+  }
+
+  read_again()
 }
 
 pub fn save_morning(text: Str) {

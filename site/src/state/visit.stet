@@ -76,10 +76,19 @@ pub fn open_notebook() {
   go_to(:notebook)
 }
 
-// Leaves the workshop or the notebook, for the summary of a morning that has just been finished or
-// else the first screen.
+// It removes just these, and not one that another tab finishes while the question is up.
+pub fn ask_to_remove(take ids: List<Text>, question: Str, detail: Str, accept: Str) {
+  if await dialog.confirm(question, detail: detail, accept: accept, is_destructive: true) {
+    current.clear_saved(ids)
+    notebook.remove(ids)
+  }
+}
+
+// Leaves the workshop or the notebook, for the summary of a morning that has just been finished,
+// unless that has been removed, or else for the first screen.
 pub fn go_back() {
-  go_to(if current.morning is none { :meeting } else { :summary })
+  is_listed = current.morning is some(played) and notebook.find(played.id) is not none
+  go_to(if is_listed { :summary } else { :meeting })
 }
 
 // The calls are new each time, so nothing can be remembered from an earlier try.
