@@ -157,3 +157,6 @@ pub fn listed(tab: BrowserTab) -> List<Text> {
 pub fn press_remove(tab: BrowserTab, row: Int) {
   tab.click(css("tbody tr:nth-child({row}) button", text: "Remove"))
 }
+
+// The pooled verdict at the head of the notebook, and the figures beside its bars.
+pub fn pooled(tab: BrowserTab) -> List<Text> { tab.texts(css(".pool h3, .pool .figure")) }

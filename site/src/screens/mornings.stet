@@ -7,7 +7,7 @@ import ../rules/entries { Entry }
 import ../state/notebook
 import ../state/visit
 import ./heading { Heading }
-import ./summary { Results }
+import ./summary { Finding, Results }
 import ./wording
 
 pub view NotebookButton() {
@@ -31,6 +31,7 @@ pub view Notebook() {
     <Heading title="Your notebook">
       "Every morning that you’ve finished, newest first. It stays in this browser."
     </Heading>
+    <Pooled/>
     <div class="mornings" tabindex="-1">
       <data_table.Table table={@table} label="Your mornings" empty="There are no mornings in it.">
         view cell(row, field) {
@@ -53,6 +54,20 @@ pub view Notebook() {
       }
       <button class="primary" on.click={visit.go_back()}>"Back"</button>
     </div>
+  }
+}
+
+view Pooled() {
+  if notebook.pooled is some(pooled) {
+    <section class="pool">
+      <h3>{wording.pooled_verdict(pooled)}</h3>
+      for tally in pooled.tallies {
+        <Finding tally={tally} is_best={pooled.most_helpful().has(tally)}/>
+      }
+      <small>{wording.pooled_standard(pooled)} " The notch is what guessing would get."</small>
+    </section>
+  } else if not notebook.listed.is_empty() {
+    <p class="footnote">{wording.invitation}</p>
   }
 }
 

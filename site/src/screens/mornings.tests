@@ -1,7 +1,7 @@
 import test_tabs { css, open_blank_tab }
 import ../listener {
   FakeRuler, FakeSpeaker, asks_to_reload, finish_from_noon, listed, open_market, open_with,
-  play_morning, press_remove,
+  play_morning, pooled, press_remove,
 }
 import ../rules/scripts { entries_of }
 import ../sound/speaker { Speaker }
@@ -18,14 +18,22 @@ test "two mornings are listed newest first after a reload, and one opens as it w
   results = css("hgroup, .finding, .best strong, .hour, .legend li")
   miras = tab.texts(results)
   expect tab.count(css(".hour")) == 9 and tab.has_text(css(".legend"), "slip")
-  for step in ["Notebook", "Back"] { tab.click(step) }
+  expect not tab.has_text(css("main"), "Over your last") and tab.is_visible(wording.invitation)
+  tab.click("Notebook")
+  expect pooled(tab).is_empty() and tab.is_visible(wording.invitation)
+  tab.click("Back")
   expect tab.texts(results) == miras
 
   tab.click("Follow someone else")
   play_morning(tab, :bruno, [14, 11, 12])
   expect tab.texts(css("h2")) == ["Pitch and pace helped you about equally"]
+  together = "Over your last 2 mornings: Pitch helped you most"
+  expect tab.is_visible(together) and not tab.is_visible(wording.invitation)
   expect not asks_to_reload(tab) and tab.is_visible("Whose voice will you follow?")
   tab.click("Notebook")
+  expect pooled(tab) == [together, "28 of 32", "23 of 32", "23 of 32"]
+  expect tab.texts(css(".best strong")) == ["Pitch"]
+    and tab.has_text(css(".pool"), "at least 23, and any within 4")
   expect listed(tab) == ["Bruno 14 11 12", "Mira 14 12 11"]
   expect tab.texts(css("tbody td:nth-child(6)"))
     == ["Pitch and pace helped you about equally", "Pitch and vowel helped you about equally"]
@@ -85,4 +93,33 @@ test "the notebook is emptied only after a yes, and nothing of its mornings is l
   expect tab.is_visible("Whose voice will you follow?") and not tab.is_visible("Notebook")
   expect not asks_to_reload(tab) and not tab.is_visible("Notebook")
   expect tab.stored_keys(:unsent).all(key => tab.stored(:unsent, key) == "removed")
+}
+
+test "a sixth morning takes the first one's place in the pool, until it's removed" {
+  tab = open_with(entries_of([[4, 16, 8], [12, 10, 10], [12, 10, 10], [12, 10, 10], [12, 10, 10]]))
+  five: List<Text> = [
+    "Over your last 5 mornings: Pitch and vowel helped you about equally",
+    "52 of 80",
+    "56 of 80",
+    "48 of 80",
+  ]
+  six: List<Text> = [
+    "Over your last 5 mornings: Pitch helped you most",
+    "60 of 80",
+    "50 of 80",
+    "50 of 80",
+  ]
+  tab.click("Notebook")
+  expect pooled(tab) == five
+  finish_from_noon(tab, "sixth", :tomas, [12, 10, 10])
+  tab.click("Notebook")
+  expect pooled(tab) == six and listed(tab).size == 6 and listed(tab)[0] == "Tomas 12 10 10"
+  press_remove(tab, 1)
+  tab.click("Cancel")
+  expect pooled(tab) == six and listed(tab).size == 6
+  press_remove(tab, 1)
+  tab.click("Yes, remove it")
+  expect pooled(tab) == five and not asks_to_reload(tab)
+  tab.click("Notebook")
+  expect pooled(tab) == five and listed(tab).size == 5
 }

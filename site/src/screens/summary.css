@@ -1,6 +1,7 @@
 .panels { display: grid; grid-template-columns: 5fr 6fr; gap: 1rem }
 section { display: grid; align-content: space-between; gap: 0.3rem; padding: 1rem; border: 1px solid var(--rule); border-radius: 1rem; background: var(--cream) }
 h3 { margin-bottom: 0.3rem }
+.pooled { margin: 0; text-align: center }
 small { color: var(--soft-ink) }
 .figure { font-variant-numeric: tabular-nums; text-align: end }
 

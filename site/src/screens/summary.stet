@@ -14,10 +14,17 @@ import ./wording
 // The summary of the morning that has just been finished.
 pub view Summary(played: Morning) {
   <Results played={played}>
+    if notebook.pooled is some(pooled) {
+      <h3 class="pooled">{wording.pooled_verdict(pooled)}</h3>
+    } else if not notebook.listed.is_empty() {
+      <p class="footnote">{wording.invitation}</p>
+    }
     match notebook.find(played.id) {
       none => <p class="alert" role="status">"This morning is no longer in your notebook."</p>
       some(entry) => if entry.morning != played {
-        <p class="alert" role="status">"Another tab finished this morning first, and the notebook keeps that tab’s answers."</p>
+        <p class="alert" role="status">
+          "Another tab finished this morning first, and the notebook keeps that tab’s answers."
+        </p>
       }
     }
   </Results>
@@ -42,7 +49,9 @@ pub view Results(played: Morning, children: view()) {
     <section>
       <h3>"Calls matched by one difference alone"</h3>
       for tally in tallies {
-        <Finding tally={tally} is_best={findings.most_helpful(tallies).has(tally)}/>
+        <Finding tally={tally} is_best={findings.most_helpful(tallies).has(tally)}>
+          <p>{explanation(tally.of)}</p>
+        </Finding>
       }
       <small>"The notch is what guessing would get."</small>
     </section>
@@ -53,12 +62,12 @@ pub view Results(played: Morning, children: view()) {
   </div>
 }
 
-view Finding(tally: Tally, is_best: Bool) {
+pub view Finding(tally: Tally, is_best: Bool, children: view() = view() {}) {
   <div class="finding" class.best={is_best}>
     <strong>{tally.of.label}</strong>
     <div class="bar"><div style.width="{100 * tally.right / tally.total}%"></div></div>
     <span class="figure">"{tally.right} of {tally.total}"</span>
-    <p>{explanation(tally.of)}</p>
+    children()
   </div>
 }
 

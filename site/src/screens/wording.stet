@@ -3,6 +3,7 @@ import ../rules/attempt { Attempt, Slip }
 import ../rules/calls { Call }
 import ../rules/findings { Tally }
 import ../rules/morning { Lesson }
+import ../rules/pool { Pool, Standard }
 import ../rules/round { Singer }
 import ../rules/voice { Trait, Voice }
 import ../rules/vendor { Vendor }
@@ -127,8 +128,22 @@ pub fn contrast(voice: Voice, target: Voice) -> Text {
   words.join(", ")
 }
 
-pub fn verdict(tallies: [Tally]) -> Text {
-  match findings.most_helpful(tallies) {
+pub fn verdict(tallies: [Tally]) -> Text { name_leaders(findings.most_helpful(tallies)) }
+
+pub fn pooled_verdict(pooled: Pool) -> Text {
+  "Over your last {pooled.mornings} mornings: {name_leaders(pooled.most_helpful())}"
+}
+
+pub fn pooled_standard(pooled: Pool) -> Text {
+  Standard { least, margin } = pool.standard(pooled.mornings)
+  "Over {pooled.mornings} mornings each trait has {pooled.tallies[0].total} calls. A difference is named only if the best one got at least {least}, and any within {margin} calls of the best count as about equal."
+}
+
+pub const invitation =
+  "One morning says little. Finish another, and they’ll be added up for a surer verdict."
+
+fn name_leaders(leaders: [Tally]) -> Text {
+  match leaders {
     [] => "No difference clearly helped"
     [best] => "{best.of.label} helped you most"
     [a, b] => "{a.of.label} and {b.of.name} helped you about equally"

@@ -1,5 +1,5 @@
 import ../rules/round { Round, compose }
-import ../rules/scripts { answered }
+import ../rules/scripts { answered, entries_of }
 
 // With seed 1 at noon, Mira sings udduuudu, Bruno uuududdu, Tomas duuududd, Odile dudduuud and
 // Kofi dduuudud.
@@ -37,6 +37,42 @@ test "whatever the tallies, a difference is said to help most just if it's high 
     expect (verdict_on(scores, total: total) == "{of.label} helped you most")
       == (is_ahead and scores[at] > total * 3 / 4)
   }
+}
+
+fn pool_of(mornings: [[Int; 3]]) -> Pool { pool.add_up(entries_of(mornings)) else panic("too few") }
+
+test "pooled verdicts at the edges of the table" {
+  expect pooled_verdict(pool_of([[14, 12, 11], [14, 12, 12]]))
+    == "Over your last 2 mornings: Pitch and vowel helped you about equally"
+  expect verdict_on([12, 8, 8]) == "No difference clearly helped"
+  expect verdict_on([11, 8, 9]) == "No difference clearly helped"
+  expect pooled_verdict(pool_of([[12, 8, 8], [11, 8, 9]]))
+    == "Over your last 2 mornings: Pitch helped you most"
+  expect pooled_verdict(pool_of([[12, 8, 8], [10, 8, 9]]))
+    == "Over your last 2 mornings: No difference clearly helped"
+  expect pooled_verdict(pool_of(List.filled(5, [10, 10, 10])))
+    == "Over your last 5 mornings: No difference clearly helped"
+  expect pooled_verdict(pool_of(List.filled(4, [10, 10, 10]) + [[11, 10, 10]]))
+    == "Over your last 5 mornings: All three differences helped you about equally"
+}
+
+test "each row of the table is applied to the call, and is given in a sentence" {
+  (mornings, total, least, margin) =
+    each((2, 32, 23, 4), (3, 48, 32, 5), (4, 64, 42, 6), (5, 80, 51, 7))
+  (scores, said) = each(
+    ([least - 1, 0, 0], "No difference clearly helped"),
+    ([least - margin - 1, 0, least], "Pace helped you most"),
+    ([0, least - margin, least], "Vowel and pace helped you about equally"),
+    ([total - margin - 1, total, total - margin], "Vowel and pace helped you about equally"),
+  )
+  pooled = pool_of(List.filled_by(mornings, at => [
+    (scores[0] + at) / mornings,
+    (scores[1] + at) / mornings,
+    (scores[2] + at) / mornings,
+  ]))
+  expect pooled_verdict(pooled) == "Over your last {mornings} mornings: {said}"
+  expect pooled_standard(pooled)
+    == "Over {mornings} mornings each trait has {total} calls. A difference is named only if the best one got at least {least}, and any within {margin} calls of the best count as about equal."
 }
 
 test "a rival's voice is set against the target's, in the right direction and degree" {

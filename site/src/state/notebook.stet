@@ -1,5 +1,6 @@
 // The mornings that the listener has finished, in this tab or any other.
 import ../rules/entries { Entry }
+import ../rules/pool
 import ../rules/progress { Morning }
 import ./saving
 
@@ -11,6 +12,7 @@ var held: List<Entry> = []
 live unsaved = @held.filter(it => not saving.entry_texts.has(it.morning.id))
 
 pub live listed = entries.newest_first(@saved + @unsaved)
+pub live pooled = pool.add_up(@listed)
 pub live has_unsaved = not @unsaved.is_empty()
 pub live has_unreadable = @saved.size < @saved_ids.size
 
