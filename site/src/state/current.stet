@@ -72,11 +72,10 @@ pub fn abandon() {
 fn save() {
   played = @morning else return
   saving.read_again()
+  notebook.save_held()
   if not was_entered(played) and (played.has_rounds() or not @has_stored_rounds) {
     saving.save_morning(played.encode())
   }
-
-  notebook.save_held()
 }
 
 // The saved morning is left alone unless it's one of these, since it may be another tab's.

@@ -5,7 +5,9 @@ import ../rules/progress { Morning }
 import ./saving
 
 live saved_ids = saving.entry_texts.filter((_, text) => text != saving.removed_mark).keys()
-live saved: List<Entry> = saving.entry_texts.map((id, text) => entries.decode(id, text)).filter_map(it => it)
+
+live saved: List<Entry> =
+  saving.entry_texts.map((id, text) => entries.decode(id, text)).filter_map(it => it)
 
 // Those that the browser has refused last until the page is left, or until it takes them.
 var held: List<Entry> = []
