@@ -30,7 +30,14 @@ claim before current.abandon() { dialog.confirm returned true }
 // Nothing leaves the notebook without a yes, and there's no other way to reach what's saved.
 claim before notebook.remove(_) { dialog.confirm returned true }
 claim before saving.erase_entries(_) { dialog.confirm returned true }
-claim never uses Storage.set except [saving.add_entry, saving.erase_entries, saving.save_morning, saving.clear_morning, saving.save_crowd]
+
+claim never uses Storage.set except [
+  saving.add_entry,
+  saving.erase_entries,
+  saving.save_morning,
+  saving.clear_morning,
+  saving.save_crowd,
+]
 
 live daylight = match visit.place {
   :meeting => 0.0

@@ -4,6 +4,7 @@ import test_tabs { BrowserTab, css, open_tab, wait }
 import ./rules/calls { Call }
 import ./rules/entries { Entry }
 import ./rules/morning { Lesson }
+import ./rules/progress { Morning }
 import ./rules/scripts { at_noon, share_of }
 import ./rules/vendor { Vendor }
 import ./rules/voice { Trait }
@@ -125,7 +126,10 @@ pub fn play_morning(tab: BrowserTab, vendor: Vendor, tallies: [Int]) {
   begin_and_walk(tab, vendor, 2)
   for _ in 3..=9 {
     title = tab.texts(css("h2"))[0]
-    lesson = Trait.all.flat_map(of => [Lesson.wide(of), Lesson.narrow(of)]).first_where(it => wording.title(it) == title) else :noon
+    lesson = Trait.all
+        .flat_map(of => [Lesson.wide(of), Lesson.narrow(of)])
+        .first_where(it => wording.title(it) == title)
+      else :noon
     tab.click("Listen")
     follow(tab, vendor.label.first_bytes(1).repeat(share_of(tallies, lesson)).pad_end(8, 'x'))
     tab.click("Walk on")
@@ -135,15 +139,22 @@ pub fn play_morning(tab: BrowserTab, vendor: Vendor, tallies: [Int]) {
 // Opens the page in a browser that has saved these entries.
 pub fn open_with(saved: [Entry]) -> BrowserTab {
   tab = open_market()
-  for entry in saved { tab.store(:unsent, "one-voice/notebook/{entry.morning.id}", entry.encode()) }
+  for entry in saved {
+    tab.store(:unsent, "one-voice/notebook/{entry.morning.id}", entry.encode())
+  }
+
   expect not asks_to_reload(tab)
   tab
 }
 
-// Finishes a morning with these tallies, and saves minutes of frames by reopening it at noon.
-pub fn finish_from_noon(tab: BrowserTab, id: Str, vendor: Vendor, tallies: [Int]) {
-  tab.store(:unsent, "one-voice/morning", at_noon(id, vendor, tallies).encode())
+// Reopening the page at a saved morning spares a test minutes of frames.
+pub fn reopen_at(tab: BrowserTab, played: Morning) {
+  tab.store(:unsent, "one-voice/morning", played.encode())
   expect not asks_to_reload(tab)
+}
+
+pub fn finish_from_noon(tab: BrowserTab, id: Str, vendor: Vendor, tallies: [Int]) {
+  reopen_at(tab, at_noon(id, vendor, tallies))
   tab.click("Walk on")
 }
 

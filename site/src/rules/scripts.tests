@@ -32,9 +32,12 @@ pub fn share_of(tallies: [Int], lesson: Lesson) -> Int {
 }
 
 // A morning that's at noon's score, and has these tallies.
-pub fn at_noon(id: Str, target: Vendor, tallies: [Int]) -> Morning {
+pub fn at_noon(id: Str, target: Vendor, tallies: [Int]) -> Morning { at_score(9, id, target, tallies) }
+
+// The same morning at the score of an earlier round, of which the first is 1.
+pub fn at_score(number: Int, id: Str, target: Vendor, tallies: [Int]) -> Morning {
   var played = Morning(id, target, 1)
-  for hour, lesson in played.lessons() {
+  for hour, lesson in played.lessons()[..number] {
     if hour > 0 { played.walk_on() }
     round = progress.deal(target, lesson, hour) else panic("refused")
     played.record(answered(round, ".".repeat(share_of(tallies, lesson)).pad_end(round.size(), 'x')))
@@ -50,7 +53,9 @@ pub fn entries_of(mornings: [[Int; 3]], target: Vendor = :mira) -> List<Entry> {
   for at, tallies in mornings {
     var played = at_noon("{at}", target, tallies)
     played.walk_on()
-    made.push(Entry(played, (time.parse("2027-01-01T00:00:00Z") else panic("no such time")) + 1h * at, made))
+    made.push(
+      Entry(played, (time.parse("2027-01-01T00:00:00Z") else panic("no such time")) + 1h * at, made)
+    )
   }
 
   made

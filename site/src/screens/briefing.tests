@@ -1,5 +1,6 @@
 import test_tabs { BrowserTab, css }
-import ../listener { FakeRuler, FakeSpeaker, arrive_at, last_played }
+import ../listener { FakeRuler, FakeSpeaker, arrive_at, last_played, open_market, reopen_at }
+import ../rules/scripts { at_score }
 import ../rules/vendor { Vendor }
 import ../rules/voice { Trait }
 import ../sound/speaker { Speaker }
@@ -21,6 +22,20 @@ test "the scales show where each voice stands" {
   expect places(tab, :mira) == [4, 4, 2]
   expect places(tab, :bruno) == [1, 1, 5]
   expect tab.texts(css(".home small")) == ["high", "“eh”", "slow"]
+}
+
+// Pointing fails if something else is in the way.
+test "where faces overlap, the listener's own vendor is in front" {
+  set_time_limit(120s)
+  tab = open_market()
+  tab.resize(390, 800)
+  reopen_at(tab, at_score(each(5, 8), "a", :tomas, [8, 8, 8]))
+  tab.click("Walk on")
+  for of in Trait.all {
+    face = css(".scale-{of.name} .face.vendor-tomas")
+    box = tab.bounding_box(face)
+    for across in [0.1, 0.5, 0.9] { tab.point_at(face, across * box.width, box.height / 2.0) }
+  }
 }
 
 test "the round is sung as its briefing said that it would be" {

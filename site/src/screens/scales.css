@@ -19,6 +19,7 @@ li { display: flex; flex-direction: column-reverse; gap: 0.15rem; margin: 0; tex
 }
 
 .face { margin-inline: -0.4rem; border-radius: 50%; box-shadow: 0 0 0 2px var(--color) }
+.own { z-index: 1 }
 .shared .face { scale: 0.72; margin-inline: -0.55rem; filter: saturate(0.4) }
 
 @media (max-width: 40rem) {

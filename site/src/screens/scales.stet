@@ -28,7 +28,7 @@ view Steps(of: Trait, target: Singer, rivals: [Singer]) {
       <li class.home={is_home}>
         <small>{wording.step_name(target.voice.with_step(of, step), of)}</small>
         <div class="faces">
-          if is_home { <Face vendor={target.vendor}/> }
+          if is_home { <Face vendor={target.vendor} is_target={true}/> }
           for rival in rivals key rival.vendor {
             if rival.voice.step(of) == step { <Face vendor={rival.vendor}/> }
           }
@@ -38,8 +38,13 @@ view Steps(of: Trait, target: Singer, rivals: [Singer]) {
   </ol>
 }
 
-view Face(vendor: Vendor) {
-  <span class="face vendor-{vendor.name}" role="img" aria-label={vendor.label}>
+view Face(vendor: Vendor, is_target: Bool = false) {
+  <span
+    class="face vendor-{vendor.name}"
+    class.own={is_target}
+    role="img"
+    aria-label={vendor.label}
+  >
     <Portrait vendor={vendor}/>
   </span>
 }

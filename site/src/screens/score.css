@@ -36,3 +36,13 @@ li { display: grid; grid-template-columns: minmax(0, 1fr); place-items: center; 
   .who :global(svg) { display: none }
   .who small { font-size: 0.65rem }
 }
+
+/* On a phone the beads are too small to read, so an arrow takes their place. */
+.tune { display: contents }
+.call > :global(svg) { display: none }
+
+@media (max-width: 40rem) {
+  .tune { display: none }
+  .call { padding: 0 }
+  .call > :global(svg) { display: block; width: min(1.5rem, 100%); height: auto; stroke-width: 3 }
+}

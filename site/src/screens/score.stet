@@ -64,8 +64,8 @@ view Calls(part: Part, attempt: Attempt) {
           class.followed={is_followed}
           class.possible={is_followed and attempt.is_in_doubt(at)}
         >
-          <Beads phrase={:call(call)} pace={part.voice.pace}/>
-          <span class="sr-only">{call.name}</span>
+          <span class="tune"><Beads phrase={:call(call)} pace={part.voice.pace}/></span>
+          <Arrow call={call}/>
         </span>
       </li>
     }

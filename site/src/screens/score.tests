@@ -1,7 +1,9 @@
 import test_tabs { css }
 import ../listener {
   FakeRuler, FakeSpeaker, arrive_at, follow, heard_from, listen_for_two_slips, open_market,
+  reopen_at,
 }
+import ../rules/scripts { at_noon }
 import ../sound/speaker { Speaker }
 import ../state/shield { Ruler }
 
@@ -29,6 +31,32 @@ test "a rise is drawn going up the page, and a fall going down" {
   for at, call in heard_from(:mira) {
     points = tab.attribute(css(".calls li:nth-child({at + 1}) polyline"), "points") else ""
     expect points.ends_with(if call is :rise { ",-10" } else { ",10" })
+  }
+}
+
+test "on a phone each call is a large arrow that goes its way, and on a wide screen it's beads" {
+  set_time_limit(120s)
+  played = at_noon("a", :odile, [8, 8, 8])
+  round = played.score?.round else panic("no score")
+  tab = open_market()
+  reopen_at(tab, played)
+  (arrows, beads) = (css(".call > svg"), css(".call .beads"))
+  expect tab.is_visible(beads) and not tab.is_visible(arrows)
+  tab.resize(390, 800)
+  expect not tab.is_visible(beads) and not tab.overflows_horizontally(css("html"))
+  expect tab.bounding_boxes(arrows).count(it => it.width >= 22.0 and it.height >= 22.0) == 5 * 8
+
+  // Every answer was right, so each has the arrow of the target's call.
+  for part in round.parts() {
+    for at, call in part.calls {
+      place = "li:nth-child({at + 1})"
+      drawn = tab.attribute(
+        css(".line.vendor-{part.vendor.name} {place} .call > svg > :first-child"),
+        "d",
+      )
+      answer = tab.attribute(css(".marks {place} svg > :first-child"), "d")
+      expect (drawn == answer) == (call == round.target.calls[at])
+    }
   }
 }
 

@@ -30,7 +30,9 @@ pub live built_around = @crowd.around
 pub live can_add = @crowd.open_count < @crowd.stalls.size
 pub live can_remove = @crowd.open_count > 1
 pub live is_unreadable = @saved_text is not none and @saved is none
-pub live is_unsaved = @crowd.stalls != @on_reload.stalls or @crowd.open_count != @on_reload.open_count
+
+pub live is_unsaved =
+  @crowd.stalls != @on_reload.stalls or @crowd.open_count != @on_reload.open_count
 
 pub fn add(around: Vendor) {
   if @can_add { @crowd.open_count += 1 }

@@ -1,7 +1,7 @@
 import test_tabs { BrowserTab, css }
 import ../listener {
   FakeRuler, FakeSpeaker, asks_to_reload, begin_and_walk, finish_from_noon, follow, listed,
-  open_market, open_with, play_morning, pooled, press_remove,
+  open_market, open_with, play_morning, pooled, press_remove, reopen_at,
 }
 import ../rules/scripts { at_noon, entries_of }
 import ../sound/speaker { Speaker }
@@ -22,8 +22,7 @@ fn listed_in_new_tab() -> List<Text> {
 // Two tabs that are both at the noon score of one morning, which has 14, 12 and 11.
 fn two_tabs_at_noon() -> (BrowserTab, BrowserTab) {
   first = open_market()
-  first.store(:unsent, "one-voice/morning", at_noon("a", :mira, [14, 12, 11]).encode())
-  expect not asks_to_reload(first)
+  reopen_at(first, at_noon("a", :mira, [14, 12, 11]))
   (first, open_market())
 }
 
