@@ -45,6 +45,8 @@ live daylight = match visit.place {
   :summary | :workshop | :notebook => 1.0
 }
 
+live featured: Vendor = visit.opened?.morning.target else visit.target
+
 live open_stalls = Vendor.all.filter(vendor => {
   visit.place is :meeting | :summary | :notebook
     or vendor == visit.target
@@ -68,9 +70,9 @@ view Page() {
   <div class="light" on.keydown={press(event)}>
     <header>
       <h1>"One Voice in the Market"</h1>
-      <Market daylight={@daylight} target={visit.target} open={@open_stalls}/>
+      <Market daylight={@daylight} target={@featured} open={@open_stalls}/>
     </header>
-    <main class="screen vendor-{visit.target.name}">
+    <main class="screen vendor-{@featured.name}">
       if visit.place is :morning { <Hours/> }
       <Notices/>
       <Screen/>

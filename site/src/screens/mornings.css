@@ -3,3 +3,4 @@
 .pool h3, .pool small { text-align: center }
 .pool small { color: var(--soft-ink) }
 .mornings { padding: 0.4rem 0.8rem }
+.verdict { white-space: normal }

@@ -17,19 +17,19 @@ pub view NotebookButton() {
 }
 
 pub view Notebook() {
-  var opened: Text? = none
-
   // This outlasts an opened morning, so the list comes back at the same page.
   live table = data_table.table(notebook.listed.map(row_for), row => row.id, columns)
 
-  if @opened is some(id) and notebook.find(id) is some(entry) {
+  if visit.opened is some(entry) {
     <Results played={entry.morning}>
       <p class="footnote">"You finished this morning on {locale.date_time(entry.finished_at)}."</p>
     </Results>
-    <div class="actions"><button on.click={@opened = none}>"Back to the notebook"</button></div>
+    <div class="actions">
+      <button on.click={visit.open_notebook()}>"Back to the notebook"</button>
+    </div>
   } else {
     <Heading title="Your notebook">
-      "Every morning that you’ve finished, newest first. It stays in this browser."
+      "Every morning that you’ve finished, newest first, with the calls that you matched out of 16."
     </Heading>
     <Pooled/>
     <div class="mornings" tabindex="-1">
@@ -37,11 +37,14 @@ pub view Notebook() {
         view cell(row, field) {
           match field {
             "actions" => {
-              <button aria-label="Open {row.name()}" on.click={@opened = row.id}>"Open"</button>
+              <button aria-label="Open {row.name()}" on.click={visit.open_entry(row.id)}>
+                "Open"
+              </button>
               <button class="ghost" aria-label="Remove {row.name()}" on.click={await remove(row)}>
                 "Remove"
               </button>
             }
+            "verdict" => <span class="verdict">{row.verdict}</span>
             else => "{@table.cell_text(row, field)}"
           }
         }

@@ -123,3 +123,18 @@ test "a sixth morning takes the first one's place in the pool, until it's remove
   tab.click("Notebook")
   expect pooled(tab) == five and listed(tab).size == 5
 }
+
+test "the notebook fits any window, and an opened morning has its title in focus and its own vendor marked" {
+  set_time_limit(120s)
+  tab = open_with(entries_of([[16, 16, 16], [4, 16, 8]], target: :kofi))
+  tab.click("Notebook")
+  for width in [1280, 800, 700, 390, 340] {
+    tab.resize(width, 700)
+    expect not tab.overflows_horizontally(css("html, .mornings, .mornings div:has(> table)"))
+  }
+
+  tab.click(css("tbody tr:nth-child(2) button", text: "Open"))
+  expect tab.is_focused(css("h2")) and tab.texts(css(".stall.target .name")) == ["Kofi"]
+  tab.click("Back to the notebook")
+  expect tab.is_focused(css("h2")) and tab.texts(css(".stall.target .name")) == ["Mira"]
+}

@@ -1,6 +1,7 @@
 // The listener's visit to the market: whom they follow, and how far through the morning they are.
 import router
 import widgets/dialog
+import ../rules/entries { Entry }
 import ../rules/morning { Lesson }
 import ../rules/round { Singer, compose }
 import ../rules/vendor { Vendor }
@@ -16,6 +17,11 @@ pub type Place = meeting | morning | summary | workshop | notebook
 
 pub var place: Place = if current.morning is none { :meeting } else { :morning }
 pub var target: Vendor = current.morning?.target else crowd.built_around
+
+// The id of the morning whose summary is open in the notebook.
+var opened_id: Text? = none
+
+pub live opened: Entry? = if @opened_id is some(id) { notebook.find(id) } else { none }
 
 pub live singer = Singer { vendor: @target, voice: @target.voice() }
 
@@ -73,8 +79,11 @@ pub fn start_over() {
 // A tab that was frozen may have missed what others have saved.
 pub fn open_notebook() {
   saving.read_again()
+  @opened_id = none
   go_to(:notebook)
 }
+
+pub fn open_entry(take id: Text) { @opened_id = id }
 
 // It removes just these, and not one that another tab finishes while the question is up.
 pub fn ask_to_remove(take ids: List<Text>, question: Str, detail: Str, accept: Str) {
