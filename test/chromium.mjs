@@ -9,7 +9,8 @@ import { extname, join } from "node:path";
 const contentTypes = { ".html": "text/html", ".js": "text/javascript", ".svg": "image/svg+xml" };
 const timeLimit = 5 * 60 * 1000;
 
-// Runs `prelude` before the page's own script, and gives `use` a way to call functions in the page.
+// Runs `prelude` before the page's own script, and gives `use` a way to call functions in the page,
+// and one to reload it.
 export async function withPage(site, prelude, use) {
   const server = await serve(site);
   const profile = await mkdtemp(join(tmpdir(), "market-"));
@@ -20,16 +21,22 @@ export async function withPage(site, prelude, use) {
     const send = (method, params) => chromium.send(method, params, sessionId);
     await send("Page.enable");
     await send("Page.addScriptToEvaluateOnNewDocument", { source: prelude });
-    const loaded = chromium.next("Page.loadEventFired");
-    await send("Page.navigate", { url: `http://127.0.0.1:${server.address().port}/` });
-    await loaded;
-    await use(async (code, ...args) => {
+    async function load(method, params) {
+      const loaded = chromium.next("Page.loadEventFired");
+      await send(method, params);
+      await loaded;
+    }
+
+    async function run(code, ...args) {
       const expression = `(${code})(...${JSON.stringify(args)})`;
       const options = { expression, awaitPromise: true, returnByValue: true };
       const { result, exceptionDetails } = await send("Runtime.evaluate", options);
       if (exceptionDetails) throw new Error(exceptionDetails.exception.description);
       return result.value;
-    });
+    }
+
+    await load("Page.navigate", { url: `http://127.0.0.1:${server.address().port}/` });
+    await use(run, () => load("Page.reload"));
   } finally {
     await chromium.close();
     server.close();

@@ -76,6 +76,31 @@ listeningTest("suspended sound cuts a round short, and Listen brings it back", a
   assert.deepEqual(await page.texts("h2"), ["You matched all 4 of Mira’s calls"]);
 });
 
+listeningTest("a reload drops a try, and the score before it replays the same", async (page) => {
+  for (const label of ["Meet Kofi", "Follow Kofi", "Listen"]) await page.click(label);
+  await page.hear(4);
+  const turns = [];
+  while (turns.length < 4) {
+    turns.push(await page.hear(3));
+    await page.answer("rise");
+  }
+
+  await page.hear(1);
+  const score = await page.texts("main");
+  await page.click("Try new calls");
+  await page.hear(11.4);
+  assert.deepEqual(await page.texts("hgroup p"), ["Call 3 of 4"]);
+  await page.reload();
+  assert.deepEqual(await page.texts("main"), score);
+
+  await page.click("Replay");
+  for (const first of turns) {
+    const again = await page.hear(3);
+    assertNear(onset(again), onset(first), 0.02, "the start of the call");
+    assert.equal(direction(again, onset(again)), direction(first, onset(first)));
+  }
+});
+
 listeningTest("a new phrase cuts off the one before", async (page) => {
   await page.click("Signature phrase");
   await page.click("A rising call");
@@ -154,10 +179,10 @@ async function hearTurn(page, known) {
 
 // Each test has a fresh page.
 function listeningTest(title, steps) {
-  test(title, () => withPage(process.env.SITE, prelude, (run) => steps(controls(run))));
+  test(title, () => withPage(process.env.SITE, prelude, (...page) => steps(controls(...page))));
 }
 
-function controls(run) {
+function controls(run, reload) {
   // The page reads the sound's clock once a frame, so each step waits for it to catch up.
   async function step(code, ...args) {
     await run(async () => {
@@ -182,6 +207,7 @@ function controls(run) {
   return {
     click,
     slide,
+    reload,
     answer: (call) => click(call === "rise" ? "Up" : "Down"),
     hear: (seconds) => step((seconds) => hear(seconds), seconds),
     suspendSound: () => step(() => suspendSound()),

@@ -34,3 +34,12 @@ test "the morning that was finished last is listed first, whatever the clock sai
 
   expect listed.map(it => it.morning.id) == ["4", "3", "2", "1", "0"]
 }
+
+// Rounds are dealt again as they're read. If this fails, a change to the dealing or the voices has
+// made everyone's saved mornings unreadable, so don't make the file anew.
+const first_release: [u8] = embed "saved_entry.json"
+
+test "an entry that the first notebook saved can still be read" {
+  entry = decode("0", first_release.utf8_lossy()) else panic("it can't be read")
+  expect entry.morning.target == :kofi and entry.tallies().map(it => it.right) == [14, 12, 11]
+}
