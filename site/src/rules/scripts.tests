@@ -32,7 +32,9 @@ pub fn share_of(tallies: [Int], lesson: Lesson) -> Int {
 }
 
 // A morning that's at noon's score, and has these tallies.
-pub fn at_noon(id: Str, target: Vendor, tallies: [Int]) -> Morning { at_score(9, id, target, tallies) }
+pub fn at_noon(id: Str, target: Vendor, tallies: [Int]) -> Morning {
+  at_score(9, id, target, tallies)
+}
 
 // The same morning at the score of an earlier round, of which the first is 1.
 pub fn at_score(number: Int, id: Str, target: Vendor, tallies: [Int]) -> Morning {

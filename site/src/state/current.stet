@@ -30,7 +30,13 @@ pub live is_unsaved = @has_rounds_to_lose
 
 fn was_entered(played: Morning) -> Bool { saving.entry_texts.has(played.id) }
 
+spec fn is_at_stake(played: Morning?) -> Bool {
+  played is some(mine) and mine.walked.size < 9 and (mine.walked.size > 0 or mine.score is not none)
+}
+
 pub fn begin(target: Vendor, seed: Int) {
+  claim not is_at_stake(old @morning)
+
   if not put_away() { panic("a morning begins only from the first screen") }
   @morning = Morning(page.uuid(), target, seed)
   save()
@@ -43,6 +49,10 @@ pub fn record(take attempt: Attempt) {
 }
 
 pub fn walk_on() {
+  // Walking on from noon hands the notebook this very morning, and no other hour hands it anything.
+  claim if @morning is some(mine) and mine.walked.size == 9 { notebook.enter called }
+  claim before notebook.enter(entered) { @morning == entered and entered.walked.size == 9 }
+
   edit played = @morning else panic("a round of the morning needs a morning")
   played.walk_on()
   if not played.is_over() { return save() }
@@ -55,6 +65,9 @@ pub fn walk_on() {
 
 // Returns false, and keeps the morning, if it has rounds to lose.
 pub fn put_away() -> Bool {
+  claim result == not is_at_stake(old @morning)
+  claim result or @morning == old @morning
+
   if @has_rounds_to_lose { return false }
   saving.read_again()
   if @morning is some(mine) and not @has_stored_rounds { clear_saved([mine.id]) }

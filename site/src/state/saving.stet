@@ -41,12 +41,19 @@ fn read_entries() -> Map<Text, Text> {
 
 // If something is saved under this id already, that stands.
 pub fn add_entry(id: Str, text: Str) {
+  claim before Storage.set_if_unchanged(_, _, expected, _) { expected is none }
+  claim Storage.set never called
+
   _ = Storage.set_if_unchanged(area, "{entry_prefix}{id}", none, text)
   read_again()
   @is_refused = not @entry_texts.has(id)
 }
 
 pub fn erase_entries(ids: [Text]) {
+  claim before Storage.set(_, key, _) {
+    any id in ids { key == "{entry_prefix}{id}" }
+  }
+
   for id in ids {
     // Storage that's full may refuse even the mark.
     key = "{entry_prefix}{id}"
@@ -58,11 +65,15 @@ pub fn erase_entries(ids: [Text]) {
 }
 
 pub fn save_morning(text: Str) {
+  claim before Storage.set(_, key, _) { key == morning_key }
+
   @is_refused = not Storage.set(area, morning_key, text)
   read_again()
 }
 
 pub fn clear_morning() {
+  claim before Storage.set(_, key, _) { key == morning_key }
+
   _ = Storage.set(area, morning_key, none)
   read_again()
 }
@@ -71,6 +82,8 @@ pub fn crowd_text() -> Text? { Storage.get(area, crowd_key) }
 
 // Returns false if the browser refused.
 pub fn save_crowd(text: Str) -> Bool {
+  claim before Storage.set(_, key, _) { key == crowd_key }
+
   @is_refused = not Storage.set(area, crowd_key, text)
   not @is_refused
 }
