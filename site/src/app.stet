@@ -16,6 +16,7 @@ import ./state/crowd
 import ./state/current
 import ./state/listening
 import ./state/notebook
+import ./state/placing
 import ./state/player
 import ./state/saving
 import ./state/shield { PageRuler, Ruler }
@@ -37,6 +38,7 @@ claim never uses Storage.set except [
   saving.save_morning,
   saving.clear_morning,
   saving.save_crowd,
+  saving.save_placement,
 ]
 
 live daylight = match visit.place {
@@ -104,7 +106,7 @@ view Notices() {
       "This browser can’t synthesize sound, and the market is nothing without it. Try another."
     </p>
   }
-  if saving.is_refused or notebook.has_unsaved {
+  if saving.is_refused or notebook.has_unsaved or placing.is_unsaved {
     <p class="alert warning" role="status">"This browser isn't saving your mornings."</p>
   }
   if current.is_unreadable or notebook.has_unreadable or crowd.is_unreadable {

@@ -51,6 +51,8 @@ pub fn last_played() -> Program {
   Speaker.play.calls.last()?.args.program else panic("nothing has been played")
 }
 
+pub const stall_switch = "Voices from their stalls"
+
 // Opens the page at a low frame rate, since a whole morning has minutes of frames.
 pub fn open_market(browser: Str = "tab") -> BrowserTab {
   tab = open_tab("/", browser: browser)

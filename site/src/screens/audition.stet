@@ -8,7 +8,7 @@ pub view Audition(singer: Singer) {
   <button
     class="vendor-{singer.vendor.name}"
     aria-label="Hear {singer.vendor.label}"
-    on.click={player.play(program.solo(singer, :call(:rise)))}
+    on.click={player.play(program.solo(singer, :call(:rise), :middle))}
   >
     <Icon name={icons.volume_2}/>
     {singer.vendor.label}

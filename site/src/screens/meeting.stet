@@ -3,11 +3,13 @@ import ../rules/vendor { Vendor }
 import ../scene/portrait { Portrait }
 import ../sound/melody { Phrase }
 import ../sound/program
+import ../state/placing
 import ../state/player
 import ../state/visit
 import ./heading { Heading }
 import ./mornings { NotebookButton }
 import ./notation { Beads }
+import ./places { StallSwitch }
 import ./wording
 
 pub view Meeting() {
@@ -34,6 +36,7 @@ pub view Meeting() {
     <Sample phrase={:call(:rise)} label="A rising call"/>
     <Sample phrase={:call(:fall)} label="A falling call"/>
   </div>
+  <StallSwitch/>
   <div class="actions">
     <button class="ghost" on.click={visit.go_to(:workshop)}>"Build your own crowd"</button>
     <NotebookButton/>
@@ -43,9 +46,10 @@ pub view Meeting() {
 }
 
 view Sample(phrase: Phrase, label: Str) {
-  live sample = program.solo(visit.singer, phrase)
+  live sample = program.solo(visit.singer, phrase, placing.chosen)
+  live is_sounding = player.playing?.cues == @sample.cues
 
-  <button class="sample" class.sounding={player.playing == @sample} on.click={player.play(@sample)}>
+  <button class="sample" class.sounding={@is_sounding} on.click={player.play(@sample)}>
     <span><Beads phrase={phrase} pace={visit.singer.voice.pace}/></span>
     {label}
   </button>

@@ -2,6 +2,7 @@
 // Times are in seconds, and the first turn starts at zero.
 import random
 import ../rules/attempt { Attempt }
+import ../rules/placement { Placement }
 import ../rules/round { Part, Round, Singer }
 import ../rules/vendor { Vendor }
 import ../rules/voice { Voice }
@@ -20,11 +21,11 @@ const reaction_seconds = 0.3
 const background_gain = 0.15
 
 pub data Cue { vendor: Vendor, voice: Voice, phrase: Phrase, start: F64, gain: F64 = 1.0 }
-pub data Program { cues: List<Cue>, start: F64 = 0.0, end: F64 }
+pub data Program { cues: List<Cue>, placement: Placement, start: F64 = 0.0, end: F64 }
 
-pub fn solo(singer: Singer, phrase: Phrase) -> Program {
+pub fn solo(singer: Singer, phrase: Phrase, placement: Placement) -> Program {
   cue = Cue { vendor: singer.vendor, voice: singer.voice, phrase, start: 0.0 }
-  Program { cues: [cue], end: phrase.seconds() }
+  Program { cues: [cue], placement, end: phrase.seconds() }
 }
 
 // The target sings their signature phrase as a reminder, and then the turns begin.
@@ -39,7 +40,12 @@ pub fn performance(round: Round) -> Program {
   (vendor, voice) = (round.target.vendor, round.target.voice)
   var cues = turns(round)
   cues.insert(0, Cue { vendor, voice, phrase: :signature(vendor), start: -lead_in_seconds })
-  Program { cues, start: -lead_in_seconds, end: turn_start(round.size()) + reaction_seconds }
+  Program {
+    cues,
+    placement: :middle,
+    start: -lead_in_seconds,
+    end: turn_start(round.size()) + reaction_seconds,
+  }
 }
 
 // The turns again, with everyone but the featured vendor turned down, if there is one.
@@ -60,7 +66,7 @@ pub fn replay(round: Round, featured: Vendor?) -> Program {
     if featured is some(vendor) and cue.vendor != vendor { cue.gain = background_gain }
   }
 
-  Program { cues, end: turn_start(round.size()) }
+  Program { cues, placement: :middle, end: turn_start(round.size()) }
 }
 
 // Whether each vendor has a cue for each of their calls, in their own voice and among that turn's

@@ -2,6 +2,7 @@
 import browser
 import random
 import ../rules/voice { Voice }
+import ./ears { Ears }
 import ./melody { Phrase }
 import ./program { Program }
 import ./throat
@@ -59,11 +60,17 @@ fn start(program: Program) -> Bool {
   started_at = context.current_time + headroom_seconds
   fader = GainNode(context)
   fader.connect(input)
+  both_ears = ChannelMergerNode(context, number_of_inputs: 2)
+  both_ears.connect(fader)
   sources = program.cues.map(cue => {
     source = AudioBufferSourceNode(context, buffer: buffers.get((cue.voice, cue.phrase)))
-    volume = GainNode(context, gain: cue.gain)
-    source.connect(volume)
-    volume.connect(fader)
+    Ears { left, right } = ears.gains(program.placement, cue.vendor)
+    for channel, share in [left, right] {
+      volume = GainNode(context, gain: cue.gain * share)
+      source.connect(volume)
+      volume.connect(both_ears, output: 0, input: channel)
+    }
+
     source.start(started_at + cue.start - program.start)
     source
   })

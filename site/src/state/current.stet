@@ -5,6 +5,7 @@ import ../rules/attempt { Attempt }
 import ../rules/progress { Morning }
 import ../rules/vendor { Vendor }
 import ./notebook
+import ./placing
 import ./saving
 
 // Only one unfinished morning is saved, which may be another tab's.
@@ -86,6 +87,7 @@ fn save() {
   played = @morning else return
   saving.read_again()
   notebook.save_held()
+  placing.save_held()
   if not was_entered(played) and (played.has_rounds() or not @has_stored_rounds) {
     saving.save_morning(played.encode())
   }

@@ -5,6 +5,7 @@ import storage
 const prefix = "one-voice/"
 const morning_key = "{prefix}morning"
 const crowd_key = "{prefix}crowd"
+const placement_key = "{prefix}placement"
 const entry_prefix = "{prefix}notebook/"
 
 // In the other areas, a browser that's killed can lose a minute of saves.
@@ -14,9 +15,10 @@ const area = page.StorageArea.unsent
 // it back.
 pub const removed_mark = "removed"
 
-// These two follow what's stored, whichever tab stores it.
+// These three follow what's stored, whichever tab stores it.
 pub var morning_text = Storage.get(area, morning_key)
 pub var entry_texts = read_entries()
+pub var placement_text = Storage.get(area, placement_key)
 
 // Whether the browser refused the latest save.
 pub var is_refused = false
@@ -26,6 +28,7 @@ live other_tabs = storage.watch(prefix, on.outside_change: read_again())
 pub fn read_again() {
   @morning_text = Storage.get(area, morning_key)
   @entry_texts = read_entries()
+  @placement_text = Storage.get(area, placement_key)
 }
 
 // Each entry has a key of its own, so that no tab's save, and no damage, can take another with it.
@@ -86,4 +89,12 @@ pub fn save_crowd(text: Str) -> Bool {
 
   @is_refused = not Storage.set(area, crowd_key, text)
   not @is_refused
+}
+
+// This may fit where a morning didn't, so it leaves `is_refused` alone.
+pub fn save_placement(text: Str) {
+  claim before Storage.set(_, key, _) { key == placement_key }
+
+  _ = Storage.set(area, placement_key, text)
+  read_again()
 }

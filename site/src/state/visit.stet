@@ -10,6 +10,7 @@ import ./crowd
 import ./current
 import ./listening
 import ./notebook
+import ./placing
 import ./player
 import ./saving
 
@@ -40,15 +41,17 @@ pub live rivals: List<Singer> = match @lesson {
 live has_unsaved_round =
   listening.phase is :singing(_) or (listening.phase is :done(_) and @place is :workshop)
 
+live has_unsaved_choice = crowd.is_unsaved or placing.is_unsaved
+
 task warn_before_leaving {
-  run while @has_unsaved_round or current.is_unsaved or notebook.has_unsaved or crowd.is_unsaved
+  run while @has_unsaved_round or @has_unsaved_choice or current.is_unsaved or notebook.has_unsaved
 
   await router.ask_before_leaving("Leave the market? What isn’t saved will be forgotten.")
 }
 
 pub fn choose(vendor: Vendor) {
   @target = vendor
-  player.play(program.solo(@singer, :signature(vendor)))
+  player.play(program.solo(@singer, :signature(vendor), placing.chosen))
 }
 
 pub fn go_to(next: Place) {
