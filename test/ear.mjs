@@ -6,6 +6,13 @@ export const between = (sound, from, to) =>
 
 export const peak = (sound) => sound.reduce((most, sample) => Math.max(most, Math.abs(sample)), 0);
 
+export const energy = (sound) => dot(sound, sound);
+
+export const decibels = (powerRatio) => 10 * Math.log10(powerRatio);
+
+// The left ear's level less the right's.
+export const lean = ([left, right]) => decibels(energy(left) / energy(right));
+
 // The second at which the silence is broken.
 export function onset(sound) {
   const first = sound.findIndex((sample) => Math.abs(sample) > 0.001);
@@ -34,9 +41,9 @@ export const direction = (sound, start) =>
 export function spectrum(sound) {
   const real = new Float64Array(2 ** 17), imaginary = new Float64Array(real.length);
   real.set(sound.slice(2).map((sample, at) => sample - 2 * sound[at + 1] + sound[at]));
-  const energy = dot(real, real);
+  const total = energy(real);
   fourierTransform(real, imaginary);
-  return { real, imaginary, energy };
+  return { real, imaginary, energy: total };
 }
 
 // How loud a known call is in a mixture, at the moment where it fits best. It's 1 if the call is as

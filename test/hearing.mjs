@@ -5,7 +5,9 @@ import assert from "node:assert/strict";
 import { readFile } from "node:fs/promises";
 import { test } from "node:test";
 import { withPage } from "./chromium.mjs";
-import { between, direction, hertzAt, onset, peak, rate, spectrum, strength } from "./ear.mjs";
+import {
+  between, decibels, direction, energy, hertzAt, lean, onset, peak, rate, spectrum, strength,
+} from "./ear.mjs";
 
 const headphones = await readFile(new URL("headphones.js", import.meta.url), "utf8");
 
@@ -105,6 +107,27 @@ listeningTest("a new phrase cuts off the one before", async (page) => {
   await page.click("Signature phrase");
   await page.click("A rising call");
   assertSilent(between(await page.hear(3), 2.3, 3));
+});
+
+// For each stall, the left ear's level less the right's.
+const stalls = { Bruno: 12, Mira: 6, Tomas: 0, Odile: -6, Kofi: -12 };
+
+listeningTest("the switch moves each vendor to their stall, at the same power", async (page) => {
+  async function meet(name) {
+    await page.click(`Meet ${name}`);
+    const ears = await page.hearEachEar(4);
+    return { lean: lean(ears), power: decibels(energy(ears.flat())) };
+  }
+
+  const inTheMiddle = {};
+  for (const name of Object.keys(stalls)) inTheMiddle[name] = await meet(name);
+  await page.flipSwitch();
+  for (const [name, expected] of Object.entries(stalls)) {
+    const atTheStall = await meet(name);
+    assertNear(inTheMiddle[name].lean, 0, 1, `${name}’s lean in the middle`);
+    assertNear(atTheStall.lean, expected, 1, `${name}’s lean`);
+    assertNear(atTheStall.power, inTheMiddle[name].power, 1, `${name}’s power`);
+  }
 });
 
 // Where the sliders stand for each vendor's own voice. Kofi's differs from Odile's only in pitch,
@@ -208,8 +231,10 @@ function controls(run, reload) {
     click,
     slide,
     reload,
+    flipSwitch: () => step(() => document.querySelector("[role=switch]").click()),
     answer: (call) => click(call === "rise" ? "Up" : "Down"),
     hear: (seconds) => step((seconds) => hear(seconds), seconds),
+    hearEachEar: (seconds) => step((seconds) => hearEachEar(seconds), seconds),
     suspendSound: () => step(() => suspendSound()),
     texts: (css) =>
       step((css) => [...document.querySelectorAll(css)].map((it) => it.textContent), css),
