@@ -5,7 +5,7 @@ import ./scripts { answered }
 fn full_market(seed: Int) -> Round {
   singers = Vendor.all.map(vendor => Singer { vendor, voice: vendor.voice() })
   rivals = singers.filter(it => it.vendor != :mira)
-  compose(singers[1], rivals, 8, seed) else panic("the vendors' own voices all differ")
+  compose(singers[1], rivals, 8, seed, :middle) else panic("the vendors' own voices all differ")
 }
 
 test "right answers are counted, and stay with the target" (seed: Int) {

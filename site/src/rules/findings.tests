@@ -5,7 +5,7 @@ import ./vendor { Vendor }
 
 fn played(lesson: Lesson, script: Str) -> Attempt {
   target = Singer { vendor: :odile, voice: Vendor.odile.voice() }
-  answered(compose(target, lesson.rivals(:odile), 8, 1) else panic("refused"), script)
+  answered(compose(target, lesson.rivals(:odile), 8, 1, :middle) else panic("refused"), script)
 }
 
 fn leaders(pitch: Int, vowel: Int, pace: Int) -> List<Trait> {
@@ -39,7 +39,10 @@ test "a whole morning gives each trait sixteen calls, whoever is followed" (
 ) {
   target = Singer { vendor, voice: vendor.voice() }
   attempts = morning.lessons(seed).map(lesson => {
-    Attempt(compose(target, lesson.rivals(vendor), lesson.call_count(), seed) else panic("refused"))
+    Attempt(
+      compose(target, lesson.rivals(vendor), lesson.call_count(), seed, :middle)
+        else panic("refused")
+    )
   })
 
   expect tallies(attempts).map(it => it.total) == [16, 16, 16]

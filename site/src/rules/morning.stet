@@ -1,5 +1,6 @@
 // The nine rounds from dawn to noon, in which rivals grow more numerous and more like the target.
 import random
+import ./placement { Placement }
 import ./round { CallCount, Singer, compose, most_rivals }
 import ./vendor { Vendor }
 import ./voice { Step, Trait, Voice }
@@ -42,6 +43,14 @@ pub fn Lesson.call_count(self) -> CallCount {
   if self is :alone { 4 } else { full_round }
 }
 
+// A round that tests one trait stays in the middle, since direction would be a second difference.
+pub fn Lesson.placement(self, chosen: Placement) -> Placement {
+  match self {
+    :wide(_) | :narrow(_) => :middle
+    :alone | :stranger | :noon => chosen
+  }
+}
+
 pub fn Lesson.rivals(self, target: Vendor) -> List<Singer> {
   cast(target, @rival_voices(target.voice()))
 }
@@ -77,9 +86,14 @@ fn moved(voice: Voice, of: Trait, steps: Int) -> Voice {
 }
 
 // "Listen" would fail if its round were refused, and the morning couldn't be finished.
-pub proof fn every_lesson_makes_a_round(lesson: Lesson, vendor: Vendor, seed: Int) {
+pub proof fn every_lesson_makes_a_round(
+  lesson: Lesson,
+  vendor: Vendor,
+  seed: Int,
+  placement: Placement,
+) {
   spec target = Singer { vendor, voice: vendor.voice() }
-  claim compose(target, lesson.rivals(vendor), lesson.call_count(), seed) is not none
+  claim compose(target, lesson.rivals(vendor), lesson.call_count(), seed, placement) is not none
 }
 
 pub proof fn only_a_twin_stops_a_crowd(
@@ -87,8 +101,9 @@ pub proof fn only_a_twin_stops_a_crowd(
   voices: [Voice],
   count: CallCount,
   seed: Int,
+  placement: Placement,
 ) {
   require voices.size <= most_rivals
-  claim (compose(target, cast(target.vendor, voices), count, seed) is none)
+  claim (compose(target, cast(target.vendor, voices), count, seed, placement) is none)
     == voices.has(target.voice)
 }

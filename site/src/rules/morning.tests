@@ -38,7 +38,7 @@ test "the traits come in each of their six orders, and then in its reverse" {
 test "every lesson makes a round, with no vendor or voice twice" (vendor: Vendor, seed: Int) {
   for lesson in lessons(seed) {
     target = Singer { vendor, voice: vendor.voice() }
-    made = compose(target, lesson.rivals(vendor), lesson.call_count(), seed)
+    made = compose(target, lesson.rivals(vendor), lesson.call_count(), seed, :middle)
     parts = made?.parts() else panic("the round was refused")
     expect Set.of(parts.map(it => it.vendor)).size == parts.size
     expect Set.of(parts.map(it => it.voice)).size == parts.size

@@ -3,6 +3,7 @@ import json { Json }
 import ./attempt { Attempt }
 import ./calls { Call }
 import ./morning { Lesson }
+import ./placement { Placement }
 import ./round { Part, Round, Singer, compose }
 import ./vendor { Vendor }
 
@@ -19,14 +20,14 @@ pub type Morning {
   claim every hour, attempt in @walked { is_dealt(attempt.round, @target, @seed, hour) }
   claim if @score is some(attempt) { is_dealt(attempt.round, @target, @seed, @walked.size) }
 
-pub fn deal(target: Vendor, lesson: Lesson, seed: Int) -> Round? {
+pub fn deal(target: Vendor, lesson: Lesson, seed: Int, chosen: Placement) -> Round? {
   singer = Singer { vendor: target, voice: target.voice() }
-  compose(singer, lesson.rivals(target), lesson.call_count(), seed)
+  compose(singer, lesson.rivals(target), lesson.call_count(), seed, lesson.placement(chosen))
 }
 
 fn is_dealt(round: Round, target: Vendor, seed: Int, hour: Size) -> Bool {
   lesson = morning.lessons(seed).get(hour) else return false
-  round == deal(target, lesson, round.seed)
+  round == deal(target, lesson, round.seed, round.placement)
 }
 
 pub fn Morning.new(take id: Text, target: Vendor, seed: Int) -> Morning {
@@ -69,8 +70,13 @@ pub fn Morning.walk_on(edit self) {
 }
 
 // The seed would be enough to deal the round again. The parts are saved too, so that a damaged seed
-// can't bring back a different round.
-pub data SavedRound { seed: Int, parts: List<Part>, answers: List<Call?> }
+// can't bring back a different round. Those from before the switch have no placement.
+pub data SavedRound {
+  seed: Int,
+  parts: List<Part>,
+  answers: List<Call?>,
+  placement: Placement = :middle,
+}
 
 pub data SavedMorning {
   id: Text,
@@ -83,7 +89,12 @@ pub data SavedMorning {
 pub SavedMorning is Json { is_saved = true }
 
 fn saved_round(attempt: Attempt) -> SavedRound {
-  SavedRound { seed: attempt.round.seed, parts: attempt.round.parts(), answers: attempt.answers }
+  SavedRound {
+    seed: attempt.round.seed,
+    parts: attempt.round.parts(),
+    answers: attempt.answers,
+    placement: attempt.round.placement,
+  }
 }
 
 pub fn Morning.saved(self) -> SavedMorning {
@@ -107,8 +118,8 @@ fn SavedRound.restore(self, target: Vendor, seed: Int, hour: Size) -> Attempt? {
     }
   }
 
-  round = try deal(target, try morning.lessons(seed).get(hour), @seed)
-  if round.parts() != @parts { return none }
+  round = try deal(target, try morning.lessons(seed).get(hour), @seed, @placement)
+  if round.parts() != @parts or round.placement != @placement { return none }
   Attempt.of(round, @answers)
 }
 

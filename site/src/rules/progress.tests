@@ -1,7 +1,8 @@
 import ./scripts { answered }
 
-fn next_try(played: Morning, seed: Int, script: Str) -> Attempt {
-  round = deal(played.target, played.lessons()[played.walked.size], seed) else panic("refused")
+fn next_try(played: Morning, seed: Int, script: Str, chosen: Placement = :middle) -> Attempt {
+  round =
+    deal(played.target, played.lessons()[played.walked.size], seed, chosen) else panic("refused")
   answered(round, script)
 }
 
@@ -23,25 +24,34 @@ test "a morning keeps the last try at each round, and is over after nine" (
 }
 
 // Three rounds that were walked on from, and the score of a fourth.
-fn under_way(target: Vendor, seed: Int) -> Morning {
+fn under_way(target: Vendor, seed: Int, chosen: Placement) -> Morning {
   var played = Morning("a", target, seed)
   for hour in 0..4 {
     if hour > 0 { played.walk_on() }
-    played.record(next_try(played, 7 + hour, ".x-."))
+    played.record(next_try(played, 7 + hour, ".x-.", chosen: chosen))
   }
 
   played
 }
 
-test "an unfinished morning comes back as it was" (target: Vendor, seed: Int) {
-  played = under_way(target, seed)
+test "an unfinished morning comes back as it was" (target: Vendor, seed: Int, chosen: Placement) {
+  played = under_way(target, seed, chosen)
   expect decode_unfinished(played.encode()) == played
 }
 
-type Damage = twin | echo | crowded | short | unanswerable | reseeded | reordered | other_vendor
+type Damage =
+  | twin
+  | echo
+  | crowded
+  | short
+  | unanswerable
+  | reseeded
+  | reordered
+  | other_vendor
+  | placed
 
 test "a saved morning is refused if any round breaks the page's rules" {
-  var saved = under_way(:kofi, 1).saved()
+  var saved = under_way(:kofi, 1, each(Placement.all)).saved()
   (first, second) = (copy saved.walked[1], copy saved.walked[2])
   edit round = if each(true, false) { saved.walked[2] } else { saved.score else panic("no score") }
   match each(Damage.all) {
@@ -53,7 +63,18 @@ test "a saved morning is refused if any round breaks the page's rules" {
     :reseeded => round.seed += 1
     :reordered => round = first
     :other_vendor => round.parts[0].vendor = :odile
+    :placed => round.placement = :stalls
   }
 
   expect decode_unfinished(json.encode(saved)) is none
+}
+
+test "the stalls are allowed at 6:00, 7:00 and noon, and not where one trait is tested" (
+  target: Vendor,
+  seed: Int,
+) {
+  chosen = each(Placement.all)
+  rounds = morning.lessons(seed).map(it => deal(target, it, seed, chosen) else panic("refused"))
+  expect rounds.map(it => it.placement)
+    == [chosen, chosen, :middle, :middle, :middle, :middle, :middle, :middle, chosen]
 }

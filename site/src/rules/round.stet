@@ -2,6 +2,7 @@
 // make one, so whatever the page plays keeps the claims on Round.
 import random
 import ./calls { Call, agree_thrice, rival_calls }
+import ./placement { Placement }
 import ./vendor { Vendor }
 import ./voice { Voice, are_audibly_apart }
 
@@ -12,11 +13,12 @@ pub type CallCount = Int where 3 <= it <= 100
 pub data Singer { vendor: Vendor, voice: Voice }
 pub data Part { key vendor: Vendor, voice: Voice, calls: List<Call> }
 
-// The seed is kept so that a replay can have the same timing.
+// The seed and the placement are kept so that a replay can have the same timing and places.
 pub type Round {
   pub readonly target: Part,
   pub readonly rivals: List<Part>,
   pub readonly seed: Int,
+  pub readonly placement: Placement,
 }
   // The target differs from every rival in something that can be heard.
   claim every rival in @rivals { are_audibly_apart(rival.voice, @target.voice) }
@@ -32,7 +34,13 @@ pub type Round {
 
 // Gives everyone their calls. There's no round if a rival has the target's very voice, or if a
 // vendor is given two parts.
-pub fn compose(target: Singer, rivals: [Singer], count: CallCount, seed: Int) -> Round? {
+pub fn compose(
+  target: Singer,
+  rivals: [Singer],
+  count: CallCount,
+  seed: Int,
+  placement: Placement,
+) -> Round? {
   require rivals.size <= most_rivals
   claim (result is not none) == every at, rival in rivals {
     rival.voice != target.voice
@@ -41,6 +49,7 @@ pub fn compose(target: Singer, rivals: [Singer], count: CallCount, seed: Int) ->
   }
 
   claim if result is some(round) { round.size() == count and round.rivals.size == rivals.size }
+  claim if result is some(round) { round.placement == placement }
 
   // Everyone sings in the voice that they were given.
   claim if result is some(round) {
@@ -71,7 +80,7 @@ pub fn compose(target: Singer, rivals: [Singer], count: CallCount, seed: Int) ->
     calls.three_calls_tell_vendors_apart(lead, u8(first_place + at), u8(first_place + other), from)
   }
 
-  Round { target: target.singing(lead), rivals: others, seed }
+  Round { target: target.singing(lead), rivals: others, seed, placement }
 }
 
 // No two vendors share three calls in a row.

@@ -3,7 +3,6 @@ import ../rules/vendor { Vendor }
 import ../scene/portrait { Portrait }
 import ../sound/melody { Phrase }
 import ../sound/program
-import ../state/placing
 import ../state/player
 import ../state/visit
 import ./heading { Heading }
@@ -46,7 +45,7 @@ pub view Meeting() {
 }
 
 view Sample(phrase: Phrase, label: Str) {
-  live sample = program.solo(visit.singer, phrase, placing.chosen)
+  live sample = program.solo(visit.singer, phrase, visit.placement)
   live is_sounding = player.playing?.cues == @sample.cues
 
   <button class="sample" class.sounding={@is_sounding} on.click={player.play(@sample)}>

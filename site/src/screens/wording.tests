@@ -5,7 +5,7 @@ import ../rules/scripts { answered, entries_of }
 // Kofi dduuudud.
 fn round_of(lesson: Lesson, seed: Int) -> Round {
   mira = Singer { vendor: :mira, voice: Vendor.mira.voice() }
-  compose(mira, lesson.rivals(:mira), lesson.call_count(), seed) else panic("refused")
+  compose(mira, lesson.rivals(:mira), lesson.call_count(), seed, :middle) else panic("refused")
 }
 
 // Each number below 3 to the power of `size` gives a different script.

@@ -42,7 +42,7 @@ pub fn performance(round: Round) -> Program {
   cues.insert(0, Cue { vendor, voice, phrase: :signature(vendor), start: -lead_in_seconds })
   Program {
     cues,
-    placement: :middle,
+    placement: round.placement,
     start: -lead_in_seconds,
     end: turn_start(round.size()) + reaction_seconds,
   }
@@ -66,7 +66,7 @@ pub fn replay(round: Round, featured: Vendor?) -> Program {
     if featured is some(vendor) and cue.vendor != vendor { cue.gain = background_gain }
   }
 
-  Program { cues, placement: :middle, end: turn_start(round.size()) }
+  Program { cues, placement: round.placement, end: turn_start(round.size()) }
 }
 
 // Whether each vendor has a cue for each of their calls, in their own voice and among that turn's

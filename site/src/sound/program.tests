@@ -1,9 +1,9 @@
 import ../rules/morning { Lesson }
 import ../rules/round { compose }
 
-fn crowd(rivals: Size, seed: Int) -> Round {
+fn crowd(rivals: Size, seed: Int, placement: Placement = :middle) -> Round {
   target = Singer { vendor: :mira, voice: Vendor.mira.voice() }
-  compose(target, Lesson.noon.rivals(:mira)[..rivals], 8, seed) else panic("refused")
+  compose(target, Lesson.noon.rivals(:mira)[..rivals], 8, seed, placement) else panic("refused")
 }
 
 fn noon(seed: Int) -> Round { crowd(4, seed) }
@@ -63,4 +63,13 @@ test "a replay has the same timing, and turns down all but the featured vendor" 
 test "a vendor who's up close is louder than all the others together" (featured: Vendor) {
   cues = replay(noon(1), featured).cues
   expect cues.sum(it => if it.vendor == featured { it.gain } else { -it.gain }) > 0.0
+}
+
+test "a round at the stalls has the voices, calls and timing that it has in the middle" (
+  seed: Int,
+) {
+  placed = crowd(4, seed, placement: :stalls)
+  expect performance(placed) == Program { ..performance(noon(seed)), placement: :stalls }
+  expect replay(placed, :kofi) == Program { ..replay(noon(seed), :kofi), placement: :stalls }
+  expect performance(noon(seed)).placement == :middle
 }

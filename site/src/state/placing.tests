@@ -1,6 +1,7 @@
 import test_tabs { BrowserTab, css }
 import ../listener {
-  FakeRuler, FakeSpeaker, asks_to_reload, last_played, open_market, play_for, stall_switch,
+  FakeRuler, FakeSpeaker, asks_to_reload, begin_and_walk, follow, last_played, listed, open_market,
+  play_for, stall_switch,
 }
 import ../sound/speaker { Speaker }
 import ./shield { Ruler }
@@ -75,4 +76,74 @@ test "a setting that can't be read is off" {
   tab.store(:unsent, "one-voice/placement", "stal")
   expect not asks_to_reload(tab) and tab.count(css(".alert")) == 0
   expect not tab.is_checked(stall_switch) and meet_bruno(tab) == :middle
+}
+
+test "a replay has the places that its try had, and a new try follows the switch" {
+  set_time_limit(120s)
+  (first, second) = (open_market(), open_market())
+  first.click(stall_switch)
+  begin_and_walk(first, :kofi, 1)
+  first.click("Listen")
+  follow(first, "KKKKKKKK")
+  score = first.screen()
+  second.click(stall_switch)
+  expect not asks_to_reload(first) and first.screen() == score
+  expect replayed(first) == [:stalls, :stalls]
+
+  // A try that's cut short leaves the places of the last one that was finished.
+  for step in ["Try new calls", "Stop"] { first.click(step) }
+  expect last_played().placement == :middle and replayed(first) == [:stalls, :stalls]
+
+  // Nor does the switch move a try that has begun.
+  first.click("Try new calls")
+  second.click(stall_switch)
+  follow(first, "KKKKKKKK")
+  expect last_played().placement == :middle and replayed(first) == [:middle, :middle]
+  expect not asks_to_reload(first) and replayed(first) == [:middle, :middle]
+}
+
+fn replayed(tab: BrowserTab) -> List<Placement> {
+  var placements = List<Placement>()
+  for label in ["Replay", "Kofi up close"] {
+    tab.click(label)
+    placements.push(last_played().placement)
+    tab.click(label)
+  }
+
+  placements
+}
+
+// These are what the page saved before it had the switch. If the test fails, don't make them anew.
+const entry: [u8] = embed "../rules/saved_entry.json"
+const at_noons_score: [u8] = embed "../rules/saved_morning.json"
+
+const crowd = """
+  \{"stalls":[\{"pitch":"soaring","vowel":"ah","pace":"steady"},
+  \{"pitch":"deep","vowel":"oo","pace":"drawling"},\{"pitch":"middle","vowel":"ee","pace":"racing"},
+  \{"pitch":"deep","vowel":"ah","pace":"racing"}],"open_count":3,"around":"odile"}
+  """
+
+test "mornings and a crowd from before the switch open as they were, in the middle" {
+  tab = open_market()
+  if each(false, true) { tab.click(stall_switch) }
+  for id in ["0", "1"] {
+    text = entry.utf8_lossy().replace(`"id":"0"`, `"id":"` + id + `"`)
+    tab.store(:unsent, "one-voice/notebook/{id}", text)
+  }
+
+  tab.store(:unsent, "one-voice/morning", at_noons_score.utf8_lossy())
+  tab.store(:unsent, "one-voice/crowd", crowd)
+  expect not asks_to_reload(tab) and tab.count(css(".alert")) == 0
+  expect tab.texts(css("h2")) == ["You matched all 8 of Odile’s calls"]
+  for label in ["Replay", "Odile up close"] {
+    tab.click(label)
+    expect last_played().placement == :middle
+  }
+
+  for step in ["Walk on", "Notebook"] { tab.click(step) }
+  expect listed(tab) == ["Odile 9 13 16", "Kofi 14 12 11", "Kofi 14 12 11"]
+  for step in ["Back", "Build your own crowd"] { tab.click(step) }
+  expect tab.texts(css("section:not(.fixed) strong")).chunks(3).map(it => it.join(" "))
+    == ["soaring “ah” steady", "deep “oo” drawling", "middle “ee” racing"]
+  expect tab.count(css(".alert")) == 0
 }

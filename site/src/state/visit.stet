@@ -3,6 +3,7 @@ import router
 import widgets/dialog
 import ../rules/entries { Entry }
 import ../rules/morning { Lesson }
+import ../rules/placement { Placement }
 import ../rules/round { Singer, compose }
 import ../rules/vendor { Vendor }
 import ../sound/program
@@ -37,6 +38,9 @@ pub live rivals: List<Singer> = match @lesson {
   none => morning.cast(@target, crowd.voices)
 }
 
+// Where the next voice to sing will come from. A briefing says this, and its buttons play it.
+pub live placement: Placement = @lesson?.placement(placing.chosen) else placing.chosen
+
 // Neither a try that's still playing nor a round with the listener's own crowd is ever saved.
 live has_unsaved_round =
   listening.phase is :singing(_) or (listening.phase is :done(_) and @place is :workshop)
@@ -51,7 +55,7 @@ task warn_before_leaving {
 
 pub fn choose(vendor: Vendor) {
   @target = vendor
-  player.play(program.solo(@singer, :signature(vendor), placing.chosen))
+  player.play(program.solo(@singer, :signature(vendor), @placement))
 }
 
 pub fn go_to(next: Place) {
@@ -106,7 +110,7 @@ pub fn go_back() {
 // The calls are new each time, so nothing can be remembered from an earlier try.
 pub fn listen() {
   count = @lesson?.call_count() else morning.full_round
-  round = compose(@singer, @rivals, count, fresh_seed())
+  round = compose(@singer, @rivals, count, fresh_seed(), @placement)
     else panic("Listen is disabled while the target has a twin")
   listening.hear(round, @place is :morning)
 }
