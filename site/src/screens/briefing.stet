@@ -5,12 +5,14 @@ import ../state/current
 import ../state/visit
 import ./audition { Audition }
 import ./heading { Heading }
+import ./places { Places }
 import ./scales { Scales }
 import ./wording
 
 pub view Briefing(lesson: Lesson) {
   <Heading title={wording.title(lesson)}>{wording.advice(lesson, visit.singer)}</Heading>
   <Scales target={visit.singer} rivals={visit.rivals}/>
+  <Places/>
   <div class="actions">
     <Audition singer={visit.singer}/>
     for rival in visit.rivals key rival.vendor { <Audition singer={rival}/> }

@@ -1,1 +1,2 @@
-label { justify-self: center; align-items: center; min-height: 2.75rem }
+label { justify-self: center }
+.places { display: grid; gap: 0.3rem }

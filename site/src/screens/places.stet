@@ -1,5 +1,7 @@
-// The switch that puts the voices at their stalls.
+// The switch that puts the voices at their stalls, and what it means for the next round.
 import ../state/placing
+import ../state/visit
+import ./wording
 
 pub view StallSwitch() {
   <label>
@@ -11,4 +13,16 @@ pub view StallSwitch() {
     />
     "Voices from their stalls"
   </label>
+}
+
+pub view Places() {
+  <div class="places">
+    <StallSwitch/>
+    <p class="footnote" role="status">
+      <span>{wording.places(visit.placement)}</span>
+      if visit.placement != placing.chosen {
+        " " <span>"This round tests one difference, and direction would be a second."</span>
+      }
+    </p>
+  </div>
 }

@@ -3,6 +3,7 @@ import ../rules/attempt { Attempt, Slip }
 import ../rules/calls { Call }
 import ../rules/findings { Tally }
 import ../rules/morning { Lesson }
+import ../rules/placement { Placement }
 import ../rules/pool { Pool, Standard }
 import ../rules/round { Singer }
 import ../rules/voice { Trait, Voice }
@@ -43,6 +44,11 @@ pub fn advice(lesson: Lesson, target: Singer) -> Text {
     :narrow(of) => "Three rivals share {name}’s {other_traits(of)}, and close in from both sides. {hint(of, target.voice)}"
     :noon => "Every stall is open, and each is one small step from {name}. Use everything you know."
   }
+}
+
+pub table places(placement: Placement) -> Str {
+  :stalls => "Each voice comes from its own stall."
+  :middle => "All voices come from the middle."
 }
 
 fn other_traits(of: Trait) -> Text {

@@ -8,6 +8,7 @@ import ../state/crowd
 import ../state/visit
 import ./audition { Audition }
 import ./heading { Heading }
+import ./places { Places }
 import ./wording
 
 pub view Workshop() {
@@ -28,6 +29,7 @@ pub view Workshop() {
       "{twin.label} sounds exactly like {visit.target.label}. Leave your ear at least one difference."
     </p>
   }
+  <Places/>
   <div class="actions">
     <button class="ghost" on.click={visit.go_back()}>"Back"</button>
     <button disabled={not crowd.can_remove} on.click={crowd.remove(visit.target)}>
