@@ -2,18 +2,8 @@
 // Plays the built page by ear. A page test can't hear Web Audio, so these tests record what the
 // page sends to the headphones, and know nothing but that and the screen.
 import assert from "node:assert/strict";
-import { readFile } from "node:fs/promises";
-import { test } from "node:test";
-import { withPage } from "./chromium.mjs";
-import {
-  between, decibels, direction, energy, hertzAt, lean, onset, peak, rate, spectrum, strength,
-} from "./ear.mjs";
-
-const headphones = await readFile(new URL("headphones.js", import.meta.url), "utf8");
-
-// The page draws the same calls on every run, so that a failure repeats.
-const seed = Number(process.env.SEED ?? 1);
-const prelude = `${headphones}; crypto.getRandomValues = (numbers) => numbers.fill(${seed});`;
+import { between, direction, hertzAt, onset, peak, rate, spectrum, strength } from "./ear.mjs";
+import { assertNear, castTheCrowd, casting, learnCalls, listeningTest } from "./listener.mjs";
 
 listeningTest("a vendor is heard at their own pitch, and then falls silent", async (page) => {
   // A rise runs from two and a half semitones under the voice's pitch to as far over it.
@@ -109,39 +99,6 @@ listeningTest("a new phrase cuts off the one before", async (page) => {
   assertSilent(between(await page.hear(3), 2.3, 3));
 });
 
-// For each stall, the left ear's level less the right's.
-const stalls = { Bruno: 12, Mira: 6, Tomas: 0, Odile: -6, Kofi: -12 };
-
-listeningTest("the switch moves each vendor to their stall, at the same power", async (page) => {
-  async function meet(name) {
-    await page.click(`Meet ${name}`);
-    const ears = await page.hearEachEar(4);
-    return { lean: lean(ears), power: decibels(energy(ears.flat())) };
-  }
-
-  const inTheMiddle = {};
-  for (const name of Object.keys(stalls)) inTheMiddle[name] = await meet(name);
-  await page.flipSwitch();
-  for (const [name, expected] of Object.entries(stalls)) {
-    const atTheStall = await meet(name);
-    assertNear(inTheMiddle[name].lean, 0, 1, `${name}’s lean in the middle`);
-    assertNear(atTheStall.lean, expected, 1, `${name}’s lean`);
-    assertNear(atTheStall.power, inTheMiddle[name].power, 1, `${name}’s power`);
-  }
-});
-
-// Where the sliders stand for each vendor's own voice. Kofi's differs from Odile's only in pitch,
-// from Tomas's only in vowel, and from Bruno's only in pace.
-const voices = {
-  Bruno: { pitch: 1, vowel: 1, pace: 1 },
-  Tomas: { pitch: 1, vowel: 3, pace: 3 },
-  Odile: { pitch: 3, vowel: 1, pace: 3 },
-  Kofi: { pitch: 1, vowel: 1, pace: 3 },
-};
-
-// Whose voice each vendor is given. No rival keeps their own, so the sliders have to be obeyed.
-const casting = { Mira: "Mira", Bruno: "Tomas", Tomas: "Odile", Odile: "Kofi", Kofi: "Bruno" };
-
 listeningTest("five voices sing what the score shows, and one can be up close", async (page) => {
   const known = {};
   for (const [name, voice] of Object.entries(casting)) known[name] = await learnCalls(page, voice);
@@ -165,30 +122,6 @@ listeningTest("five voices sing what the score shows, and one can be up close", 
   }
 });
 
-async function learnCalls(page, name) {
-  async function learn(label) {
-    await page.click(label);
-    const sound = await page.hear(3);
-    return spectrum(between(sound, onset(sound), onset(sound) + 1.2));
-  }
-
-  await page.click(`Meet ${name}`);
-  await page.hear(4);
-  return { rise: await learn("A rising call"), fall: await learn("A falling call") };
-}
-
-async function castTheCrowd(page) {
-  for (const label of ["Meet Mira", "Build your own crowd", "Open a stall", "Open a stall"]) {
-    await page.click(label);
-  }
-
-  for (const rival of Object.keys(voices)) {
-    for (const [trait, step] of Object.entries(voices[casting[rival]])) {
-      await page.slide(`${rival}’s ${trait}`, step);
-    }
-  }
-}
-
 // Picks each vendor's call out of the next three seconds, and says how loud it was.
 async function hearTurn(page, known) {
   const sound = await page.hear(3);
@@ -198,51 +131,6 @@ async function hearTurn(page, known) {
     const [rise, fall] = [strength(calls.rise, mixture), strength(calls.fall, mixture)];
     return [name, { call: rise > fall ? "rise" : "fall", level: Math.max(rise, fall) }];
   }));
-}
-
-// Each test has a fresh page.
-function listeningTest(title, steps) {
-  test(title, () => withPage(process.env.SITE, prelude, (...page) => steps(controls(...page))));
-}
-
-function controls(run, reload) {
-  // The page reads the sound's clock once a frame, so each step waits for it to catch up.
-  async function step(code, ...args) {
-    await run(async () => {
-      for (let frame = 0; frame < 3; frame++) await new Promise(requestAnimationFrame);
-    });
-    return run(code, ...args);
-  }
-
-  const click = (label) => step((label) => {
-    const buttons = [...document.querySelectorAll("button")];
-    const button = buttons.find((it) => (it.ariaLabel ?? it.textContent) === label);
-    if (!button) throw new Error(`There's no button "${label}".`);
-    button.click();
-  }, label);
-
-  const slide = (label, value) => step((label, value) => {
-    const slider = document.querySelector(`[aria-label="${label}"]`);
-    slider.value = value;
-    slider.dispatchEvent(new Event("input", { bubbles: true }));
-  }, label, value);
-
-  return {
-    click,
-    slide,
-    reload,
-    flipSwitch: () => step(() => document.querySelector("[role=switch]").click()),
-    answer: (call) => click(call === "rise" ? "Up" : "Down"),
-    hear: (seconds) => step((seconds) => hear(seconds), seconds),
-    hearEachEar: (seconds) => step((seconds) => hearEachEar(seconds), seconds),
-    suspendSound: () => step(() => suspendSound()),
-    texts: (css) =>
-      step((css) => [...document.querySelectorAll(css)].map((it) => it.textContent), css),
-  };
-}
-
-function assertNear(actual, expected, margin, what) {
-  assert.ok(Math.abs(actual - expected) <= margin, `${what} is at ${actual}, and not ${expected}`);
 }
 
 function assertSilent(sound) {
