@@ -10,6 +10,8 @@ export const energy = (sound) => dot(sound, sound);
 
 export const decibels = (powerRatio) => 10 * Math.log10(powerRatio);
 
+export const mixed = ([left, right]) => left.map((sample, at) => (sample + right[at]) / 2);
+
 // The left ear's level less the right's.
 export const lean = ([left, right]) => decibels(energy(left) / energy(right));
 
@@ -40,20 +42,44 @@ export const direction = (sound, start) =>
 // at one pitch are nearly alike there.
 export function spectrum(sound) {
   const real = new Float64Array(2 ** 17), imaginary = new Float64Array(real.length);
-  real.set(sound.slice(2).map((sample, at) => sample - 2 * sound[at + 1] + sound[at]));
-  const total = energy(real);
+  const samples = sound.slice(2).map((sample, at) => sample - 2 * sound[at + 1] + sound[at]);
+  real.set(samples);
   fourierTransform(real, imaginary);
-  return { real, imaginary, energy: total };
+  return { samples, real, imaginary, energy: energy(samples) };
 }
 
 // How loud a known call is in a mixture, at the moment where it fits best. It's 1 if the call is as
 // loud as it was alone. A call that isn't there may still get 0.75, from others that are like it.
-export function strength(call, mixture) {
+export const strength = (call, mixture) => bestFit(call, mixture).level;
+
+function bestFit(call, mixture) {
   const [a, b, c, d] = [mixture.real, mixture.imaginary, call.real, call.imaginary];
   const real = a.map((_, at) => a[at] * c[at] + b[at] * d[at]);
   const imaginary = a.map((_, at) => a[at] * d[at] - b[at] * c[at]);
   fourierTransform(real, imaginary);
-  return real.reduce((most, fit) => Math.max(most, fit)) / real.length / call.energy;
+  const start = real.reduce((best, fit, at) => fit > real[best] ? at : best, 0);
+  return { start, level: real[start] / real.length / call.energy };
+}
+
+// How loud each of these known calls is in the left ear and in the right. A faint call is lost under
+// those that are like it, so each is taken out of the mixture in turn until the levels settle.
+export function unmix(calls, ears) {
+  const both = spectrum(mixed(ears));
+  const starts = calls.map((call) => bestFit(call, both).start);
+  const [lefts, rights] = ears.map((ear) => {
+    const rest = spectrum(ear).samples, levels = calls.map(() => 0);
+    for (let pass = 0; pass < 10; pass++) {
+      for (const [which, call] of calls.entries()) {
+        const more = dot(call.samples, rest.slice(starts[which])) / call.energy;
+        call.samples.forEach((sample, at) => rest[starts[which] + at] -= more * sample);
+        levels[which] += more;
+      }
+    }
+
+    return levels;
+  });
+
+  return calls.map((_, which) => [lefts[which], rights[which]]);
 }
 
 // Works in place, on a size that's a power of two.

@@ -42,10 +42,12 @@ function controls(run, reload) {
     click,
     slide,
     reload,
+    run: step,
     flipSwitch: () => step(() => document.querySelector("[role=switch]").click()),
     answer: (call) => click(call === "rise" ? "Up" : "Down"),
     hear: (seconds) => step((seconds) => hear(seconds), seconds),
     hearEachEar: (seconds) => step((seconds) => hearEachEar(seconds), seconds),
+    letPass: (seconds) => step(async (seconds) => { await hearEachEar(seconds); }, seconds),
     suspendSound: () => step(() => suspendSound()),
     texts: (css) =>
       step((css) => [...document.querySelectorAll(css)].map((it) => it.textContent), css),

@@ -1,7 +1,11 @@
 #!/usr/bin/env node
 // Listens to the built page with each ear, to hear where its voices come from.
-import { decibels, energy, lean } from "./ear.mjs";
-import { assertNear, listeningTest } from "./listener.mjs";
+import assert from "node:assert/strict";
+import { readFile } from "node:fs/promises";
+import {
+  between, decibels, energy, hertzAt, lean, mixed, onset, peak, spectrum, strength, unmix,
+} from "./ear.mjs";
+import { assertNear, castTheCrowd, casting, learnCalls, listeningTest } from "./listener.mjs";
 
 // For each stall, the left ear's level less the right's.
 const stalls = { Bruno: 12, Mira: 6, Tomas: 0, Odile: -6, Kofi: -12 };
@@ -23,3 +27,93 @@ listeningTest("the switch moves each vendor to their stall, at the same power", 
     assertNear(atTheStall.power, inTheMiddle[name].power, 1, `${name}’s power`);
   }
 });
+
+listeningTest("two voices keep their stalls up close, and after a reload", async (page) => {
+  await page.flipSwitch();
+  for (const label of ["Meet Kofi", "Follow Kofi", "Listen"]) await page.click(label);
+  await page.letPass(17);
+  for (const label of ["Walk on", "Listen"]) await page.click(label);
+  assertNear(lean(await page.hearEachEar(4)), stalls.Kofi, 1, "the reminder’s lean");
+  const inTheRound = await hearDuet(page);
+  await page.letPass(25 - inTheRound.seconds);
+
+  await page.reload();
+  await page.click("Kofi up close");
+  const upClose = await hearDuet(page);
+  assertNear(upClose.Kofi - inTheRound.Kofi, 0, 1, "Kofi’s power up close");
+  assertNear(upClose.Bruno - inTheRound.Bruno, decibels(0.15 ** 2), 1, "Bruno’s power behind him");
+});
+
+// Listens until each of Kofi and Bruno has opened a turn, and so been heard alone. It checks their
+// places, and returns their power. Bruno has the high voice here.
+async function hearDuet(page) {
+  const heard = { seconds: 0 };
+  while (!("Kofi" in heard && "Bruno" in heard)) {
+    const ears = opening(await page.hearEachEar(3));
+    const name = hertzAt(mixed(ears), 0.07) > 240 ? "Bruno" : "Kofi";
+    assertNear(lean(ears), stalls[name], 1, `${name}’s lean`);
+    heard[name] = decibels(energy(ears.flat()));
+    heard.seconds += 3;
+  }
+
+  return heard;
+}
+
+listeningTest("an old noon replays in the middle, and a new try doesn't clip", async (page) => {
+  const saved = new URL("../site/src/rules/saved_morning.json", import.meta.url);
+  await page.flipSwitch();
+  await page.run((text) => {
+    const key = Object.keys(localStorage).find((it) => it.endsWith("/placement"));
+    localStorage.setItem(key.replace("placement", "morning"), text);
+  }, await readFile(saved, "utf8"));
+  await page.reload();
+  await page.click("Replay");
+  assertNear(lean(opening(await page.hearEachEar(3))), 0, 1, "the replay’s lean");
+
+  await page.click("Try new calls");
+  assertNear(lean(await page.hearEachEar(4)), stalls.Odile, 1, "the reminder’s lean");
+  const openers = new Set();
+  for (let turn = 0; turn < 8; turn++) {
+    const ears = await page.hearEachEar(3);
+    assert.ok(peak(ears.flat()) < 1, `the chorus clips, at ${peak(ears.flat())}`);
+    const heard = lean(opening(ears));
+    openers.add(Object.keys(stalls).find((name) => Math.abs(stalls[name] - heard) <= 1));
+  }
+
+  assert.ok(!openers.has(undefined) && openers.size >= 3, `turns began at ${[...openers]}`);
+});
+
+listeningTest("in a crowd, each stall keeps its place whatever voice it's given", async (page) => {
+  const known = {};
+  for (const [name, voice] of Object.entries(casting)) known[name] = await learnCalls(page, voice);
+  await castTheCrowd(page);
+  for (const isOn of [true, false]) {
+    await page.flipSwitch();
+    await page.click("Listen");
+    await page.letPass(4);
+    for (let turn = 0; turn < 2; turn++) {
+      for (const [name, heard] of await hearLeans(page, known)) {
+        assertNear(heard, isOn ? stalls[name] : 0, 1, `${name}’s lean`);
+      }
+    }
+
+    await page.click("Stop");
+  }
+});
+
+// Picks each vendor's call out of the next three seconds, and says where it came from.
+async function hearLeans(page, known) {
+  const ears = await page.hearEachEar(3);
+  assert.ok(peak(ears.flat()) < 1, `the chorus clips, at ${peak(ears.flat())}`);
+  const mixture = spectrum(between(mixed(ears), 0, 2.6));
+  const sung = Object.values(known).map(({ rise, fall }) =>
+    strength(rise, mixture) > strength(fall, mixture) ? rise : fall);
+  const levels = unmix(sung, ears.map((ear) => between(ear, 0, 2.6)));
+  return Object.keys(known).map((name, at) => [name, lean(levels[at].map((level) => [level]))]);
+}
+
+// The start of a turn, before a second voice has come in.
+function opening(ears) {
+  const start = onset(mixed(ears));
+  return ears.map((ear) => between(ear, start, start + 0.15));
+}
