@@ -101,6 +101,29 @@ listeningTest("in a crowd, each stall keeps its place whatever voice it's given"
   }
 });
 
+// These two voices press hardest on the limiter, and most of all when Bruno sings them beside Mira.
+listeningTest("the limiter doesn't take the power from a deep, racing voice", async (page) => {
+  async function hearFirstTurn() {
+    await page.reload();
+    for (const label of ["Build your own crowd", "Listen"]) await page.click(label);
+    await page.letPass(4);
+    const ears = await page.hearEachEar(3);
+    await page.click("Stop");
+    await page.flipSwitch();
+    return decibels(energy(ears.flat()));
+  }
+
+  for (const label of ["Build your own crowd", "Close a stall"]) await page.click(label);
+  for (const vowel of [0, 4]) {
+    for (const [trait, step] of Object.entries({ pitch: 0, vowel, pace: 4 })) {
+      await page.slide(`Bruno’s ${trait}`, step);
+    }
+
+    const inTheMiddle = await hearFirstTurn();
+    assertNear(await hearFirstTurn(), inTheMiddle, 1, "the power at the stalls");
+  }
+});
+
 // Picks each vendor's call out of the next three seconds, and says where it came from.
 async function hearLeans(page, known) {
   const ears = await page.hearEachEar(3);

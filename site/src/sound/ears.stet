@@ -5,6 +5,8 @@ import ../rules/vendor { Vendor }
 // These multiply the samples, so an ear's power goes by their squares.
 pub data Ears { left: F64, right: F64 }
 
+pub fn Ears.is_lopsided(self) -> Bool { @left != @right }
+
 // The squares add up to two wherever a voice stands. Web Audio's own panner makes that one, which
 // would be 3 dB quieter than the middle.
 pub table gains(placement: Placement, vendor: Vendor) -> Ears {

@@ -20,8 +20,13 @@ const headroom_seconds = 0.08
 const echo_seconds = 0.6
 const echo_gain = 0.2
 
+// The limiter goes by the louder ear, so it bites harder on a voice that's off to one side. It lets
+// go sooner then, or the deepest voices would lose over 1 dB for their place.
+const release_seconds = 0.25
+const lopsided_release_seconds = 0.1
+
 // Everything that's played goes through the square, which adds its echo.
-type Square { context: AudioContext, input: GainNode }
+type Square { context: AudioContext, input: GainNode, limiter: DynamicsCompressorNode }
 type Playback { started_at: F64, fader: GainNode, sources: List<AudioBufferSourceNode> }
 
 // A browser allows sound only after a click or a key press, so this is made for the first program.
@@ -46,8 +51,10 @@ fn start(program: Program) -> Bool {
   claim not result or wake called
 
   if @square is none and window.supports("AudioContext") { @square = build_square() }
-  Square { context, input } = @square else return false
+  Square { context, input, limiter } = @square else return false
   wake(context)
+  is_lopsided = program.cues.any(cue => ears.gains(program.placement, cue.vendor).is_lopsided())
+  limiter.release.value = if is_lopsided { lopsided_release_seconds } else { release_seconds }
 
   // Singing takes a moment, so it's all done before the clock is read.
   var buffers = Map<(Voice, Phrase), AudioBuffer>()
@@ -122,7 +129,7 @@ fn build_square() -> Square {
   walls.connect(distance)
   distance.connect(limiter)
   limiter.connect(context.destination)
-  Square { context, input }
+  Square { context, input, limiter }
 }
 
 // What a clap would sound like in the square: noise that dies away, different in each ear.
