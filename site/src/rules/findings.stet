@@ -26,7 +26,7 @@ pub fn tallies(attempts: [Attempt]) -> List<Tally> {
 }
 
 // Whether there are rivals, and each differs from the target in this trait and in no other.
-spec fn turns_on(round: Round, of: Trait) -> Bool {
+pub spec fn turns_on(round: Round, of: Trait) -> Bool {
   target = round.target.voice
   round.rivals.size > 0 and every rival in round.rivals {
     (rival.voice.pitch != target.pitch) == (of is :pitch)

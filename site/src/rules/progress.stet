@@ -2,10 +2,12 @@
 import json { Json }
 import ./attempt { Attempt }
 import ./calls { Call }
+import ./findings { turns_on }
 import ./morning { Lesson }
 import ./placement { Placement }
 import ./round { Part, Round, Singer, compose }
 import ./vendor { Vendor }
+import ./voice { Trait }
 
 // The seed gives the order of the rounds. `walked` has those that the listener has walked on from,
 // and `score` is the last finished try at the next one.
@@ -23,6 +25,24 @@ pub type Morning {
 pub fn deal(target: Vendor, lesson: Lesson, seed: Int, chosen: Placement) -> Round? {
   singer = Singer { vendor: target, voice: target.voice() }
   compose(singer, lesson.rivals(target), lesson.call_count(), seed, lesson.placement(chosen))
+}
+
+// A round goes to the stalls just if they're chosen and it has no part in the verdict.
+pub proof fn only_a_tallied_round_overrules_the_switch(
+  target: Vendor,
+  lesson: Lesson,
+  seed: Int,
+  chosen: Placement,
+) {
+  claim deal(target, lesson, seed, chosen) is some(round)
+    and round.placement == if any of: Trait { turns_on(round, of) } { :middle } else { chosen }
+}
+
+// No trait is ever credited with what direction did, in a morning that's played or read back.
+pub proof fn direction_never_sways_the_verdict(played: Morning, of: Trait) {
+  claim every attempt in played.rounds() {
+    if turns_on(attempt.round, of) { attempt.round.placement is :middle }
+  }
 }
 
 fn is_dealt(round: Round, target: Vendor, seed: Int, hour: Size) -> Bool {

@@ -24,6 +24,8 @@ pub data Cue { vendor: Vendor, voice: Voice, phrase: Phrase, start: F64, gain: F
 pub data Program { cues: List<Cue>, placement: Placement, start: F64 = 0.0, end: F64 }
 
 pub fn solo(singer: Singer, phrase: Phrase, placement: Placement) -> Program {
+  claim result.placement == placement and every cue in result.cues { cue.vendor == singer.vendor }
+
   cue = Cue { vendor: singer.vendor, voice: singer.voice, phrase, start: 0.0 }
   Program { cues: [cue], placement, end: phrase.seconds() }
 }
@@ -33,6 +35,7 @@ pub fn performance(round: Round) -> Program {
   claim result.cues[0].phrase == :signature(round.target.vendor)
   claim result.cues[0].vendor == round.target.vendor and result.cues[0].voice == round.target.voice
   claim is_true_to(round, result.cues[1..])
+  claim result.placement == round.placement
 
   // Loudness never gives the target away.
   claim every cue in result.cues { cue.gain == 1.0 }
@@ -51,6 +54,7 @@ pub fn performance(round: Round) -> Program {
 // The turns again, with everyone but the featured vendor turned down, if there is one.
 pub fn replay(round: Round, featured: Vendor?) -> Program {
   claim is_true_to(round, result.cues)
+  claim result.placement == round.placement
 
   // A vendor who's up close is louder than four others put together, who can all still be heard.
   claim every cue in result.cues {

@@ -84,6 +84,8 @@ pub fn abandon() {
 // A morning with no rounds yet, or one that another tab has finished, doesn't take the place of
 // another tab's rounds.
 fn save() {
+  claim identical(@morning, old @morning)
+
   played = @morning else return
   saving.read_again()
   notebook.save_held()
