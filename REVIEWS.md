@@ -63,3 +63,56 @@ Each of these was seen. README.md allows them, or is silent.
 - Removing the only row on the notebook's last page, and pictures of the notebook and a score at 360 pixels.
 
 Only Chromium was tried, and nothing was checked by ear.
+
+## 2027-01-08, a second look, of commit 95e1572
+
+The code is the same as above, so those two bugs and five questions still stand. They weren't tried again.
+
+### Bug
+
+**After the browser's Back button, the page is at an earlier round, and one press destroys the later ones.**
+It takes just one tab, and no crash. It was seen in Chromium, in real time, and in the release build too.
+
+- *Input.* Follow Mira, and play 6:00. At its score, go to another page in the same tab, and then come
+  back by the game's address, as a bookmark does. Play on to noon's score. Press Back twice, press
+  "Walk on", and reload.
+- *Right answer.* Coming back shows noon's score, or at least doesn't lose it without a word. Decision 5
+  says that a round is saved when its score appears, and that the page reopens at the score that you
+  hadn't walked on from. README.md's "the last saved" chooses between mornings or tabs, and here there's
+  one of each.
+- *What it did.* It showed 6:00's score, with no notice, though storage held all nine rounds. "Walk on"
+  saved over them, and the reload opened at 7:00's briefing. Eight rounds were gone, and nothing had asked.
+- *Also seen.* The workshop does the same. Back showed the two rivals from the earlier visit, and moving
+  one slider saved them over a tuned crowd of four.
+- *How often.* Each time, with up to four minutes between leaving and Back. With Chromium's back/forward
+  cache turned off, Back opened at the right round. Before the reload, going Forward twice and walking on
+  rescues the morning, but nothing says so, and a reload straight after Forward lost it without asking.
+
+This is close to the first question above, about a forgotten tab, and is best settled along with it.
+
+### For the owner to decide
+
+1. **Should the score work in a high-contrast theme?** With forced colors on a black ground, it has no
+   colors, the followed calls aren't marked, and the thread can hardly be seen. The summary's bars and most
+   of its legend's dots vanish. The sentences, arrows and figures remain.
+2. **On a phone, noon's scales can put your vendor over the wrong step.** Faces that share a step spread
+   into the next. At 390 pixels and narrower, the middle of Mira's face is in the columns of “ah” and
+   "drawling", though she's “eh” and "slow". The right words are still bold.
+3. **Should a crowd that the browser refused be tried again, as an entry and the switch are?** With
+   storage full, open a stall, then remove a morning to make room, and press Follow. The notice goes, but
+   the crowd is still unsaved. The browser asks before a reload, and then the new stall is gone.
+
+### Tried, with nothing found
+
+- Ticket case 7, from saves that the build before the switch (00c5f32) really made. With the switch off,
+  two signatures, a round of five and "up close" match that build's samples to a millionth.
+- About 7,000 random steps in one tab, with 310 reloads and 80 finished mornings. Nothing panicked, each
+  reload came back to the right place, and the notebook's count changed only at noon or after a yes.
+- Closing, leaving or reloading just after "Walk on", 27 times, and putting the clock back by 400 days.
+- Web Audio in real time: suspending it, freezing the page, and leaving in mid-round and coming Back. With
+  the processor slowed 20 times, no note was scheduled late.
+- Whether a double click on Remove, "Empty the notebook" or "Choose another vendor" lands on the dialog's
+  yes, in 15 window sizes. Enter held down there and on Up, and late taps on a touch screen.
+- Plain HTTP under a host name, dark mode, another time zone, and pictures at 320 pixels.
+
+Only Chromium was tried, and nothing was checked by ear.
