@@ -11,37 +11,66 @@ const timeLimit = 5 * 60 * 1000;
 
 // Runs `prelude` before the page's own script, and gives `use` a way to call functions in the page,
 // and one to reload it.
-export async function withPage(site, prelude, use) {
+export function withPage(site, prelude, use) {
+  return withBrowser(site, prelude, async (browser) => {
+    const tab = await browser.openTab();
+    await use(tab.run, tab.reload);
+  });
+}
+
+// Gives `use` a new browser, with a profile on disk.
+export async function withBrowser(site, prelude, use) {
   const server = await serve(site);
   const profile = await mkdtemp(join(tmpdir(), "market-"));
-  const chromium = launch(profile);
+  let chromium = launch(profile);
   try {
-    const { targetId } = await chromium.send("Target.createTarget", { url: "about:blank" });
-    const { sessionId } = await chromium.send("Target.attachToTarget", { targetId, flatten: true });
-    const send = (method, params) => chromium.send(method, params, sessionId);
-    await send("Page.enable");
-    await send("Page.addScriptToEvaluateOnNewDocument", { source: prelude });
-    async function load(method, params) {
-      const loaded = chromium.next("Page.loadEventFired");
-      await send(method, params);
-      await loaded;
-    }
-
-    async function run(code, ...args) {
-      const expression = `(${code})(...${JSON.stringify(args)})`;
-      const options = { expression, awaitPromise: true, returnByValue: true };
-      const { result, exceptionDetails } = await send("Runtime.evaluate", options);
-      if (exceptionDetails) throw new Error(exceptionDetails.exception.description);
-      return result.value;
-    }
-
-    await load("Page.navigate", { url: `http://127.0.0.1:${server.address().port}/` });
-    await use(run, () => load("Page.reload"));
+    await use({
+      openTab: () => openTab(chromium, prelude, server.address().port),
+      async killAndReopen() {
+        await chromium.close("SIGKILL");
+        chromium = launch(profile);
+      },
+    });
   } finally {
-    await chromium.close();
+    await chromium.close("SIGTERM");
     server.close();
     await rm(profile, { recursive: true, force: true, maxRetries: 5 });
   }
+}
+
+// Each tab has a window of its own, so all of them are in view.
+async function openTab(chromium, prelude, port) {
+  const blank = { url: "about:blank", newWindow: true };
+  const { targetId } = await chromium.send("Target.createTarget", blank);
+  const { sessionId } = await chromium.send("Target.attachToTarget", { targetId, flatten: true });
+  const send = (method, params) => chromium.send(method, params, sessionId);
+  await send("Page.enable");
+  await send("Page.addScriptToEvaluateOnNewDocument", { source: prelude });
+  async function load(method, params, event = "Page.loadEventFired") {
+    const loaded = chromium.next(event);
+    await send(method, params);
+    await loaded;
+  }
+
+  async function run(code, ...args) {
+    const expression = `(${code})(...${JSON.stringify(args)})`;
+    const options = { expression, awaitPromise: true, returnByValue: true };
+    const { result, exceptionDetails } = await send("Runtime.evaluate", options);
+    if (exceptionDetails) throw new Error(exceptionDetails.exception.description);
+    return result.value;
+  }
+
+  // A page that comes out of the back/forward cache isn't loaded again.
+  async function back() {
+    const { currentIndex, entries } = await send("Page.getNavigationHistory");
+    const entryId = entries[currentIndex - 1].id;
+    await load("Page.navigateToHistoryEntry", { entryId }, "Page.frameNavigated");
+  }
+
+  const visit = () => load("Page.navigate", { url: `http://127.0.0.1:${port}/` });
+  const leave = () => load("Page.navigate", { url: `http://localhost:${port}/icon.svg` });
+  await visit();
+  return { run, send, visit, leave, back, reload: () => load("Page.reload") };
 }
 
 async function serve(site) {
@@ -64,7 +93,9 @@ function launch(profile) {
   // Root can't have Chromium's own sandbox.
   if (process.getuid?.() === 0) flags.push("--no-sandbox");
   const stdio = ["ignore", "ignore", "ignore", "pipe", "pipe"];
-  const child = spawn(program, flags, { stdio, timeout: timeLimit });
+
+  // Its processes are in a group of their own, so that they can all be killed at once.
+  const child = spawn(program, flags, { stdio, timeout: timeLimit, detached: true });
   const ended = once(child, "close");
 
   // A reply is awaited by its request's number, and an event by its name.
@@ -91,8 +122,8 @@ function launch(profile) {
     return result;
   }
 
-  async function close() {
-    child.kill();
+  async function close(signal) {
+    if (child.exitCode === null && child.signalCode === null) process.kill(-child.pid, signal);
     await ended;
   }
 

@@ -16,7 +16,7 @@ export function listeningTest(title, steps) {
   test(title, () => withPage(process.env.SITE, prelude, (...page) => steps(controls(...page))));
 }
 
-function controls(run, reload) {
+export function controls(run, reload) {
   // The page reads the sound's clock once a frame, so each step waits for it to catch up.
   async function step(code, ...args) {
     await run(async () => {

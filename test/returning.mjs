@@ -1,0 +1,115 @@
+#!/usr/bin/env node
+// Comes back to the built page, and plays it in two windows at once, as only a real browser can.
+import assert from "node:assert/strict";
+import { test } from "node:test";
+import { setTimeout as sleep } from "node:timers/promises";
+import { withBrowser } from "./chromium.mjs";
+import { controls } from "./listener.mjs";
+
+// The sound's clock creeps, which keeps a round going until a test skips to a later second of it.
+const prelude = `{
+  let skipped = 0, startedAt = 0;
+  const now = () => skipped + performance.now() / 1e6;
+  Object.defineProperty(AudioContext.prototype, "currentTime", { get: now });
+  AudioContext.prototype.resume = async () => { startedAt = now(); };
+  window.skipTo = (seconds) => { skipped += startedAt + seconds - now(); };
+  addEventListener("pageshow", (event) => { window.wasCached = event.persisted; });
+}`;
+
+function browserTest(title, steps) {
+  test(title, () => withBrowser(process.env.SITE, prelude, (browser) => steps({
+    ...browser,
+    async openTab() {
+      const tab = await browser.openTab();
+      return { ...tab, ...controls(tab.run, tab.reload) };
+    },
+  })));
+}
+
+browserTest("Back shows the latest score in silence, and walking on keeps it", async (browser) => {
+  const page = await browser.openTab();
+  await page.click("Follow Mira");
+  await play(page);
+  await leaveAndReturn(page);
+  for (let hour = 1; hour < 3; hour++) {
+    await page.click("Walk on");
+    await play(page);
+  }
+
+  const [score, before] = [await page.texts("main"), await savedMorning(page)];
+  await backTwice(page);
+  await assertShows(page, "main", score, 2);
+  assert.deepEqual(await page.texts(".stall.singing, [aria-pressed=true]"), []);
+  await page.click("Walk on");
+  await page.reload();
+  assert.deepEqual(await page.texts(".hours [aria-current=true]"), ["8:30"]);
+  assert.deepEqual((await savedMorning(page)).walked, [...before.walked, before.score]);
+});
+
+for (const walksOn of [true, false]) {
+  const outcome = walksOn ? "is dropped if the first has walked on" : "replaces the first's score";
+  browserTest(`of two tries at once, the second ${outcome}`, async (browser) => {
+    const [first, second] = [await browser.openTab(), await browser.openTab()];
+    await first.click("Follow Mira");
+    await play(first);
+    await first.click("Walk on");
+    await assertShows(second, "h2", ["A second stall opens"], 2);
+    for (const page of [first, second]) await page.click("Listen");
+    await answerAll(first, "Up");
+    if (walksOn) await first.click("Walk on");
+    assert.deepEqual(await second.texts("h2"), ["Does Mira go up or down?"]);
+    await answerAll(second, "Down");
+
+    const { walked, score } = await savedMorning(first);
+    const notice = "That try wasn't kept, because your morning moved on in another tab.";
+    assert.deepEqual(await second.texts(".alert"), walksOn ? [notice] : []);
+    assert.deepEqual((walked[1] ?? score).answers, Array(8).fill(walksOn ? "rise" : "fall"));
+    await assertShows(first, "hgroup", await second.texts("hgroup"), 2);
+  });
+}
+
+async function play(page) {
+  await page.click("Listen");
+  await answerAll(page, "Up");
+}
+
+async function answerAll(page, label) {
+  const skipTo = (seconds) => page.run((seconds) => skipTo(seconds), seconds);
+  const calls = (await page.texts(".answers li")).length;
+  for (let call = 0; call < calls; call++) {
+    await skipTo(5.5 + 3 * call);
+    await page.click(label);
+  }
+
+  await skipTo(30);
+}
+
+// The cache won't keep a page that holds a lock, as Stet does for a moment after a save.
+async function leaveAndReturn(page) {
+  do await sleep(500); while (await page.run(async () => (await navigator.locks.query()).held.length));
+  await page.leave();
+  await page.visit();
+}
+
+async function backTwice(page) {
+  await page.back();
+  await page.back();
+  assert.ok(await page.run(() => window.wasCached), "the page wasn’t in the back/forward cache");
+}
+
+// Stet puts a prefix of its own on the page's keys.
+function savedMorning(page) {
+  return page.run(() => {
+    const key = Object.keys(localStorage).find((it) => it.endsWith("/morning"));
+    return JSON.parse(localStorage.getItem(key));
+  });
+}
+
+async function assertShows(page, css, expected, withinSeconds) {
+  const deadline = performance.now() + 1000 * withinSeconds;
+  while (performance.now() < deadline && `${await page.texts(css)}` !== `${expected}`) {
+    await sleep(100);
+  }
+
+  assert.deepEqual(await page.texts(css), expected);
+}
