@@ -13,9 +13,11 @@ import ./sound/program { Program }
 import ./sound/speaker { Speaker }
 import ./state/shield { Ruler }
 
-// Once it's suspended, its clock stands still until the next program.
+// Once it's suspended, its clock stands still until the next program. A high speed gets through a
+// round in a few frames.
 pub data FakeSpeaker {
   works: Bool = true,
+  speed: F64 = 1.0,
   started_at: Moment? = none,
   suspended_at: Moment? = none,
 }
@@ -31,7 +33,7 @@ pub FakeSpeaker is Speaker {
 
   fn elapsed(self) -> F64 {
     now = @suspended_at else Clock.now()
-    if @started_at is some(start) { F64((now - start).ms()) / 1000.0 } else { 0.0 }
+    if @started_at is some(start) { @speed * F64((now - start).ms()) / 1000.0 } else { 0.0 }
   }
 }
 

@@ -35,6 +35,18 @@ spec fn is_at_stake(played: Morning?) -> Bool {
   played is some(mine) and mine.walked.size < 9 and (mine.walked.size > 0 or mine.score is not none)
 }
 
+// Every round that was saved is still there. Only the score of the hour that the morning had
+// reached may be another try's.
+spec fn spares(next: Morning?, saved: Morning?) -> Bool {
+  kept = saved else return true
+  if kept.walked.size == 0 and kept.score is none { return true }
+  next is some(mine)
+    and mine.id == kept.id
+    and mine.walked.size >= kept.walked.size
+    and mine.walked[..kept.walked.size] == kept.walked
+    and (kept.score is none or mine.score is not none or mine.walked.size > kept.walked.size)
+}
+
 pub fn begin(target: Vendor, seed: Int) {
   claim not is_at_stake(old @morning)
 
@@ -85,6 +97,9 @@ pub fn abandon() {
 // another tab's rounds.
 fn save() {
   claim identical(@morning, old @morning)
+  claim before saving.save_morning(text) {
+    saving.read_again called and spares(progress.decode_unfinished(text), @resumable)
+  }
 
   played = @morning else return
   saving.read_again()
