@@ -68,6 +68,36 @@ for (const walksOn of [true, false]) {
   });
 }
 
+browserTest("after a crash the page shows the latest morning", async (browser) => {
+  let page = await browser.openTab();
+  for (const label of ["Meet Kofi", "Follow Kofi"]) await page.click(label);
+  await play(page);
+  await page.click("Walk on");
+  await play(page);
+  const score = await page.texts("main");
+  page = await crash(browser, 3);
+  await assertShows(page, "main", score, 5);
+
+  for (let hour = 2; hour < 9; hour++) {
+    await page.click("Walk on");
+    await play(page);
+  }
+
+  await page.click("Walk on");
+  page = await crash(browser, 3);
+  await assertShows(page, "h2, .actions:last-of-type button", [
+    "Whose voice will you follow?", "Build your own crowd", "Notebook", "Follow Mira",
+  ], 5);
+  await page.click("Notebook");
+  assert.deepEqual(await page.texts("tbody td:nth-child(2)"), ["Kofi"]);
+});
+
+async function crash(browser, afterSeconds) {
+  await sleep(1000 * afterSeconds);
+  await browser.killAndReopen();
+  return browser.openTab();
+}
+
 async function play(page) {
   await page.click("Listen");
   await answerAll(page, "Up");
