@@ -32,6 +32,8 @@ claim before current.abandon() { dialog.confirm returned true }
 claim before notebook.remove(_) { dialog.confirm returned true }
 claim before saving.erase_entries(_) { dialog.confirm returned true }
 
+claim never uses saving.save_morning except [current.save_over]
+
 claim never uses Storage.set except [
   saving.add_entry,
   saving.erase_entries,
@@ -106,13 +108,18 @@ view Notices() {
       "This browser can’t synthesize sound, and the market is nothing without it. Try another."
     </p>
   }
-  if saving.is_refused or notebook.has_unsaved or placing.is_unsaved {
+  if saving.is_refused or current.is_refused or notebook.has_unsaved or placing.is_unsaved {
     <p class="alert warning" role="status">"This browser isn't saving your mornings."</p>
   }
   if current.is_unreadable or notebook.has_unreadable or crowd.is_unreadable {
     <p class="alert warning" role="status">"Some saved results couldn't be read."</p>
   }
-  if listening.was_cut_short {
+  if listening.loss is some(:overtaken) {
+    <p class="alert" role="status">
+      "That try wasn't kept, because your morning moved on in another tab."
+    </p>
+  }
+  if listening.loss is some(:cut_short) {
     <p class="alert" role="status">
       "That round was cut short, so it doesn’t count."
       if listening.phase is :done(_) { " This is the last one that you finished." }

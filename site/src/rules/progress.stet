@@ -71,6 +71,26 @@ pub fn Morning.includes(self, other: Morning) -> Bool {
   @id == other.id and theirs.size <= mine.size and mine[..theirs.size] == theirs
 }
 
+// Whether this can take the place of what's saved.
+pub fn Morning.carries_on(self, saved: Morning?) -> Bool {
+  claim result == spares(self, saved)
+
+  kept = saved else return true
+  if not kept.has_rounds() { return true }
+  @id == kept.id and @walked.starts_with(kept.walked) and @rounds().size >= kept.rounds().size
+}
+
+// Every round that was saved is still there. Only the score of the hour that the morning had
+// reached may be another try's.
+pub spec fn spares(next: Morning, saved: Morning?) -> Bool {
+  kept = saved else return true
+  if kept.walked.size == 0 and kept.score is none { return true }
+  next.id == kept.id
+    and next.walked.size >= kept.walked.size
+    and next.walked[..kept.walked.size] == kept.walked
+    and (kept.score is none or next.score is not none or next.walked.size > kept.walked.size)
+}
+
 pub fn Morning.is_over(self) -> Bool { @walked.size == morning.times.size }
 
 // A later try at the same round replaces the earlier one.

@@ -1,4 +1,4 @@
-import ./scripts { answered }
+import ./scripts { answered, at_score }
 
 fn next_try(played: Morning, seed: Int, script: Str, chosen: Placement = :middle) -> Attempt {
   round =
@@ -37,6 +37,18 @@ fn under_way(target: Vendor, seed: Int, chosen: Placement) -> Morning {
 test "an unfinished morning comes back as it was" (target: Vendor, seed: Int, chosen: Placement) {
   played = under_way(target, seed, chosen)
   expect decode_unfinished(played.encode()) == played
+}
+
+test "a morning carries on from itself at any earlier moment, and from no other that has rounds" {
+  (early, late) = (at_score(2, "a", :mira, [8, 8, 8]), at_score(4, "a", :mira, [8, 8, 8]))
+  var retried = copy late, walked_on = copy late
+  retried.record(next_try(retried, 99, "xxxx"))
+  walked_on.walk_on()
+  expect late.carries_on(early) and late.carries_on(Morning("b", :kofi, 2))
+  expect retried.carries_on(late) and walked_on.carries_on(late)
+  expect not early.carries_on(late) and not late.carries_on(walked_on)
+  expect not at_score(9, "b", :mira, [8, 8, 8]).carries_on(early)
+  expect not at_score(9, "a", :mira, [0, 0, 0]).carries_on(late)
 }
 
 type Damage =

@@ -19,7 +19,7 @@ pub view Briefing(lesson: Lesson) {
     <button class="primary" on.click={visit.listen()}><Icon name={icons.ear}/>"Listen"</button>
   </div>
   <p class="footnote">
-    <button class="link" on.click={await visit.leave_morning()}>"Choose another vendor"</button>
+    <button class="link" on.click={visit.leave_morning()}>"Choose another vendor"</button>
   </p>
 }
 

@@ -31,7 +31,7 @@ pub view Summary(played: Morning) {
   <div class="actions">
     <button on.click={visit.go_to(:workshop)}>"Build your own crowd"</button>
     <NotebookButton/>
-    <button class="primary" on.click={await visit.leave_morning()}>"Follow someone else"</button>
+    <button class="primary" on.click={visit.leave_morning()}>"Follow someone else"</button>
   </div>
 }
 

@@ -1,5 +1,5 @@
-// The morning that this tab is on. No other file can change it, so only `abandon` loses an
-// unfinished morning's rounds, and app.stet claims when that may be called.
+// The morning that this tab is on. A browser has one unfinished morning, which `catch_up` follows.
+// Only `abandon` throws away its saved rounds, and app.stet claims when that may be called.
 import page
 import ../rules/attempt { Attempt }
 import ../rules/progress { Morning }
@@ -8,7 +8,6 @@ import ./notebook
 import ./placing
 import ./saving
 
-// Only one unfinished morning is saved, which may be another tab's.
 live stored: Morning? = if saving.morning_text is some(text) {
   progress.decode_unfinished(text)
 } else {
@@ -18,8 +17,27 @@ live stored: Morning? = if saving.morning_text is some(text) {
 live resumable: Morning? = if @stored is some(kept) and not was_entered(kept) { kept } else { none }
 live has_stored_rounds = @resumable is some(kept) and kept.has_rounds()
 
+// A morning that this tab has finished stays finished here, even if its entry was refused.
+live to_follow: Morning? = if @resumable is some(kept) and not notebook.is_holding(kept.id) {
+  kept
+} else {
+  none
+}
+
 pub var morning: Morning? = @resumable
 
+// If its save was refused or is damaged, the morning stays until another tab saves a round.
+type Mishap = refused | damaged
+var mishap: Mishap? = none
+
+// What was saved when this tab last looked, by which it tells that another has saved since.
+var seen_text = saving.morning_text
+
+// Which morning this is, and the hour that it has reached.
+pub live reached: (Text, Size)? = @morning.map(it => (it.id, it.walked.size))
+live was_finished = @morning is some(mine) and was_entered(mine)
+pub live is_behind = @mishap is none and @morning != @to_follow
+pub live is_refused = @mishap is some(:refused)
 pub live walked: List<Attempt> = @morning?.walked else []
 pub live has_rounds_to_lose = @morning is some(mine) and mine.has_rounds() and not mine.is_over()
 pub live is_unreadable = saving.morning_text is not none and @stored is none
@@ -35,16 +53,40 @@ spec fn is_at_stake(played: Morning?) -> Bool {
   played is some(mine) and mine.walked.size < 9 and (mine.walked.size > 0 or mine.score is not none)
 }
 
-// Every round that was saved is still there. Only the score of the hour that the morning had
-// reached may be another try's.
-spec fn spares(next: Morning?, saved: Morning?) -> Bool {
-  kept = saved else return true
-  if kept.walked.size == 0 and kept.score is none { return true }
-  next is some(mine)
-    and mine.id == kept.id
-    and mine.walked.size >= kept.walked.size
-    and mine.walked[..kept.walked.size] == kept.walked
-    and (kept.score is none or mine.score is not none or mine.walked.size > kept.walked.size)
+task watch_other_tabs {
+  restart on saving.morning_text, @was_finished
+
+  take_stock()
+}
+
+fn look_again() {
+  saving.check_on([@morning?.id, @stored?.id].filter_map(it => it))
+  take_stock()
+}
+
+// Works out whether what this tab has, and storage lacks, has to give way to another tab's save.
+fn take_stock() {
+  news = if saving.morning_text != @seen_text { copy @resumable } else { none }
+  @seen_text = saving.morning_text
+  if news is some(kept) { notebook.give_way_to(kept) }
+  mine = @morning else return
+  if mine.is_over() { return }
+  is_overtaken =
+    news is some(kept) and kept.has_rounds() and (kept.includes(mine) or not mine.includes(kept))
+  if is_overtaken or @was_finished {
+    if @is_refused { saving.forget_refusal() }
+    @mishap = none
+  } else if @is_unreadable and @mishap is none {
+    @mishap = :damaged
+  }
+}
+
+// Takes up the saved morning, as a reload would. Returns false if that changed nothing.
+pub fn catch_up() -> Bool {
+  look_again()
+  if not @is_behind { return false }
+  @morning = @to_follow
+  true
 }
 
 pub fn begin(target: Vendor, seed: Int) {
@@ -70,6 +112,7 @@ pub fn walk_on() {
   played.walk_on()
   if not played.is_over() { return save() }
   finished = copy played
+  @mishap = none
   notebook.enter(finished)
 
   // If the entry was refused, a reload can still come back to the rounds that were saved.
@@ -85,33 +128,42 @@ pub fn put_away() -> Bool {
   saving.read_again()
   if @morning is some(mine) and not @has_stored_rounds { clear_saved([mine.id]) }
   @morning = none
+  @mishap = none
   true
 }
 
 pub fn abandon() {
   if @morning is some(mine) { clear_saved([mine.id]) }
   @morning = none
+  @mishap = none
 }
 
-// A morning with no rounds yet, or one that another tab has finished, doesn't take the place of
-// another tab's rounds.
+// A tab that has caught up can still be in the way of saved rounds, if they're of a morning whose
+// entry was refused. Then this morning waits, as if it had been refused too.
 fn save() {
   claim identical(@morning, old @morning)
-  claim before saving.save_morning(text) {
-    saving.read_again called and spares(progress.decode_unfinished(text), @resumable)
-  }
+  claim before save_over(_, _) { saving.read_again called }
 
   played = @morning else return
   saving.read_again()
   notebook.save_held()
   placing.save_held()
-  if not was_entered(played) and (played.has_rounds() or not @has_stored_rounds) {
-    saving.save_morning(played.encode())
+  is_saved = save_over(@resumable, played)
+  if is_saved { @seen_text = saving.morning_text }
+  @mishap = if is_saved { none } else { :refused }
+}
+
+// Returns false if it isn't saved. app.stet claims that there's no other way to save a morning.
+fn save_over(saved: Morning?, played: Morning) -> Bool {
+  claim before saving.save_morning(text) {
+    text == played.encode() and progress.spares(played, saved)
   }
+
+  played.carries_on(saved) and saving.save_morning(played.encode())
 }
 
 // The saved morning is left alone unless it's one of these, since it may be another tab's.
 pub fn clear_saved(ids: [Text]) {
-  saving.read_again()
+  look_again()
   if @stored is some(kept) and ids.has(kept.id) { saving.clear_morning() }
 }

@@ -1,8 +1,9 @@
 import test_tabs { BrowserTab, css }
 import ../listener {
   FakeRuler, FakeSpeaker, arrive_at, asks_to_reload, begin_and_walk, follow, last_played,
-  open_market, play_for,
+  open_market, play_for, reopen_at,
 }
+import ../rules/scripts { at_score }
 import ../sound/speaker { Speaker }
 import ./shield { Ruler }
 
@@ -60,11 +61,12 @@ test "a morning that has only begun is returned to, and one that's abandoned isn
   expect not asks_to_reload(tab) and tab.is_visible("Whose voice will you follow?")
 }
 
-test "of two tabs' unfinished mornings the last saved is kept, and the other tab asks before a reload" {
+test "two tabs have one unfinished morning, so neither asks before a reload" {
   (first, second) = (open_market(), open_market())
   begin_and_walk(first, :kofi, 2)
-  begin_and_walk(second, :bruno, 1)
-  expect asks_to_reload(first) and first.screen() == second.screen()
+  expect first.screen() == second.screen() and hour(second) == ["8:00"]
+  expect not asks_to_reload(first) and not asks_to_reload(second)
+  expect first.screen() == second.screen() and hour(second) == ["8:00"]
 }
 
 test "a tab that has nothing of its own to lose doesn't ask, though another has gone further" {
@@ -75,24 +77,17 @@ test "a tab that has nothing of its own to lose doesn't ask, though another has 
   expect not asks_to_reload(second) and second.screen() == first.screen()
 }
 
-test "beginning or leaving a morning in one tab doesn't lose another tab's rounds" {
-  (first, second) = (open_market(), open_market())
-  begin_and_walk(second, :bruno, 1)
-  begin_and_walk(first, :kofi, 2)
-  for step in ["Choose another vendor", "Start again", "Follow Bruno", "Choose another vendor"] {
-    second.click(step)
-  }
-
-  expect not asks_to_reload(first) and hour(first) == ["8:00"]
-}
-
 test "a tab that had no rounds doesn't clear those that another has since played in its morning" {
-  first = arrive_at(1)
-  second = open_market()
-  first.click("Listen")
-  follow(first, "MMMM")
-  second.click("Choose another vendor")
-  expect not asks_to_reload(first) and first.is_visible("You matched all 4 of Mira’s calls")
+  tab = open_market()
+  reopen_at(tab, Morning("a", :mira, 1))
+  tab.store(
+    :unsent,
+    "one-voice/morning",
+    at_score(1, "a", :mira, [8, 8, 8]).encode(),
+    is_heard: false,
+  )
+  tab.click("Choose another vendor")
+  expect not asks_to_reload(tab) and tab.is_visible("You matched all 4 of Mira’s calls")
 }
 
 test "an unfinished morning that's damaged is never played, and the page says so" {

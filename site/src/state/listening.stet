@@ -9,8 +9,13 @@ import ./shield
 
 pub type Phase = ready | singing(Attempt) | done(Attempt)
 
-pub var phase: Phase = if current.morning?.score is some(attempt) { :done(attempt) } else { :ready }
-pub var was_cut_short = false
+// Why the latest try has no score.
+pub type Loss = cut_short | overtaken
+
+live at_rest: Phase = if current.morning?.score is some(attempt) { :done(attempt) } else { :ready }
+
+pub var phase: Phase = @at_rest
+pub var loss: Loss? = none
 
 pub live open_turn = if @phase is :singing(attempt) {
   program.open_turn(attempt.round, player.time)
@@ -19,21 +24,25 @@ pub live open_turn = if @phase is :singing(attempt) {
 }
 
 // A round that isn't finished is thrown away, so that unheard calls never count as missed.
-// The listener goes back to where they were, which may be the score of an earlier try.
+// The listener goes back to where they were, which may be the score of an earlier try, or else to
+// wherever another tab has taken the morning meanwhile.
 pub action hear(round: Round, is_in_morning: Bool) {
   restart if running
 
   player.play(program.performance(round))
   if player.has_no_sound { return }
-  earlier = @phase
+  var earlier = @phase
+  reached = current.reached
   @phase = :singing(Attempt(round))
-  @was_cut_short = false
+  @loss = none
   await until player.playing is none
   :singing(attempt) = @phase else return
   shield.raise()
-  @was_cut_short = not program.is_finished(attempt, player.time)
-  @phase = if @was_cut_short { earlier } else { :done(attempt) }
-  if is_in_morning and not @was_cut_short { current.record(attempt) }
+  if is_in_morning and current.catch_up() { earlier = @at_rest }
+  if not program.is_finished(attempt, player.time) { @loss = :cut_short }
+  if current.reached != reached { @loss = :overtaken }
+  @phase = if @loss is none { :done(attempt) } else { earlier }
+  if is_in_morning and @loss is none { current.record(attempt) }
 }
 
 pub fn answer(call: Call) {
@@ -43,6 +52,6 @@ pub fn answer(call: Call) {
 
 pub fn reset() {
   player.stop()
-  @phase = :ready
-  @was_cut_short = false
+  @phase = @at_rest
+  @loss = none
 }

@@ -23,6 +23,16 @@ pub live all_ids: List<Text> = @saved_ids + @unsaved.map(it => it.morning.id)
 
 pub fn find(id: Str) -> Entry? { @listed.first_where(it => it.morning.id == id) }
 
+pub fn is_holding(id: Str) -> Bool { @held.any(it => it.morning.id == id) }
+
+// Entering a refused morning would lose a round that another tab has since saved in it.
+pub fn give_way_to(saved: Morning) {
+  at = @held.find_where(it => it.morning.id == saved.id and not it.morning.includes(saved))
+    else return
+  @held.remove(at)
+  saving.forget_refusal()
+}
+
 // A morning is entered just once, so if two tabs finish it, the first stands.
 pub fn enter(take morning: Morning) {
   saving.read_again()

@@ -51,12 +51,16 @@ test "neither an abandoned morning nor a round with one's own crowd is entered" 
 test "if two tabs finish one morning the first stands, and their next mornings are both kept" {
   set_time_limit(120s)
   (first, second) = two_tabs_at_noon()
-  first.click("Walk on")
-  figures = first.texts(css(".hour .figure"))
+
+  // Only a refusal can keep one tab's finish from the other.
+  second.set_storage_full(true)
   second.click("Try new calls")
   follow(second, "MMM-----")
-  expect open_market().is_visible("Whose voice will you follow?")
   second.click("Walk on")
+  second.set_storage_full(false)
+  first.click("Walk on")
+  figures = first.texts(css(".hour .figure"))
+  expect open_market().is_visible("Whose voice will you follow?")
   expect second.has_text(css(".alert"), "Another tab finished this morning first")
   expect first.count(css(".alert")) == 0 and figures[8] == "8/8"
   second.click("Notebook")
@@ -82,11 +86,17 @@ test "the first stands even if the second tab was frozen, and never heard of it"
 }
 
 test "a tab that's still on a morning doesn't bring it back once it has been removed" {
+  (tab, _) = two_tabs_at_noon()
+  tab.store(:unsent, "one-voice/notebook/a", "removed", is_heard: false)
+  tab.click("Walk on")
+  expect tab.is_visible("Whose voice will you follow?") and listed_in_new_tab().is_empty()
+}
+
+test "a summary says so when another tab removes its morning" {
   (first, second) = two_tabs_at_noon()
-  for step in ["Walk on", "Notebook", "Empty the notebook", "Yes, empty it"] { first.click(step) }
-  second.click("Walk on")
-  expect second.texts(css(".alert")) == ["This morning is no longer in your notebook."]
-  expect listed_in_new_tab().is_empty()
+  first.click("Walk on")
+  for step in ["Notebook", "Empty the notebook", "Yes, empty it"] { second.click(step) }
+  expect first.texts(css(".alert")) == ["This morning is no longer in your notebook."]
 }
 
 test "a yes doesn't remove a morning that another tab finished while the question was up" {

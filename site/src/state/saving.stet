@@ -25,11 +25,30 @@ pub var is_refused = false
 
 live other_tabs = storage.watch(prefix, on.outside_change: read_again())
 
+// A page that's frozen, or in the back/forward cache, isn't told of other tabs' saves.
+task read_on_return {
+  loop {
+    await Window.wait_for(["visibilitychange"])
+    if Window.is_visible() { read_again() }
+  }
+}
+
 pub fn read_again() {
   @morning_text = Storage.get(area, morning_key)
   @entry_texts = read_entries()
   @placement_text = Storage.get(area, placement_key)
 }
+
+// A full notebook is slow to read, so this reads again only if the unfinished morning has changed,
+// or one of these has been entered.
+pub fn check_on(ids: [Text]) {
+  is_same = Storage.get(area, morning_key) == @morning_text
+    and ids.all(id => Storage.get(area, "{entry_prefix}{id}") == @entry_texts.get(id))
+  if not is_same { read_again() }
+}
+
+// This is for when what was refused has given way to another tab's save.
+pub fn forget_refusal() { @is_refused = false }
 
 // Each entry has a key of its own, so that no tab's save, and no damage, can take another with it.
 fn read_entries() -> Map<Text, Text> {
@@ -67,11 +86,13 @@ pub fn erase_entries(ids: [Text]) {
   read_again()
 }
 
-pub fn save_morning(text: Str) {
+// Returns false if the browser refused.
+pub fn save_morning(text: Str) -> Bool {
   claim before Storage.set(_, key, _) { key == morning_key }
 
   @is_refused = not Storage.set(area, morning_key, text)
   read_again()
+  not @is_refused
 }
 
 pub fn clear_morning() {

@@ -60,9 +60,9 @@ const presses: List<Text> = [
   "Follow someone else",
 ]
 
-test "a saved round goes only by a new try at the morning's hour, or after a yes" (seed: u16) {
+test "a saved round goes only by a new try at the morning's hour, or after a yes" {
   set_time_limit(120s)
-  var rng = random.new(seed), asked_about: Text? = none
+  var rng = random.new(each(0..12)), asked_about: Text? = none
   tab = open_market()
   reopen_at(tab, at_score(rng.below(9) + 1, "a", :mira, [8, 8, 8]))
   for _ in 0..30 {

@@ -17,8 +17,19 @@ import ./saving
 
 pub type Place = meeting | morning | summary | workshop | notebook
 
-pub var place: Place = if current.morning is none { :meeting } else { :morning }
-pub var target: Vendor = current.morning?.target else crowd.built_around
+// The summary, the workshop or the notebook, each of which stays until it's left.
+var aside: Place? = none
+
+pub live place: Place = @aside else if current.morning is none { :meeting } else { :morning }
+
+var picked: Vendor = crowd.built_around
+
+pub live target: Vendor = match current.morning {
+  some(played) if @place is not :workshop => played.target
+  else => @picked
+}
+
+live is_following = @aside is none and listening.phase is not :singing(_)
 
 // The id of the morning whose summary is open in the notebook.
 var opened_id: Text? = none
@@ -53,34 +64,69 @@ task warn_before_leaving {
   await router.ask_before_leaving("Leave the market? What isn’t saved will be forgotten.")
 }
 
+task follow_the_morning {
+  run while @is_following and current.is_behind
+
+  _ = catch_up()
+}
+
+// Returns true if the page was behind the saved morning. A press on such a page does no more than
+// this, since it was about a screen that has gone.
+fn catch_up() -> Bool {
+  if not @is_following or not current.catch_up() { return false }
+  listening.reset()
+  true
+}
+
 pub fn choose(vendor: Vendor) {
-  @target = vendor
+  @picked = vendor
   player.play(program.solo(@singer, :signature(vendor), @placement))
 }
 
 pub fn go_to(next: Place) {
   listening.reset()
-  @place = next
+  @aside = next
+}
+
+// Shows the unfinished morning, or the first screen if there's none.
+fn resume() {
+  listening.reset()
+  @aside = none
+  _ = catch_up()
 }
 
 pub fn begin_morning() {
+  if catch_up() { return }
   current.begin(@target, fresh_seed())
-  go_to(:morning)
+  listening.reset()
 }
 
-pub fn leave_morning() {
-  if current.put_away() { return go_to(:meeting) }
+pub action leave_morning() {
+  skip if running
+
+  if catch_up() { return }
+  @picked = @target
+  if current.put_away() { return resume() }
+  asked_about = copy current.morning?.id
   is_sure = await dialog.confirm(
     "Start the morning again?",
     detail: "The rounds that you’ve finished will be forgotten.",
     accept: "Start again",
   )
-  if is_sure { start_over() }
+  _ = catch_up()
+  if is_sure and current.morning?.id == asked_about { start_over() }
+}
+
+// The question goes when the morning that it's about has ended in another tab.
+task withdraw_question {
+  restart on current.morning?.id
+
+  leave_morning.stop()
 }
 
 pub fn start_over() {
   current.abandon()
-  go_to(:meeting)
+  resume()
 }
 
 // A tab that was frozen may have missed what others have saved.
@@ -101,14 +147,15 @@ pub fn ask_to_remove(take ids: List<Text>, question: Str, detail: Str, accept: S
 }
 
 // Leaves the workshop or the notebook, for the summary of a morning that has just been finished,
-// unless that has been removed, or else for the first screen.
+// unless that has been removed, or else for wherever a reload would open.
 pub fn go_back() {
   is_listed = current.morning is some(played) and notebook.find(played.id) is not none
-  go_to(if is_listed { :summary } else { :meeting })
+  if is_listed { go_to(:summary) } else { resume() }
 }
 
 // The calls are new each time, so nothing can be remembered from an earlier try.
 pub fn listen() {
+  if catch_up() { return }
   count = @lesson?.call_count() else morning.full_round
   round = compose(@singer, @rivals, count, fresh_seed(), @placement)
     else panic("Listen is disabled while the target has a twin")
@@ -116,9 +163,11 @@ pub fn listen() {
 }
 
 pub fn move_on() {
-  if listening.phase is not :done(_) { return }
+  if catch_up() or listening.phase is not :done(_) { return }
   current.walk_on()
-  go_to(if @lesson is none { :summary } else { :morning })
+  if @lesson is not none { return listening.reset() }
+  @picked = @target
+  go_to(:summary)
 }
 
 fn fresh_seed() -> Int { Random.below(1 << 30) }

@@ -28,15 +28,19 @@ fn save_unheard(tab: BrowserTab, played: Morning) {
   tab.store(:unsent, "one-voice/morning", played.encode(), is_heard: false)
 }
 
-// Two tabs at the score of this round of Mira's morning, of which the first is 1.
+// Opens the page at the score of this round of Mira's morning, of which the first is 1.
+fn open_at_score(number: Int) -> BrowserTab {
+  tab = open_market()
+  reopen_at(tab, at_score(number, "a", :mira, [14, 12, 11]))
+  tab
+}
+
 fn two_tabs_at_score(number: Int) -> (BrowserTab, BrowserTab) {
-  first = open_market()
-  reopen_at(first, at_score(number, "a", :mira, [14, 12, 11]))
-  (first, open_market())
+  (open_at_score(number), open_market())
 }
 
 test "a page that comes back into view shows the latest score, in silence" {
-  (tab, _) = two_tabs_at_score(1)
+  tab = open_at_score(1)
   tab.hide()
   later = at_score(3, "a", :mira, [14, 12, 11])
   save_unheard(tab, later)
@@ -96,7 +100,7 @@ test "a summary and the notebook stay until they're left" {
 test "a try plays to its end, and is kept only if its morning is still at that hour" {
   set_time_limit(120s)
   (id, number, is_kept) = each(("a", 2, true), ("a", 3, false), ("b", 2, false))
-  (tab, _) = two_tabs_at_score(1)
+  tab = open_at_score(1)
   for step in ["Walk on", "Listen"] { tab.click(step) }
   elsewhere = at_score(number, id, :mira, [14, 12, 11])
   tab.store(:unsent, "one-voice/morning", elsewhere.encode(), is_heard: each(true, false))
@@ -123,7 +127,7 @@ test "a try is dropped if its morning has ended, whether it's finished or stoppe
 }
 
 test "a try that's cut short gives way to the score that another tab saved meanwhile" {
-  (tab, _) = two_tabs_at_score(1)
+  tab = open_at_score(1)
   for step in ["Walk on", "Listen"] { tab.click(step) }
   save_unheard(tab, at_score(2, "a", :mira, [14, 12, 11]))
   tab.click("Stop")
@@ -132,6 +136,7 @@ test "a try that's cut short gives way to the score that another tab saved meanw
 }
 
 test "a press on a page that has missed a save only catches it up" {
+  set_time_limit(120s)
   (steps, press) = each(
     ("", "Walk on"),
     ("", "Try new calls"),
@@ -139,7 +144,7 @@ test "a press on a page that has missed a save only catches it up" {
     ("Walk on", "Choose another vendor"),
     ("Walk on, Choose another vendor, Start again", "Follow Mira"),
   )
-  (tab, _) = two_tabs_at_score(1)
+  tab = open_at_score(1)
   for step in steps.split_text(", ") {
     if step != "" { tab.click(step) }
   }
@@ -163,7 +168,7 @@ test "a no leaves both tabs where they were, and a yes brings both to the first 
 }
 
 test "a yes is only about the morning that was asked about" {
-  (tab, _) = two_tabs_at_score(1)
+  tab = open_at_score(1)
   for step in ["Walk on", "Choose another vendor"] { tab.click(step) }
   other = at_score(3, "b", :kofi, [14, 12, 11])
   if each(true, false) {
@@ -209,7 +214,7 @@ test "rounds that were refused outlast another tab's walking on, and are saved a
 }
 
 test "a morning whose save is damaged stays until another tab saves a round" {
-  (tab, _) = two_tabs_at_score(3)
+  tab = open_at_score(3)
   title = tab.texts(css("h2"))
   other = open_market()
   other.store(:unsent, "one-voice/morning", "damaged")
@@ -222,7 +227,7 @@ test "a morning whose save is damaged stays until another tab saves a round" {
 }
 
 test "a new morning isn't saved over the rounds of one whose entry was refused" {
-  (tab, _) = two_tabs_at_score(9)
+  tab = open_at_score(9)
   tab.set_storage_full(true)
   for step in ["Walk on", "Follow someone else"] { tab.click(step) }
   begin_and_walk(tab, :kofi, 1)
