@@ -18,6 +18,10 @@ pub view Briefing(lesson: Lesson) {
     for rival in visit.rivals key rival.vendor { <Audition singer={rival}/> }
     <button class="primary" on.click={visit.listen()}><Icon name={icons.ear}/>"Listen"</button>
   </div>
+  <LeaveButton/>
+}
+
+pub view LeaveButton() {
   <p class="footnote">
     <button class="link" on.click={visit.leave_morning()}>"Choose another vendor"</button>
   </p>

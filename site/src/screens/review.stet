@@ -7,6 +7,7 @@ import ../sound/program { Program }
 import ../state/current
 import ../state/player
 import ../state/visit
+import ./briefing { LeaveButton }
 import ./heading { Heading }
 import ./score { Score }
 import ./wording
@@ -39,6 +40,7 @@ pub view Review(attempt: Attempt) {
     "them, that’s a clear slip, which luck makes only now and then. With fewer it’s a possible "
     "slip, which may well be luck, and is drawn fainter."
   </p>
+  if visit.place is :morning { <LeaveButton/> }
 }
 
 // This shows after each set of three rounds, when every trait has had the same chance.

@@ -24,6 +24,7 @@ test "a twin of the target can't sing until it differs, and then sings as it was
   expect last_played().cues.count(it => it.vendor == :tomas and it.voice == tuned) == 8
   follow(tab, "TTTTTTTT")
   expect tab.has_text(css("hgroup"), "slipped to Tomas")
+  expect not tab.is_visible("Choose another vendor")
   tab.click("Change the crowd")
   expect tab.texts(css("section.vendor-tomas strong")) == ["high", "“ee”", "slow"]
 }

@@ -140,6 +140,7 @@ test "a press on a page that has missed a save only catches it up" {
   (steps, press) = each(
     ("", "Walk on"),
     ("", "Try new calls"),
+    ("", "Choose another vendor"),
     ("Walk on", "Listen"),
     ("Walk on", "Choose another vendor"),
     ("Walk on, Choose another vendor, Start again", "Follow Mira"),
@@ -156,8 +157,9 @@ test "a press on a page that has missed a save only catches it up" {
 }
 
 test "a no leaves both tabs where they were, and a yes brings both to the first screen" {
-  (first, second) = two_tabs_at_score(4)
-  first.click("Walk on")
+  is_at_score = each(true, false)
+  (first, second) = two_tabs_at_score(if is_at_score { 5 } else { 4 })
+  if not is_at_score { first.click("Walk on") }
   before = first.screen()
   for step in ["Choose another vendor", "Cancel"] { first.click(step) }
   expect first.screen() == before and second.screen() == before and hour(first) == ["9:00"]
