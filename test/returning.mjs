@@ -92,6 +92,37 @@ browserTest("after a crash the page shows the latest morning", async (browser) =
   assert.deepEqual(await page.texts("tbody td:nth-child(2)"), ["Kofi"]);
 });
 
+for (const mishap of ["a crash", "Back"]) {
+  browserTest(`after ${mishap} the workshop has the latest crowd`, async (browser) => {
+    let page = await browser.openTab();
+    for (const label of ["Build your own crowd", "Close a stall"]) await page.click(label);
+    if (mishap === "Back") {
+      await leaveAndReturn(page);
+      await page.click("Build your own crowd");
+    } else {
+      await sleep(6000);
+    }
+
+    for (let count = 0; count < 3; count++) await page.click("Open a stall");
+    await page.slide("Bruno’s pitch", 4);
+    await page.slide("Kofi’s vowel", 4);
+    const tuned = await page.texts(".singers strong");
+    if (mishap === "Back") {
+      await backTwice(page);
+    } else {
+      page = await crash(browser, 2);
+      await sleep(5000);
+      await page.click("Build your own crowd");
+    }
+
+    await assertShows(page, ".singers strong", tuned, 2);
+    await page.slide("Bruno’s pace", 0);
+    await page.reload();
+    await page.click("Build your own crowd");
+    assert.deepEqual(await page.texts(".singers strong"), tuned.with(5, "drawling"));
+  });
+}
+
 async function crash(browser, afterSeconds) {
   await sleep(1000 * afterSeconds);
   await browser.killAndReopen();
