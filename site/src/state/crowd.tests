@@ -95,3 +95,34 @@ test "a crowd that was refused is saved whole at its next change" {
   tab.type("Bruno’s pace", "0")
   expect cards(tab).size == 4 and tab.screen() == open_workshop().screen()
 }
+
+type Change = open | close | slide(Vendor, Trait)
+
+// The workshop was opened on three rivals round Mira, and hasn't heard of `later`.
+test "a change alters only what was changed in the saved crowd" (later: Crowd, change: Change) {
+  tab = open_workshop()
+  tab.click("Open a stall")
+  save_elsewhere(tab, later, false)
+  var expected = later
+  match change {
+    :open => {
+      tab.click("Open a stall")
+      expected.open_count = min(later.open_count + 1, 4)
+    }
+    :close => {
+      tab.click("Close a stall")
+      expected.open_count = max(later.open_count - 1, 1)
+    }
+    :slide(vendor, of) => {
+      if vendor is :mira | :kofi { return }
+
+      // No newcomer starts on this step, so the slider moves.
+      tab.type("{vendor.label}’s {of.name}", "1")
+      if Vendor.all.filter(it => it != later.around).find(vendor) is some(at) {
+        expected.stalls[at] = later.stalls[at].with_step(of, 1)
+      }
+    }
+  }
+
+  expect json.try_decode<Crowd>(tab.stored(:unsent, "one-voice/crowd") else "") == expected
+}
