@@ -21,7 +21,7 @@ pub view Workshop() {
   <div class="singers">
     <Card singer={visit.singer} is_fixed={true}/>
     for at, rival in visit.rivals key at {
-      <Card singer={rival} on.tune={crowd.tune(visit.target, at, value.0, value.1)}/>
+      <Card singer={rival} on.tune={visit.tune(rival.vendor, value.0, value.1)}/>
     }
   </div>
   if @twin is some(twin) {
@@ -32,10 +32,10 @@ pub view Workshop() {
   <Places/>
   <div class="actions">
     <button class="ghost" on.click={visit.go_back()}>"Back"</button>
-    <button disabled={not crowd.can_remove} on.click={crowd.remove(visit.target)}>
+    <button disabled={not crowd.can_remove} on.click={visit.close_stall()}>
       "Close a stall"
     </button>
-    <button disabled={not crowd.can_add} on.click={crowd.add(visit.target)}>"Open a stall"</button>
+    <button disabled={not crowd.can_add} on.click={visit.open_stall()}>"Open a stall"</button>
     <button class="primary" disabled={@twin is not none} on.click={visit.listen()}>
       <Icon name={icons.ear}/>"Listen"
     </button>

@@ -1,5 +1,6 @@
 // The rivals' voices in a crowd that the listener builds.
 import json { Json }
+import ../rules/morning
 import ../rules/vendor { Vendor }
 import ../rules/voice { Step, Trait, Voice }
 import ./saving
@@ -19,8 +20,8 @@ type OpenCount = Int where 1 <= it <= 4
 data Crowd { stalls: [Voice; 4], open_count: OpenCount, around: Vendor }
 Crowd is Json { is_saved = true }
 
-// It's read just once, so that another tab can't retune a crowd that's being listened to.
-var saved_text = saving.crowd_text()
+// What was saved when this tab last caught up.
+var saved_text = saving.crowd_text
 live saved: Crowd? = if @saved_text is some(text) { json.try_decode<Crowd>(text) } else { none }
 live on_reload: Crowd = @saved else Crowd { stalls: newcomers, open_count: 2, around: :mira }
 var crowd = @on_reload
@@ -34,6 +35,17 @@ pub live is_unreadable = @saved_text is not none and @saved is none
 pub live is_unsaved =
   @crowd.stalls != @on_reload.stalls or @crowd.open_count != @on_reload.open_count
 
+// Takes up a crowd that another tab has saved, and says whether there was one. So a crowd that was
+// refused, or whose save is damaged, stays until then.
+pub fn catch_up() -> Bool {
+  saving.read_crowd()
+  if saving.crowd_text == @saved_text { return false }
+  @saved_text = saving.crowd_text
+  @crowd = @saved else return false
+  saving.forget_refusal()
+  true
+}
+
 pub fn add(around: Vendor) {
   if @can_add { @crowd.open_count += 1 }
   save(around)
@@ -44,8 +56,10 @@ pub fn remove(around: Vendor) {
   save(around)
 }
 
-pub fn tune(around: Vendor, rival: Size, of: Trait, step: Step) {
-  @crowd.stalls[rival] = @crowd.stalls[rival].with_step(of, step)
+// Catching up may have made this rival the target, who has no stall to tune.
+pub fn tune(around: Vendor, rival: Vendor, of: Trait, step: Step) {
+  at = morning.cast(around, @crowd.stalls).find_where(it => it.vendor == rival) else return
+  @crowd.stalls[at] = @crowd.stalls[at].with_step(of, step)
   save(around)
 }
 

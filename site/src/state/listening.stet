@@ -17,6 +17,11 @@ live at_rest: Phase = if current.morning?.score is some(attempt) { :done(attempt
 pub var phase: Phase = @at_rest
 pub var loss: Loss? = none
 
+pub live round_in_hand: Round? = match @phase {
+  :singing(attempt) | :done(attempt) => attempt.round
+  :ready => none
+}
+
 pub live open_turn = if @phase is :singing(attempt) {
   program.open_turn(attempt.round, player.time)
 } else {

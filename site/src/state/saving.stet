@@ -15,10 +15,11 @@ const area = page.StorageArea.unsent
 // it back.
 pub const removed_mark = "removed"
 
-// These three follow what's stored, whichever tab stores it.
+// These follow what's stored, whichever tab stores it.
 pub var morning_text = Storage.get(area, morning_key)
 pub var entry_texts = read_entries()
 pub var placement_text = Storage.get(area, placement_key)
+pub var crowd_text = Storage.get(area, crowd_key)
 
 // Whether the browser refused the latest save.
 pub var is_refused = false
@@ -37,7 +38,10 @@ pub fn read_again() {
   @morning_text = Storage.get(area, morning_key)
   @entry_texts = read_entries()
   @placement_text = Storage.get(area, placement_key)
+  read_crowd()
 }
+
+pub fn read_crowd() { @crowd_text = Storage.get(area, crowd_key) }
 
 // A full notebook is slow to read, so this reads again only if the unfinished morning has changed,
 // or one of these has been entered.
@@ -102,13 +106,12 @@ pub fn clear_morning() {
   read_again()
 }
 
-pub fn crowd_text() -> Text? { Storage.get(area, crowd_key) }
-
 // Returns false if the browser refused.
 pub fn save_crowd(text: Str) -> Bool {
   claim before Storage.set(_, key, _) { key == crowd_key }
 
   @is_refused = not Storage.set(area, crowd_key, text)
+  read_crowd()
   not @is_refused
 }
 

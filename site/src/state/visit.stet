@@ -6,6 +6,7 @@ import ../rules/morning { Lesson }
 import ../rules/placement { Placement }
 import ../rules/round { Singer, compose }
 import ../rules/vendor { Vendor }
+import ../rules/voice { Step, Trait }
 import ../sound/program
 import ./crowd
 import ./current
@@ -22,11 +23,12 @@ var aside: Place? = none
 
 pub live place: Place = @aside else if current.morning is none { :meeting } else { :morning }
 
-var picked: Vendor = crowd.built_around
+// Whom the listener has chosen on this page, if anyone.
+var picked: Vendor? = none
 
 pub live target: Vendor = match current.morning {
   some(played) if @place is not :workshop => played.target
-  else => @picked
+  else => listening.round_in_hand?.target.vendor else @picked else crowd.built_around
 }
 
 live is_following = @aside is none and listening.phase is not :singing(_)
@@ -44,9 +46,10 @@ pub live lesson: Lesson? = if @place is :morning {
   none
 }
 
+// A round in hand keeps its voices, whatever another tab does to the crowd.
 pub live rivals: List<Singer> = match @lesson {
   some(lesson) => lesson.rivals(@target)
-  none => morning.cast(@target, crowd.voices)
+  none => morning.cast(@target, listening.round_in_hand?.rivals.map(it => it.voice) else crowd.voices)
 }
 
 // Where the next voice to sing will come from. A briefing says this, and its buttons play it.
@@ -76,6 +79,32 @@ fn catch_up() -> Bool {
   if not @is_following or not current.catch_up() { return false }
   listening.reset()
   true
+}
+
+task follow_the_crowd {
+  restart on saving.crowd_text
+
+  catch_up_with_crowd()
+}
+
+// Who keeps each stall depends on whom the crowd was built around, so the workshop follows that too.
+fn catch_up_with_crowd() {
+  if crowd.catch_up() and @place is :workshop { @picked = none }
+}
+
+pub fn open_stall() {
+  catch_up_with_crowd()
+  crowd.add(@target)
+}
+
+pub fn close_stall() {
+  catch_up_with_crowd()
+  crowd.remove(@target)
+}
+
+pub fn tune(rival: Vendor, of: Trait, step: Step) {
+  catch_up_with_crowd()
+  crowd.tune(@target, rival, of, step)
 }
 
 pub fn choose(vendor: Vendor) {
