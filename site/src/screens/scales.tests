@@ -1,5 +1,6 @@
 import test_tabs { BrowserTab, css }
 import ../listener { FakeRuler, FakeSpeaker, open_market, reopen_at }
+import ../rules/progress { Morning }
 import ../rules/scripts { at_score }
 import ../sound/speaker { Speaker }
 import ../state/shield { Ruler }
@@ -22,4 +23,36 @@ test "on a phone at noon, Kofi's face is over his own steps" {
   reopen_at(tab, at_score(8, "a", :kofi, [8, 8, 8]))
   tab.click("Walk on")
   expect Trait.all.map(of => word_under(tab, of, :kofi)) == ["low", "“oh”", "quick"]
+}
+
+test "at every briefing and width, each face is over its own step, and half of it shows" {
+  set_time_limit(120s)
+  target = each(Vendor.all)
+  tab = open_market()
+  for hour, lesson in Morning("a", target, 1).lessons() {
+    var played = at_score(hour, "a", target, [8, 8, 8])
+    if hour > 0 { played.walk_on() }
+    tab.store(:unsent, "one-voice/morning", played.encode())
+    singers = [Singer { vendor: target, voice: target.voice() }] + lesson.rivals(target)
+    for width in [320, 390, 440, 641, 1280] {
+      tab.resize(width, 1000)
+      for of in Trait.all { expect_in_place(tab, of, singers) }
+    }
+  }
+}
+
+fn expect_in_place(tab: BrowserTab, of: Trait, singers: [Singer]) {
+  columns = tab.bounding_boxes(css(".scale-{of.name} li"))
+  for singer in singers {
+    selector = css(".scale-{of.name} .face.vendor-{singer.vendor.name}")
+    (face, column) = (tab.bounding_box(selector), columns[singer.voice.step(of)])
+    expect column.x < face.x + face.width / 2.0 < column.x + column.width
+    expect column.y < face.y + face.height / 2.0 < column.y + column.height
+
+    // Pointing fails if another face is in the way. It doesn't notice that face's ring, so this
+    // starts a ring's width short of the middle.
+    for x in [face.width / 2.0 - 2.0, face.width - 2.0] {
+      tab.point_at(selector, x, face.height / 2.0)
+    }
+  }
 }
