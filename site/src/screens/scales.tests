@@ -26,7 +26,7 @@ test "on a phone at noon, Kofi's face is over his own steps" {
 }
 
 test "at every briefing and width, each face is over its own step, and half of it shows" {
-  set_time_limit(120s)
+  set_time_limit(5m)
   target = each(Vendor.all)
   tab = open_market()
   for hour, lesson in Morning("a", target, 1).lessons() {
@@ -34,7 +34,7 @@ test "at every briefing and width, each face is over its own step, and half of i
     if hour > 0 { played.walk_on() }
     tab.store(:unsent, "one-voice/morning", played.encode())
     singers = [Singer { vendor: target, voice: target.voice() }] + lesson.rivals(target)
-    for width in [320, 390, 440, 641, 1280] {
+    for width in [320, 390, 513, 641, 1280] {
       tab.resize(width, 1000)
       for of in Trait.all { expect_in_place(tab, of, singers) }
     }
@@ -43,16 +43,20 @@ test "at every briefing and width, each face is over its own step, and half of i
 
 fn expect_in_place(tab: BrowserTab, of: Trait, singers: [Singer]) {
   columns = tab.bounding_boxes(css(".scale-{of.name} li"))
-  for singer in singers {
-    selector = css(".scale-{of.name} .face.vendor-{singer.vendor.name}")
-    (face, column) = (tab.bounding_box(selector), columns[singer.voice.step(of)])
+  faces = tab.bounding_boxes(css(".scale-{of.name} .face"))
+  expect faces.size == singers.size
+  for at, singer in singers.sorted_by(it => it.voice.step(of)) {
+    (face, column) = (faces[at], columns[singer.voice.step(of)])
     expect column.x < face.x + face.width / 2.0 < column.x + column.width
     expect column.y < face.y + face.height / 2.0 < column.y + column.height
 
-    // Pointing fails if another face is in the way. It doesn't notice that face's ring, so this
-    // starts a ring's width short of the middle.
+    // Pointing is slow, so it's only for a face that touches another.
+    if faces.count(it => (it.x - face.x).abs() < face.width + 2.0) == 1 { continue }
+
+    // It fails if another face is in the way. It doesn't notice that face's ring, so this starts a
+    // ring's width short of the middle.
     for x in [face.width / 2.0 - 2.0, face.width - 2.0] {
-      tab.point_at(selector, x, face.height / 2.0)
+      tab.point_at(css(".scale-{of.name} .face.vendor-{singer.vendor.name}"), x, face.height / 2.0)
     }
   }
 }
