@@ -1,0 +1,136 @@
+#!/usr/bin/env node
+// Looks at the built page's pixels with forced colors, which a page test can't turn on.
+import assert from "node:assert/strict";
+import { readFile } from "node:fs/promises";
+import { test } from "node:test";
+import { withBrowser } from "./chromium.mjs";
+import { controls } from "./listener.mjs";
+
+const sample = new URL("../site/src/rules/saved_entry.json", import.meta.url);
+const { morning } = JSON.parse(await readFile(sample, "utf8"));
+
+// Kofi's morning, at a noon score that has a possible slip, a wrong answer and a missed call. In the
+// round before it he has a clear slip.
+const [eleven, noon] = morning.walked.slice(7).map((round) => {
+  const [own, ...rivals] = round.parts.map((it) => it.calls);
+  return { round, own, rivals };
+});
+const differences = (calls) => calls.filter((call, at) => call !== eleven.own[at]).length;
+eleven.round.answers = eleven.rivals.find((calls) => differences(calls) >= 4);
+const lure = noon.rivals.find((calls) => calls[0] !== noon.own[0] && calls[2] !== noon.own[2]);
+const wrong = noon.own[6] === "rise" ? "fall" : "rise";
+noon.round.answers = [...lure.slice(0, 3), noon.own[3], null, noon.own[5], wrong, noon.own[7]];
+
+function atScore(hour) {
+  return { ...morning, walked: morning.walked.slice(0, hour), score: morning.walked[hour] };
+}
+
+function lookingTest(title, steps) {
+  test(title, () => withBrowser(process.env.SITE, "", async (browser) => {
+    const tab = await browser.openTab();
+    const page = { ...tab, ...controls(tab.run, tab.reload) };
+    const window = { width: 1000, height: 1100, deviceScaleFactor: 1, mobile: false };
+    await page.send("Emulation.setDeviceMetricsOverride", window);
+    await page.click("Follow Mira");
+    await steps(page);
+  }));
+}
+
+for (const ground of ["black", "white"]) {
+  lookingTest(`on ${ground}, the thread, followed calls, slips and bars all show`, async (page) => {
+    await force(page, ground);
+    const assertShows = async (css, part = "") => {
+      const contrast = await contrastOf(page, css, `${css}${part} { opacity: 0 !important }`);
+      assert.ok(contrast >= 3, `${css}${part} has a contrast of only ${contrast}`);
+    };
+
+    await openAt(page, atScore(7));
+    assert.match((await page.texts("hgroup p"))[0], /^Your answers slipped/);
+    await assertShows(".thread");
+    assert.ok(await contrastWithout(page, ".call", "followed") >= 3, "followed calls aren’t marked");
+
+    await openAt(page, atScore(8));
+    assert.match((await page.texts("hgroup p"))[0], /^Your answers may have slipped/);
+    await assertShows(".thread.possible");
+    for (const css of [".call", ".mark"]) {
+      assert.ok(await contrastWithout(page, css, "possible") >= 1.5, `${css} looks like a clear slip`);
+    }
+
+    await page.click("Walk on");
+    for (const row of [1, 2, 3]) await assertShows(`.finding:nth-of-type(${row}) .bar div`);
+    const legend = await page.texts(".legend li");
+    for (const at of legend.keys()) await assertShows(`.legend li:nth-child(${at + 1})`, "::before");
+  });
+}
+
+// Stet puts a prefix of its own on the page's keys.
+async function openAt(page, played) {
+  await page.run((text) => {
+    localStorage.setItem(Object.keys(localStorage).find((it) => it.endsWith("/morning")), text);
+  }, JSON.stringify(played));
+  await page.reload();
+}
+
+// The ground is "black", "white", or null for the page's own colors.
+function force(page, ground) {
+  return page.send("Emulation.setEmulatedMedia", { features: [
+    { name: "forced-colors", value: ground ? "active" : "none" },
+    { name: "prefers-color-scheme", value: ground === "black" ? "dark" : "light" },
+  ] });
+}
+
+// How much this rule changes the look of what `css` matches.
+function contrastOf(page, css, rule) {
+  return compare(page, css, (rule) => {
+    const sheet = new CSSStyleSheet();
+    sheet.replaceSync(rule);
+    document.adoptedStyleSheets.push(sheet);
+    window.undo = () => document.adoptedStyleSheets.pop();
+  }, rule);
+}
+
+// How much it changes to take this class away.
+function contrastWithout(page, css, name) {
+  return compare(page, `${css}.${name}`, (css, name) => {
+    const found = [...document.querySelectorAll(`${css}.${name}`)];
+    for (const it of found) it.classList.remove(name);
+    window.undo = () => found.forEach((it) => it.classList.add(name));
+  }, css, name);
+}
+
+// Takes pictures before and after a change, and gives the WCAG contrast that at least 12 pixels
+// have with what they were.
+async function compare(page, css, change, ...args) {
+  const clip = await page.run((css) => {
+    const boxes = [...document.querySelectorAll(css)].map((it) => it.getBoundingClientRect());
+    const [x, y] = ["left", "top"].map((side) => Math.min(...boxes.map((it) => it[side])) - 4);
+    const [right, bottom] = ["right", "bottom"].map((side) => Math.max(...boxes.map((it) => it[side])) + 4);
+    return { x: x + scrollX, y: y + scrollY, width: right - x, height: bottom - y, scale: 1 };
+  }, css);
+  const picture = async () => (await page.send("Page.captureScreenshot", { clip })).data;
+  const before = await picture();
+  await page.run(change, ...args);
+  const after = await picture();
+  await page.run(() => { undo(); });
+  return page.run(contrastBetween, before, after);
+}
+
+async function contrastBetween(...pictures) {
+  const [before, after] = await Promise.all(pictures.map(async (base64) => {
+    const bytes = Uint8Array.from(atob(base64), (it) => it.charCodeAt(0));
+    const image = await createImageBitmap(new Blob([bytes]));
+    const canvas = new OffscreenCanvas(image.width, image.height).getContext("2d");
+    canvas.drawImage(image, 0, 0);
+    return canvas.getImageData(0, 0, image.width, image.height).data;
+  }));
+  const linear = (byte) => byte <= 10 ? byte / 3295 : ((byte / 255 + 0.055) / 1.055) ** 2.4;
+  const light = (pixels, at) =>
+    0.05 + 0.2126 * linear(pixels[at]) + 0.7152 * linear(pixels[at + 1]) + 0.0722 * linear(pixels[at + 2]);
+  const ratios = [];
+  for (let at = 0; at < before.length; at += 4) {
+    const ratio = light(before, at) / light(after, at);
+    if (ratio !== 1) ratios.push(Math.max(ratio, 1 / ratio));
+  }
+
+  return ratios.sort((a, b) => b - a)[11] ?? 1;
+}
