@@ -28,7 +28,7 @@ function atScore(hour) {
 function lookingTest(title, steps) {
   test(title, () => withBrowser(process.env.SITE, "", async (browser) => {
     const tab = await browser.openTab();
-    const page = { ...tab, ...controls(tab.run, tab.reload) };
+    const page = { ...tab, ...controls(tab.run, tab.reload), runNow: tab.run };
     const window = { width: 1000, height: 1100, deviceScaleFactor: 1, mobile: false };
     await page.send("Emulation.setDeviceMetricsOverride", window);
     await page.click("Follow Mira");
@@ -61,6 +61,58 @@ for (const ground of ["black", "white"]) {
     const legend = await page.texts(".legend li");
     for (const at of legend.keys()) await assertShows(`.legend li:nth-child(${at + 1})`, "::before");
   });
+}
+
+const drawings = {
+  "a clear slip's score": [".score", atScore(7)],
+  "a possible slip's score": [".score", atScore(8)],
+  "the summary": [".panels", atScore(8), "Walk on"],
+  "a briefing": [".hours, .scales", atScore(7), "Walk on"],
+};
+
+// Whatever can be seen ordinarily has to be seen with forced colors: each kind of element, what's
+// drawn before and after it, and each class that changes its look.
+for (const [name, [roots, played, press]] of Object.entries(drawings)) {
+  lookingTest(`forced colors hide nothing in ${name}`, async (page) => {
+    await openAt(page, played);
+    if (press) await page.click(press);
+    const { kinds, classes } = await page.run(listParts, roots);
+    const parts = [
+      ...kinds.map(([css, part]) =>
+        [css + part, () => contrastOf(page, css, `${css}${part} { opacity: 0 !important }`)]),
+      ...classes.map(([css, name]) => [`${name} on ${css}`, () => contrastWithout(page, css, name)]),
+    ];
+
+    const needed = [], hidden = [];
+    for (const [, measure] of parts) needed.push(Math.min(await measure(), 1.5));
+    for (const ground of ["black", "white"]) {
+      await force(page, ground);
+      for (const [at, [part, measure]] of parts.entries()) {
+        if (needed[at] > 1.2 && await measure() < needed[at]) hidden.push(`${part}, on ${ground}`);
+      }
+    }
+
+    assert.deepEqual(hidden, []);
+  });
+}
+
+// An element's kind is its tag and classes, or without classes its tag and its parent's kind.
+function listParts(roots) {
+  const kindOf = (it) => it.classList.length > 0
+    ? [it.localName, ...it.classList].join(".")
+    : `${kindOf(it.parentElement)} > ${it.localName}`;
+  const [kinds, classes] = [new Map(), new Map()];
+  for (const it of document.querySelectorAll(`:is(${roots}) :not(.portrait *, .sr-only, svg svg)`)) {
+    if (!it.checkVisibility()) continue;
+    const parts = ["::before", "::after"].filter((part) => getComputedStyle(it, part).content !== "none");
+
+    // Anything else that has children is seen by them.
+    if (it.children.length === 0) parts.push("");
+    for (const part of parts) kinds.set(kindOf(it) + part, [kindOf(it), part]);
+    for (const name of it.classList) classes.set(it.localName + name, [it.localName, name]);
+  }
+
+  return { kinds: [...kinds.values()], classes: [...classes.values()] };
 }
 
 // Stet puts a prefix of its own on the page's keys.
@@ -101,18 +153,19 @@ function contrastWithout(page, css, name) {
 // Takes pictures before and after a change, and gives the WCAG contrast that at least 12 pixels
 // have with what they were.
 async function compare(page, css, change, ...args) {
-  const clip = await page.run((css) => {
+  const clip = await page.runNow((css) => {
     const boxes = [...document.querySelectorAll(css)].map((it) => it.getBoundingClientRect());
     const [x, y] = ["left", "top"].map((side) => Math.min(...boxes.map((it) => it[side])) - 4);
     const [right, bottom] = ["right", "bottom"].map((side) => Math.max(...boxes.map((it) => it[side])) + 4);
     return { x: x + scrollX, y: y + scrollY, width: right - x, height: bottom - y, scale: 1 };
   }, css);
-  const picture = async () => (await page.send("Page.captureScreenshot", { clip })).data;
+  const options = { clip, optimizeForSpeed: true };
+  const picture = async () => (await page.send("Page.captureScreenshot", options)).data;
   const before = await picture();
-  await page.run(change, ...args);
+  await page.runNow(change, ...args);
   const after = await picture();
-  await page.run(() => { undo(); });
-  return page.run(contrastBetween, before, after);
+  await page.runNow(() => { undo(); });
+  return page.runNow(contrastBetween, before, after);
 }
 
 async function contrastBetween(...pictures) {
