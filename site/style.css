@@ -5,7 +5,8 @@
 :root {
   --paper: #fbf3e4;
   --cream: #fffbf2;
-  --ink: #33232b;
+  --dark: #33232b;
+  --ink: var(--dark);
   --soft-ink: #6b585c;
   --rule: #e5d5bb;
   --radius: 12px;
@@ -19,13 +20,20 @@ h3 { font-size: 1.2rem }
 
 /* Each vendor has one color wherever they appear, and a deeper shade of it for text. */
 .vendor-bruno { --color: #d6452f; --deep: #a32c1a; --on-color: white }
-.vendor-mira { --color: #e5a50a; --deep: #855c00; --on-color: var(--ink) }
+.vendor-mira { --color: #e5a50a; --deep: #855c00; --on-color: var(--dark) }
 .vendor-tomas { --color: #2b80bd; --deep: #1a5c8c; --on-color: white }
 .vendor-odile { --color: #9350a8; --deep: #6f3483; --on-color: white }
 .vendor-kofi { --color: #319560; --deep: #1c6b41; --on-color: white }
 
 /* A slip that's only possible has a tint of its vendor's color. */
 .possible { --faint: color-mix(in srgb, var(--color) 30%, var(--cream)) }
+
+/* A high-contrast theme would drop the fills and rings by which a drawing tells vendors apart. So a
+   drawing keeps those, and takes just its ink and its ground from the theme. */
+@media (forced-colors: active) {
+  .drawing { forced-color-adjust: none; color: CanvasText; --ink: CanvasText; --soft-ink: CanvasText; --cream: Canvas; --rule: color-mix(in srgb, CanvasText 45%, Canvas) }
+  .drawing, .drawing [class*=vendor-] { --deep: color-mix(in srgb, var(--color) 65%, CanvasText) }
+}
 
 .screen {
   display: grid;
@@ -45,4 +53,5 @@ h3 { font-size: 1.2rem }
 .actions button { min-height: 2.75rem; padding-inline: 1.2rem; border-radius: 2rem }
 .actions button:where(:not(.primary, .ghost)) { border: 1px solid #d3bf9e; background: var(--cream) }
 .actions button:where(:not(.primary):hover, [aria-pressed=true]) { background: color-mix(in srgb, var(--color) 22%, white) }
+@media (forced-colors: active) { .actions button[aria-pressed=true] { background: Highlight; color: HighlightText } }
 .footnote { max-width: 44rem; margin: 0 auto; color: var(--soft-ink); font-size: 0.875rem; text-align: center }

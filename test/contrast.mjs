@@ -2,7 +2,7 @@
 // Looks at the built page's pixels with forced colors, which a page test can't turn on.
 import assert from "node:assert/strict";
 import { readFile } from "node:fs/promises";
-import { test } from "node:test";
+import { describe, test } from "node:test";
 import { withBrowser } from "./chromium.mjs";
 import { controls } from "./listener.mjs";
 
@@ -48,6 +48,9 @@ for (const ground of ["black", "white"]) {
     assert.match((await page.texts("hgroup p"))[0], /^Your answers slipped/);
     await assertShows(".thread");
     assert.ok(await contrastWithout(page, ".call", "followed") >= 3, "followed calls aren’t marked");
+    await page.runNow(() => document.querySelector("[aria-pressed]").ariaPressed = "true");
+    await page.runNow(() => Promise.all(document.getAnimations().map((it) => it.finished)));
+    await assertShows("[aria-pressed=true] svg");
 
     await openAt(page, atScore(8));
     assert.match((await page.texts("hgroup p"))[0], /^Your answers may have slipped/);
@@ -72,29 +75,31 @@ const drawings = {
 
 // Whatever can be seen ordinarily has to be seen with forced colors: each kind of element, what's
 // drawn before and after it, and each class that changes its look.
-for (const [name, [roots, played, press]] of Object.entries(drawings)) {
-  lookingTest(`forced colors hide nothing in ${name}`, async (page) => {
-    await openAt(page, played);
-    if (press) await page.click(press);
-    const { kinds, classes } = await page.run(listParts, roots);
-    const parts = [
-      ...kinds.map(([css, part]) =>
-        [css + part, () => contrastOf(page, css, `${css}${part} { opacity: 0 !important }`)]),
-      ...classes.map(([css, name]) => [`${name} on ${css}`, () => contrastWithout(page, css, name)]),
-    ];
+describe("forced colors hide nothing", { concurrency: 2 }, () => {
+  for (const [name, [roots, played, press]] of Object.entries(drawings)) {
+    lookingTest(`in ${name}`, async (page) => {
+      await openAt(page, played);
+      if (press) await page.click(press);
+      const { kinds, classes } = await page.run(listParts, roots);
+      const parts = [
+        ...kinds.map(([css, part]) =>
+          [css + part, () => contrastOf(page, css, `${css}${part} { opacity: 0 !important }`)]),
+        ...classes.map(([css, name]) => [`${name} on ${css}`, () => contrastWithout(page, css, name)]),
+      ];
 
-    const needed = [], hidden = [];
-    for (const [, measure] of parts) needed.push(Math.min(await measure(), 1.5));
-    for (const ground of ["black", "white"]) {
-      await force(page, ground);
-      for (const [at, [part, measure]] of parts.entries()) {
-        if (needed[at] > 1.2 && await measure() < needed[at]) hidden.push(`${part}, on ${ground}`);
+      const needed = [], hidden = [];
+      for (const [, measure] of parts) needed.push(Math.min(await measure(), 1.5));
+      for (const ground of ["black", "white"]) {
+        await force(page, ground);
+        for (const [at, [part, measure]] of parts.entries()) {
+          if (needed[at] > 1.2 && await measure() < needed[at]) hidden.push(`${part}, on ${ground}`);
+        }
       }
-    }
 
-    assert.deepEqual(hidden, []);
-  });
-}
+      assert.deepEqual(hidden, []);
+    });
+  }
+});
 
 // An element's kind is its tag and classes, or without classes its tag and its parent's kind.
 function listParts(roots) {
@@ -131,9 +136,12 @@ function force(page, ground) {
   ] });
 }
 
+// What red, green and blue each add to it.
+const brightness = [0.2126, 0.7152, 0.0722];
+
 // How much this rule changes the look of what `css` matches.
 function contrastOf(page, css, rule) {
-  return compare(page, css, (rule) => {
+  return compare(page, css, [brightness], (rule) => {
     const sheet = new CSSStyleSheet();
     sheet.replaceSync(rule);
     document.adoptedStyleSheets.push(sheet);
@@ -141,9 +149,11 @@ function contrastOf(page, css, rule) {
   }, rule);
 }
 
-// How much it changes to take this class away.
+// How much it changes to take this class away. Two vendors' colors can be equally bright, so they're
+// compared in whichever of red, green and blue they differ most.
 function contrastWithout(page, css, name) {
-  return compare(page, `${css}.${name}`, (css, name) => {
+  const sights = name.startsWith("vendor-") ? [[1, 0, 0], [0, 1, 0], [0, 0, 1]] : [brightness];
+  return compare(page, `${css}.${name}`, sights, (css, name) => {
     const found = [...document.querySelectorAll(`${css}.${name}`)];
     for (const it of found) it.classList.remove(name);
     window.undo = () => found.forEach((it) => it.classList.add(name));
@@ -152,7 +162,7 @@ function contrastWithout(page, css, name) {
 
 // Takes pictures before and after a change, and gives the WCAG contrast that at least 12 pixels
 // have with what they were.
-async function compare(page, css, change, ...args) {
+async function compare(page, css, sights, change, ...args) {
   const clip = await page.runNow((css) => {
     const boxes = [...document.querySelectorAll(css)].map((it) => it.getBoundingClientRect());
     const [x, y] = ["left", "top"].map((side) => Math.min(...boxes.map((it) => it[side])) - 4);
@@ -165,10 +175,10 @@ async function compare(page, css, change, ...args) {
   await page.runNow(change, ...args);
   const after = await picture();
   await page.runNow(() => { undo(); });
-  return page.runNow(contrastBetween, before, after);
+  return page.runNow(contrastBetween, sights, before, after);
 }
 
-async function contrastBetween(...pictures) {
+async function contrastBetween(sights, ...pictures) {
   const [before, after] = await Promise.all(pictures.map(async (base64) => {
     const bytes = Uint8Array.from(atob(base64), (it) => it.charCodeAt(0));
     const image = await createImageBitmap(new Blob([bytes]));
@@ -177,12 +187,13 @@ async function contrastBetween(...pictures) {
     return canvas.getImageData(0, 0, image.width, image.height).data;
   }));
   const linear = (byte) => byte <= 10 ? byte / 3295 : ((byte / 255 + 0.055) / 1.055) ** 2.4;
-  const light = (pixels, at) =>
-    0.05 + 0.2126 * linear(pixels[at]) + 0.7152 * linear(pixels[at + 1]) + 0.0722 * linear(pixels[at + 2]);
+  const light = (pixels, at, weights) =>
+    weights.reduce((sum, weight, channel) => sum + weight * linear(pixels[at + channel]), 0.05);
   const ratios = [];
   for (let at = 0; at < before.length; at += 4) {
-    const ratio = light(before, at) / light(after, at);
-    if (ratio !== 1) ratios.push(Math.max(ratio, 1 / ratio));
+    if ([0, 1, 2].every((channel) => before[at + channel] === after[at + channel])) continue;
+    const changes = sights.map((weights) => light(before, at, weights) / light(after, at, weights));
+    ratios.push(Math.max(...changes, ...changes.map((it) => 1 / it)));
   }
 
   return ratios.sort((a, b) => b - a)[11] ?? 1;

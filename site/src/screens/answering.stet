@@ -28,7 +28,7 @@ pub view Answering(attempt: Attempt) {
       }
     </span>
   </Heading>
-  <ol class="answers" aria-label="Your answers">
+  <ol class="answers drawing" aria-label="Your answers">
     for at, answer in attempt.answers key at {
       <li aria-current={listening.open_turn == at} class.answered={answer is not none}>
         if answer is some(call) { <Arrow call={call}/> } else { "{at + 1}" }

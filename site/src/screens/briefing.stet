@@ -29,7 +29,7 @@ pub view LeaveButton() {
 
 // The hours of the morning, with the present one marked.
 pub view Hours() {
-  <ol class="hours" aria-label="Round {current.walked.size + 1} of {morning.times.size}">
+  <ol class="hours drawing" aria-label="Round {current.walked.size + 1} of {morning.times.size}">
     for at, time in morning.times key at {
       <li class.past={at < current.walked.size} aria-current={at == current.walked.size}>{time}</li>
     }

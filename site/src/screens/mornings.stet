@@ -62,7 +62,7 @@ pub view Notebook() {
 
 view Pooled() {
   if notebook.pooled is some(pooled) {
-    <section class="pool">
+    <section class="pool drawing">
       <h3>{wording.pooled_verdict(pooled)}</h3>
       for tally in pooled.tallies {
         <Finding tally={tally} is_best={pooled.most_helpful().has(tally)}/>

@@ -11,7 +11,7 @@ ol { display: grid; grid-template-columns: var(--call-columns, none); grid-auto-
 li { display: grid; grid-template-columns: minmax(0, 1fr); place-items: center; margin: 0 }
 
 .mark { position: relative; display: grid; place-items: center; width: min(2rem, 86%); aspect-ratio: 1; border-radius: 50%; background: var(--color); color: var(--on-color) }
-.vendor-unknown { --color: #ddd5cc; --on-color: var(--ink) }
+.vendor-unknown { --color: #ddd5cc; --on-color: var(--dark) }
 .missed { border: 2px dashed #b3a59c; background: none }
 .wrong::after { content: "×"; position: absolute; top: -0.25rem; right: -0.25rem; width: 0.9rem; border-radius: 50%; background: var(--ink); color: white; font: 700 0.75rem/0.9rem sans-serif; text-align: center }
 
@@ -29,6 +29,17 @@ li { display: grid; grid-template-columns: minmax(0, 1fr); place-items: center; 
 .mark.possible, .call.possible { background: var(--faint); color: var(--deep) }
 .call.possible { box-shadow: 0 0 0 2px color-mix(in srgb, var(--ink) 25%, var(--cream)) }
 .thread.possible { opacity: 0.25 }
+
+/* A tint isn't enough in a high-contrast theme, so there a possible slip is a ring. */
+@media (forced-colors: active) {
+  .mark { box-shadow: 0 0 0 1px var(--ink) }
+  .missed { border-color: var(--ink); box-shadow: none }
+  .wrong::after { color: var(--cream) }
+  .calls { background: color-mix(in srgb, var(--color) 22%, transparent) }
+  .mark.possible, .call.possible { box-shadow: inset 0 0 0 2px var(--deep); color: var(--ink) }
+  .thread.possible, .lost { opacity: 0.55 }
+  .playhead { opacity: 0.25 }
+}
 
 @media (max-width: 46rem) {
   .score { --who-width: 5.6rem; padding-inline: 0.5rem }

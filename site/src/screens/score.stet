@@ -10,7 +10,7 @@ import ./notation { Arrow, Beads }
 import ./wording
 
 pub view Score(attempt: Attempt) {
-  <div class="score" role="group" aria-label="The score">
+  <div class="score drawing" role="group" aria-label="The score">
     <div class="line you">
       <div class="who"><strong>"You"</strong></div>
       <Answers attempt={attempt}/>

@@ -23,6 +23,15 @@ small { color: var(--soft-ink) }
 .legend .astray::before { background: #ddd5cc }
 .legend .silent::before { border: 2px dashed #b3a59c; background: none }
 
+@media (forced-colors: active) {
+  .bar { background: none; outline: 1px solid var(--ink) }
+  .bar div { background: color-mix(in srgb, var(--ink) 50%, var(--cream)) }
+  .best .bar div { background: var(--deep) }
+  .legend li::before { box-shadow: 0 0 0 1px var(--ink) }
+  .legend .possible::before { box-shadow: inset 0 0 0 2px var(--deep) }
+  .legend .silent::before { border-color: var(--ink); box-shadow: none }
+}
+
 @media (max-width: 56rem) {
   .panels { grid-template-columns: minmax(0, 1fr) }
   .finding { margin-block: 0.4rem }

@@ -45,7 +45,7 @@ pub view Results(played: Morning, children: view()) {
     "calls, and any within two calls of the best count as about equal."
   </Heading>
   children()
-  <div class="panels">
+  <div class="panels drawing">
     <section>
       <h3>"Calls matched by one difference alone"</h3>
       for tally in tallies {
