@@ -154,3 +154,12 @@ test "whatever the answers, a slip is stated as fact just if four of its answers
     }
   }
 }
+
+test "the closer rounds say in what the rivals come closer" {
+  mira = Singer { vendor: :mira, voice: Vendor.mira.voice() }
+  expect Trait.all.map(of => advice(:narrow(of), mira)) == [
+    "Three rivals share Mira’s vowel and pace, and come closer in pitch. Hum the last note of the signature phrase, and stay at that height.",
+    "Three rivals share Mira’s pitch and pace, and come closer in vowel. Shape “eh” with your own lips, and wait for it.",
+    "Three rivals share Mira’s pitch and vowel, and come closer in pace. Listen for the call that has 3 syllables.",
+  ]
+}
