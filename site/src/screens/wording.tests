@@ -163,3 +163,11 @@ test "the closer rounds say in what the rivals come closer" {
     "Three rivals share Mira’s pitch and vowel, and come closer in pace. Listen for the call that has 3 syllables.",
   ]
 }
+
+test "no briefing's advice speaks of where voices come from, which its own line does" {
+  vendor = each(Vendor.all)
+  for lesson in morning.lessons(1) {
+    words = advice(lesson, Singer { vendor, voice: vendor.voice() })
+    for place in ["side", "left", "right", "middle", "behind"] { expect not words.contains(place) }
+  }
+}
