@@ -41,7 +41,7 @@ pub fn advice(lesson: Lesson, target: Singer) -> Text {
     :stranger =>
       "The newcomer is nothing like {name}, and either may come in first. Answer for {name} only."
     :wide(of) => "Two rivals have copied {name}’s {other_traits(of)}. {hint(of, target.voice)}"
-    :narrow(of) => "Three rivals share {name}’s {other_traits(of)}, and close in from both sides. {hint(of, target.voice)}"
+    :narrow(of) => "Three rivals share {name}’s {other_traits(of)}, and come closer in {of.name}. {hint(of, target.voice)}"
     :noon => "Every stall is open, and each is one small step from {name}. Use everything you know."
   }
 }
