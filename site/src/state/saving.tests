@@ -62,7 +62,9 @@ const presses: List<Text> = [
 
 test "a saved round goes only by a new try at the morning's hour, or after a yes" {
   set_time_limit(120s)
-  var rng = random.new(each(0..12)), asked_about: Text? = none
+  seed = each(0..18)
+  has_refusals = seed >= 12
+  var rng = random.new(seed), asked_about: Text? = none
   tab = open_market()
   reopen_at(tab, at_score(rng.below(9) + 1, "a", :mira, [8, 8, 8]))
   for _ in 0..30 {
@@ -84,13 +86,17 @@ test "a saved round goes only by a new try at the morning's hour, or after a yes
 
     before = saved_morning(tab)
     rounds = saved_rounds(tab, before?.id else "")
+    tab.set_storage_full(has_refusals and rng.below(2) == 0)
     if is_try { play_for(750ms) } else { tab.click(press) }
+    tab.set_storage_full(false)
     if press == "Choose another vendor" { asked_about = before?.id }
 
     played = before else continue
     if press == "Start again" and asked_about == played.id { continue }
     left = saved_rounds(tab, played.id)
-    kept = if is_try { played.walked } else { rounds }
+
+    // A new try that was refused is saved by a later press.
+    kept = if is_try or has_refusals { played.walked } else { rounds }
     expect left.size >= rounds.size and left[..kept.size] == kept
   }
 }
