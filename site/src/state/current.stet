@@ -35,6 +35,7 @@ var seen_text = saving.morning_text
 
 // Which morning this is, and the hour that it has reached.
 pub live reached: (Text, Size)? = @morning.map(it => (it.id, it.walked.size))
+
 live was_finished = @morning is some(mine) and was_entered(mine)
 pub live is_behind = @mishap is none and @morning != @to_follow
 pub live is_refused = @mishap is some(:refused)

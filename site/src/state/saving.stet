@@ -51,7 +51,7 @@ pub fn check_on(ids: [Text]) {
   if not is_same { read_again() }
 }
 
-// This is for when what was refused has given way to another tab's save.
+// Another tab has saved since, and this one has taken that up.
 pub fn forget_refusal() { @is_refused = false }
 
 // Each entry has a key of its own, so that no tab's save, and no damage, can take another with it.
