@@ -81,6 +81,9 @@ test "a setting that can't be read is off" {
 test "a replay has the places that its try had, and a new try follows the switch" {
   set_time_limit(120s)
   (first, second) = (open_market(), open_market())
+
+  // The workshop has the switch, and doesn't follow the morning to its scores.
+  second.click("Build your own crowd")
   first.click(stall_switch)
   begin_and_walk(first, :kofi, 1)
   first.click("Listen")
