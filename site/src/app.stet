@@ -32,7 +32,7 @@ claim before current.abandon() { dialog.confirm returned true }
 claim before notebook.remove(_) { dialog.confirm returned true }
 claim before saving.erase_entries(_) { dialog.confirm returned true }
 
-// A morning is saved only where it spares the saved rounds, and a crowd only on top of the saved one.
+// A morning is saved only if it spares the saved rounds, and a crowd only after catching up.
 claim never uses saving.save_morning except [current.save_over]
 claim before saving.save_crowd(_) { crowd.catch_up called }
 

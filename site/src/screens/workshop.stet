@@ -32,9 +32,7 @@ pub view Workshop() {
   <Places/>
   <div class="actions">
     <button class="ghost" on.click={visit.go_back()}>"Back"</button>
-    <button disabled={not crowd.can_remove} on.click={visit.close_stall()}>
-      "Close a stall"
-    </button>
+    <button disabled={not crowd.can_remove} on.click={visit.close_stall()}>"Close a stall"</button>
     <button disabled={not crowd.can_add} on.click={visit.open_stall()}>"Open a stall"</button>
     <button class="primary" disabled={@twin is not none} on.click={visit.listen()}>
       <Icon name={icons.ear}/>"Listen"

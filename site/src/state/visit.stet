@@ -49,7 +49,8 @@ pub live lesson: Lesson? = if @place is :morning {
 // A round in hand keeps its voices, whatever another tab does to the crowd.
 pub live rivals: List<Singer> = match @lesson {
   some(lesson) => lesson.rivals(@target)
-  none => morning.cast(@target, listening.round_in_hand?.rivals.map(it => it.voice) else crowd.voices)
+  none =>
+    morning.cast(@target, listening.round_in_hand?.rivals.map(it => it.voice) else crowd.voices)
 }
 
 // Where the next voice to sing will come from. A briefing says this, and its buttons play it.
@@ -87,7 +88,7 @@ task follow_the_crowd {
   catch_up_with_crowd()
 }
 
-// Who keeps each stall depends on whom the crowd was built around, so the workshop follows that too.
+// Who keeps each stall depends on whom the crowd was built around, so the workshop follows that.
 fn catch_up_with_crowd() {
   if crowd.catch_up() and @place is :workshop { @picked = none }
 }
