@@ -1,6 +1,7 @@
 import test_tabs { BrowserTab, css, open_tab }
 import ./listener {
   FakeRuler, FakeSpeaker, asks_to_reload, follow, heard_from, last_played, open_market, play_for,
+  take_steps,
 }
 import ./rules/voice { Voice }
 
@@ -144,10 +145,7 @@ test "each screen opens with its title focused and in view, along with any Up an
     "Choose another vendor, Start again",
   ]
   for steps in tour {
-    for step in steps.split_text(", ") {
-      if step == "answer" { follow(tab, "MMMM") } else { tab.click(step) }
-    }
-
+    take_steps(tab, steps)
     expect tab.is_focused(css("h2")) and is_in_view(tab, css("h2"), height)
     if tab.is_visible("Stop") { expect is_in_view(tab, css(".choices"), height) }
   }

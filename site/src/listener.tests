@@ -1,11 +1,13 @@
-// What the page tests share: a speaker that makes no sound, and ways to hear what it was given.
+// What the page tests share: a speaker that makes no sound, and ways to play the page and read it.
 import page { Rect }
 import test_tabs { BrowserTab, css, open_tab, wait }
+import ./keys
 import ./rules/calls { Call }
 import ./rules/entries { Entry }
 import ./rules/morning { Lesson }
+import ./rules/placement { Placement }
 import ./rules/progress { Morning }
-import ./rules/scripts { at_noon, share_of }
+import ./rules/scripts { at_noon, at_score, share_of }
 import ./rules/vendor { Vendor }
 import ./rules/voice { Trait }
 import ./screens/wording
@@ -53,12 +55,39 @@ pub fn last_played() -> Program {
   Speaker.play.calls.last()?.args.program else panic("nothing has been played")
 }
 
+// Where the sound came from after each of these buttons.
+pub fn heard_after(tab: BrowserTab, labels: [Str]) -> List<Placement> {
+  var placements = List<Placement>()
+  for label in labels {
+    plays = Speaker.play.calls.size
+    tab.click(label)
+    expect Speaker.play.calls.size == plays + 1
+    placements.push(last_played().placement)
+  }
+
+  placements
+}
+
+pub const first_screen = "Whose voice will you follow?"
 pub const stall_switch = "Voices from their stalls"
+pub const not_saving = "This browser isn't saving your mornings."
+pub const not_read = "Some saved results couldn't be read."
+pub const not_kept = "That try wasn't kept, because your morning moved on in another tab."
+
+pub fn alerts(tab: BrowserTab) -> List<Text> { tab.texts(css(".alert")) }
+
+pub fn hour(tab: BrowserTab) -> List<Text> { tab.texts(css(".hours [aria-current=true]")) }
 
 // Opens the page at a low frame rate, since a whole morning has minutes of frames.
 pub fn open_market(browser: Str = "tab") -> BrowserTab {
   tab = open_tab("/", browser: browser)
   tab.set_frame_rate(4)
+  tab
+}
+
+pub fn open_workshop() -> BrowserTab {
+  tab = open_market()
+  tab.click("Build your own crowd")
   tab
 }
 
@@ -96,6 +125,15 @@ pub fn follow(tab: BrowserTab, script: Str) {
   }
 
   play_for(2s)
+}
+
+// Presses each button in a list such as "Listen, answer, Walk on", where "answer" matches all of
+// Mira's calls.
+pub fn take_steps(tab: BrowserTab, steps: Str) {
+  if steps.is_empty() { return }
+  for step in steps.split_text(", ") {
+    if step == "answer" { follow(tab, "M".repeat(heard_from(:mira).size)) } else { tab.click(step) }
+  }
 }
 
 // Follows Mira without a fault, up to the briefing for the given round, of which the first is 1.
@@ -144,17 +182,39 @@ pub fn play_morning(tab: BrowserTab, vendor: Vendor, tallies: [Int]) {
 pub fn open_with(saved: [Entry]) -> BrowserTab {
   tab = open_market()
   for entry in saved {
-    tab.store(:unsent, "one-voice/notebook/{entry.morning.id}", entry.encode())
+    tab.store(:unsent, keys.entry(entry.morning.id), entry.encode())
   }
 
   expect not asks_to_reload(tab)
   tab
 }
 
+// Saves a morning as another tab would. A page that's frozen, or in the back/forward cache, doesn't
+// hear of it.
+pub fn store_morning(tab: BrowserTab, played: Morning, is_heard: Bool = true) {
+  tab.store(:unsent, keys.morning, played.encode(), is_heard: is_heard)
+}
+
+pub fn stored_morning(tab: BrowserTab) -> Morning? {
+  progress.decode_unfinished(try tab.stored(:unsent, keys.morning))
+}
+
 // Reopening the page at a saved morning spares a test minutes of frames.
 pub fn reopen_at(tab: BrowserTab, played: Morning) {
-  tab.store(:unsent, "one-voice/morning", played.encode())
+  store_morning(tab, played)
   expect not asks_to_reload(tab)
+}
+
+// Opens the page at the score of this round, of which the first is 1. The morning is Mira's, and
+// has the id "a" and the tallies 14, 12 and 11.
+pub fn open_at_score(number: Int) -> BrowserTab {
+  tab = open_market()
+  reopen_at(tab, at_score(number, "a", :mira, [14, 12, 11]))
+  tab
+}
+
+pub fn two_tabs_at_score(number: Int) -> (BrowserTab, BrowserTab) {
+  (open_at_score(number), open_market())
 }
 
 pub fn finish_from_noon(tab: BrowserTab, id: Str, vendor: Vendor, tallies: [Int]) {

@@ -1,6 +1,6 @@
 import test_tabs { css, wait }
 import ../listener {
-  FakeRuler, FakeSpeaker, arrive_at, follow, heard_from, last_played, open_market, play_for,
+  FakeRuler, FakeSpeaker, arrive_at, follow, heard_from, hour, last_played, open_market, play_for,
 }
 import ../sound/program { Program }
 import ../sound/speaker { Speaker }
@@ -62,7 +62,7 @@ test "a round that's stopped or hidden falls silent, doesn't count, and has new 
 
   expect Speaker.stop.calls.size == stops + 1
   expect tab.is_visible("That round was cut short, so it doesn’t count.")
-  expect tab.texts(css(".hours [aria-current=true]")) == ["7:00"]
+  expect hour(tab) == ["7:00"]
   tab.click("Listen")
   expect last_played() != first_try
   follow(tab, "MMMMMMMM")
@@ -92,7 +92,7 @@ test "a round that's answered and stopped just after its last note counts" {
   expect tab.texts(css("h2")) == ["You matched all 4 of Mira’s calls"]
   expect not tab.has_text(css("main"), "cut short")
   tab.click("Walk on")
-  expect tab.texts(css(".hours [aria-current=true]")) == ["7:00"]
+  expect hour(tab) == ["7:00"]
 }
 
 // No frame sees the last note end, so the page has to read the clock afresh when it stops.

@@ -1,5 +1,7 @@
 import test_tabs { BrowserTab, css }
-import ../listener { FakeRuler, FakeSpeaker, arrive_at, last_played, open_market, reopen_at }
+import ../listener {
+  FakeRuler, FakeSpeaker, arrive_at, first_screen, last_played, open_market, reopen_at,
+}
 import ../rules/scripts { at_score }
 import ../rules/vendor { Vendor }
 import ../rules/voice { Trait }
@@ -70,5 +72,5 @@ test "leaving asks first, but only if there are rounds to lose" {
   tab.click("Follow Mira")
   expect tab.is_visible("The empty square")
   tab.click("Choose another vendor")
-  expect tab.is_visible("Whose voice will you follow?")
+  expect tab.is_visible(first_screen)
 }

@@ -1,7 +1,7 @@
 import test_tabs { css, open_blank_tab }
 import ../listener {
-  FakeRuler, FakeSpeaker, asks_to_reload, finish_from_noon, listed, open_market, open_with,
-  play_morning, pooled, press_remove,
+  FakeRuler, FakeSpeaker, asks_to_reload, finish_from_noon, first_screen, listed, open_market,
+  open_with, play_morning, pooled, press_remove,
 }
 import ../rules/scripts { entries_of }
 import ../sound/speaker { Speaker }
@@ -29,7 +29,7 @@ test "two mornings are listed newest first after a reload, and one opens as it w
   expect tab.texts(css("h2")) == ["Pitch and pace helped you about equally"]
   together = "Over your last 2 mornings: Pitch helped you most"
   expect tab.is_visible(together) and not tab.is_visible(wording.invitation)
-  expect not asks_to_reload(tab) and tab.is_visible("Whose voice will you follow?")
+  expect not asks_to_reload(tab) and tab.is_visible(first_screen)
   tab.click("Notebook")
   expect pooled(tab) == [together, "28 of 32", "23 of 32", "23 of 32"]
   expect tab.texts(css(".best strong")) == ["Pitch"]
@@ -40,7 +40,7 @@ test "two mornings are listed newest first after a reload, and one opens as it w
   tab.click(css("tbody tr:nth-child(2) button", text: "Open"))
   expect tab.texts(results) == miras
   for step in ["Back to the notebook", "Back"] { tab.click(step) }
-  expect tab.is_visible("Whose voice will you follow?")
+  expect tab.is_visible(first_screen)
 }
 
 test "a morning is dated by when it was walked on from, in the listener's own time zone" {
@@ -90,7 +90,7 @@ test "the notebook is emptied only after a yes, and nothing of its mornings is l
   for step in ["Empty the notebook", "Yes, empty it"] { tab.click(step) }
   expect tab.is_visible("There are no mornings in it.") and not tab.is_visible("Empty the notebook")
   tab.click("Back")
-  expect tab.is_visible("Whose voice will you follow?") and not tab.is_visible("Notebook")
+  expect tab.is_visible(first_screen) and not tab.is_visible("Notebook")
   expect not asks_to_reload(tab) and not tab.is_visible("Notebook")
   expect tab.stored_keys(:unsent).all(key => tab.stored(:unsent, key) == "removed")
 }

@@ -1,6 +1,7 @@
 import test_tabs { BrowserTab, css }
+import ../keys
 import ../listener {
-  FakeRuler, FakeSpeaker, arrive_at, follow, heard_from, last_played, open_market, reopen_at,
+  FakeRuler, FakeSpeaker, arrive_at, follow, heard_after, heard_from, open_market, reopen_at,
   stall_switch,
 }
 import ../rules/placement { Placement }
@@ -16,17 +17,6 @@ const in_middle = "All voices come from the middle."
 const reason = "This round tests one difference, and direction would be a second."
 
 fn said(tab: BrowserTab) -> List<Text> { tab.texts(css(".places p span")) }
-
-// Where the sound came from after each of these buttons.
-fn heard_after(tab: BrowserTab, labels: [Str]) -> List<Placement> {
-  var placements = List<Placement>()
-  for label in labels {
-    tab.click(label)
-    placements.push(last_played().placement)
-  }
-
-  placements
-}
 
 test "in a new browser, the first briefing says that all voices come from the middle" {
   tab = open_market()
@@ -66,7 +56,7 @@ test "turning the switch on at noon's briefing changes the line at once, and the
 test "a briefing stays true when another tab flips the switch, even if this one never hears of it" {
   is_heard = each(true, false)
   tab = arrive_at(1)
-  tab.store(:unsent, "one-voice/placement", "stalls", is_heard: is_heard)
+  tab.store(:unsent, keys.placement, "stalls", is_heard: is_heard)
   expect said(tab) == [if is_heard { at_stalls } else { in_middle }]
   expect heard_after(tab, ["Listen"]) == [if is_heard { :stalls } else { :middle }]
 }

@@ -1,5 +1,7 @@
 import test_tabs { css }
-import ../listener { FakeRuler, FakeSpeaker, arrive_at, follow, last_played, open_market, play_for }
+import ../listener {
+  FakeRuler, FakeSpeaker, arrive_at, follow, hour, last_played, open_market, play_for,
+}
 import ../sound/speaker { Speaker }
 import ../state/shield { Ruler }
 
@@ -41,7 +43,7 @@ test "trying again or walking on cuts a replay short" {
   tab.click("Walk on")
   play_for(500ms)
   expect tab.count(css(".stall.singing")) == 0
-  expect tab.texts(css(".hours [aria-current=true]")) == ["7:00"]
+  expect hour(tab) == ["7:00"]
 }
 
 test "stopping a second try leaves the score of the first" {

@@ -1,5 +1,5 @@
 import test_tabs { BrowserTab, css }
-import ../listener { FakeRuler, FakeSpeaker, open_market, reopen_at }
+import ../listener { FakeRuler, FakeSpeaker, open_market, reopen_at, store_morning }
 import ../rules/progress { Morning }
 import ../rules/scripts { at_score }
 import ../sound/speaker { Speaker }
@@ -32,7 +32,7 @@ test "at every briefing and width, each face is over its own step, and half of i
   for hour, lesson in Morning("a", target, 1).lessons() {
     var played = at_score(hour, "a", target, [8, 8, 8])
     if hour > 0 { played.walk_on() }
-    tab.store(:unsent, "one-voice/morning", played.encode())
+    store_morning(tab, played)
     singers = [Singer { vendor: target, voice: target.voice() }] + lesson.rivals(target)
     for width in [320, 390, 513, 641, 1280] {
       tab.resize(width, 1000)

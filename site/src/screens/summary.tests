@@ -1,5 +1,6 @@
 import test_tabs { css }
-import ../listener { FakeRuler, FakeSpeaker, arrive_at, follow, listen_for_two_slips }
+import ../keys
+import ../listener { FakeRuler, FakeSpeaker, arrive_at, follow, hour, listen_for_two_slips }
 import ../sound/speaker { Speaker }
 import ../state/shield { Ruler }
 
@@ -69,10 +70,10 @@ test "a whole morning is added up by trait, and the next one starts clean" {
 
   // The morning is in the notebook, so nothing is asked.
   tab.click("Follow someone else")
-  expect tab.stored_keys(:unsent).count(it => it.starts_with("one-voice/notebook/")) == 1
+  expect tab.stored_keys(:unsent).count(it => it.starts_with(keys.entry_prefix)) == 1
   tab.click("Meet Kofi")
   tab.click("Follow Kofi")
-  expect tab.texts(css(".hours [aria-current=true]")) == ["6:00"]
+  expect hour(tab) == ["6:00"]
   expect tab.texts(css(".stall.open .name")) == ["Kofi"]
 }
 

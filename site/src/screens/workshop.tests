@@ -1,16 +1,14 @@
 import test_tabs { BrowserTab, css }
-import ../listener { FakeRuler, FakeSpeaker, asks_to_reload, follow, last_played, open_market }
+import ../keys
+import ../listener {
+  FakeRuler, FakeSpeaker, alerts, asks_to_reload, first_screen, follow, last_played, not_read,
+  open_market, open_workshop, take_steps,
+}
 import ../rules/voice { Voice }
 import ../sound/speaker { Speaker }
 import ../state/shield { Ruler }
 
 with test_tabs, Speaker = FakeSpeaker {}, Ruler = FakeRuler {}
-
-fn open_workshop() -> BrowserTab {
-  tab = open_market()
-  tab.click("Build your own crowd")
-  tab
-}
 
 test "a twin of the target can't sing until it differs, and then sings as it was tuned" {
   tab = open_workshop()
@@ -36,7 +34,7 @@ test "a crowd has from one to four rivals" {
   for _ in 0..3 { tab.click("Open a stall") }
   expect tab.is_disabled("Open a stall") and tab.count(css(".stall.open")) == 5
   tab.click("Back")
-  expect tab.is_visible("Whose voice will you follow?")
+  expect tab.is_visible(first_screen)
 }
 
 test "a stall that's closed and opened again keeps the voice that it was given" {
@@ -59,7 +57,7 @@ test "wherever the listener goes, their crowd is as they left it" {
     "Close a stall, Close a stall, Close a stall, Open a stall, Open a stall, Open a stall",
   ]
   for detour in detours {
-    for step in detour.split_text(", ") { tab.click(step) }
+    take_steps(tab, detour)
     expect tab.texts(css(".singers strong")) == tuned
   }
 }
@@ -105,10 +103,10 @@ test "a saved crowd that's damaged gives way to a new one, and the page says so"
   tab = open_workshop()
   fresh = tab.texts(css(".singers strong"))
   tab.click("Open a stall")
-  text = tab.stored(:unsent, "one-voice/crowd") else panic("nothing is saved")
-  tab.store(:unsent, "one-voice/crowd", text.replace(sound, damaged))
+  text = tab.stored(:unsent, keys.crowd) else panic("nothing is saved")
+  tab.store(:unsent, keys.crowd, text.replace(sound, damaged))
   tab.reload()
-  expect tab.texts(css(".alert")) == ["Some saved results couldn't be read."]
+  expect alerts(tab) == [not_read]
   tab.click("Build your own crowd")
   expect tab.texts(css(".singers strong")) == fresh
 }

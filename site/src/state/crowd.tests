@@ -1,16 +1,13 @@
 // A browser has one crowd, and every page follows it.
 import test_tabs { BrowserTab, css, wait }
-import ../listener { FakeRuler, FakeSpeaker, asks_to_reload, follow, last_played, open_market }
+import ../keys
+import ../listener {
+  FakeRuler, FakeSpeaker, asks_to_reload, follow, last_played, open_market, open_workshop,
+}
 import ../sound/speaker { Speaker }
 import ./shield { Ruler }
 
 with test_tabs, Speaker = FakeSpeaker {}, Ruler = FakeRuler {}
-
-fn open_workshop() -> BrowserTab {
-  tab = open_market()
-  tab.click("Build your own crowd")
-  tab
-}
 
 // Each card's vendor and voice, with the target's first.
 fn cards(tab: BrowserTab) -> List<Text> {
@@ -18,7 +15,7 @@ fn cards(tab: BrowserTab) -> List<Text> {
 }
 
 fn save_elsewhere(tab: BrowserTab, kept: Crowd, is_heard: Bool) {
-  tab.store(:unsent, "one-voice/crowd", json.encode(kept), is_heard: is_heard)
+  tab.store(:unsent, keys.crowd, json.encode(kept), is_heard: is_heard)
 }
 
 const round_bruno = Crowd { stalls: newcomers, open_count: 4, around: :bruno }
@@ -77,7 +74,7 @@ test "a crowd that was refused, or whose save is damaged, stays until another ta
   tab.set_storage_full(is_refused)
   tab.click("Open a stall")
   tab.set_storage_full(false)
-  if not is_refused { tab.store(:unsent, "one-voice/crowd", "damaged") }
+  if not is_refused { tab.store(:unsent, keys.crowd, "damaged") }
   tab.hide()
   tab.show()
   for step in ["Follow Mira", "Choose another vendor"] { other.click(step) }
@@ -124,5 +121,5 @@ test "a change alters only what was changed in the saved crowd" (later: Crowd, c
     }
   }
 
-  expect json.try_decode<Crowd>(tab.stored(:unsent, "one-voice/crowd") else "") == expected
+  expect json.try_decode<Crowd>(tab.stored(:unsent, keys.crowd) else "") == expected
 }

@@ -1,15 +1,14 @@
 import test_tabs { BrowserTab, css }
+import ../keys
 import ../listener {
-  FakeRuler, FakeSpeaker, arrive_at, asks_to_reload, begin_and_walk, follow, last_played,
-  open_market, play_for, reopen_at,
+  FakeRuler, FakeSpeaker, alerts, arrive_at, asks_to_reload, begin_and_walk, first_screen, follow,
+  hour, last_played, not_read, not_saving, open_market, play_for, reopen_at, store_morning,
 }
 import ../rules/scripts { at_score }
 import ../sound/speaker { Speaker }
 import ./shield { Ruler }
 
 with test_tabs, Speaker = FakeSpeaker {}, Ruler = FakeRuler {}
-
-fn hour(tab: BrowserTab) -> List<Text> { tab.texts(css(".hours [aria-current=true]")) }
 
 test "a reload returns in silence to the score that wasn't walked on from, or else the briefing" {
   set_time_limit(120s)
@@ -58,7 +57,7 @@ test "a morning that has only begun is returned to, and one that's abandoned isn
   expect not asks_to_reload(tab) and tab.screen() == briefing
   tab.click("Choose another vendor")
   if rounds > 0 { tab.click("Start again") }
-  expect not asks_to_reload(tab) and tab.is_visible("Whose voice will you follow?")
+  expect not asks_to_reload(tab) and tab.is_visible(first_screen)
 }
 
 test "two tabs have one unfinished morning, so neither asks before a reload" {
@@ -80,12 +79,7 @@ test "a tab that has nothing of its own to lose doesn't ask, though another has 
 test "a tab that had no rounds doesn't clear those that another has since played in its morning" {
   tab = open_market()
   reopen_at(tab, Morning("a", :mira, 1))
-  tab.store(
-    :unsent,
-    "one-voice/morning",
-    at_score(1, "a", :mira, [8, 8, 8]).encode(),
-    is_heard: false,
-  )
+  store_morning(tab, at_score(1, "a", :mira, [8, 8, 8]), is_heard: false)
   tab.click("Choose another vendor")
   expect not asks_to_reload(tab) and tab.is_visible("You matched all 4 of Mira’s calls")
 }
@@ -93,10 +87,10 @@ test "a tab that had no rounds doesn't clear those that another has since played
 test "an unfinished morning that's damaged is never played, and the page says so" {
   (sound, damaged) = each(("}", ""), (`"pitch":"deep"`, `"pitch":"high"`))
   tab = arrive_at(3)
-  text = tab.stored(:unsent, "one-voice/morning") else panic("nothing is saved")
-  tab.store(:unsent, "one-voice/morning", text.replace(sound, damaged))
-  expect asks_to_reload(tab) and tab.is_visible("Whose voice will you follow?")
-  expect tab.texts(css(".alert")) == ["Some saved results couldn't be read."]
+  text = tab.stored(:unsent, keys.morning) else panic("nothing is saved")
+  tab.store(:unsent, keys.morning, text.replace(sound, damaged))
+  expect asks_to_reload(tab) and tab.is_visible(first_screen)
+  expect alerts(tab) == [not_read]
   tab.click("Follow Mira")
   expect hour(tab) == ["6:00"] and tab.count(css(".alert")) == 0
 }
@@ -106,7 +100,7 @@ test "the page says that it isn't saving, until it is again" {
   tab.set_storage_full(true)
   tab.click("Listen")
   follow(tab, "MMMMMMMM")
-  expect tab.texts(css(".alert")) == ["This browser isn't saving your mornings."]
+  expect alerts(tab) == [not_saving]
   tab.set_storage_full(false)
   tab.click("Walk on")
   expect tab.count(css(".alert")) == 0 and not asks_to_reload(tab) and hour(tab) == ["8:00"]

@@ -1,7 +1,9 @@
 import test_tabs { BrowserTab, css }
+import ../keys
 import ../listener {
-  FakeRuler, FakeSpeaker, asks_to_reload, begin_and_walk, finish_from_noon, follow, listed,
-  open_market, open_with, play_morning, pooled, press_remove, reopen_at,
+  FakeRuler, FakeSpeaker, alerts, asks_to_reload, begin_and_walk, finish_from_noon, first_screen,
+  follow, listed, not_read, not_saving, open_market, open_with, play_morning, pooled, press_remove,
+  two_tabs_at_score,
 }
 import ../rules/scripts { at_noon, entries_of }
 import ../sound/speaker { Speaker }
@@ -9,21 +11,11 @@ import ./shield { Ruler }
 
 with test_tabs, Speaker = FakeSpeaker {}, Ruler = FakeRuler {}
 
-const not_saving = "This browser isn't saving your mornings."
-const not_read = "Some saved results couldn't be read."
-
 fn listed_in_new_tab() -> List<Text> {
   tab = open_market()
   if not tab.is_visible("Notebook") { return [] }
   tab.click("Notebook")
   listed(tab)
-}
-
-// Two tabs that are both at the noon score of one morning, which has 14, 12 and 11.
-fn two_tabs_at_noon() -> (BrowserTab, BrowserTab) {
-  first = open_market()
-  reopen_at(first, at_noon("a", :mira, [14, 12, 11]))
-  (first, open_market())
 }
 
 test "neither an abandoned morning nor a round with one's own crowd is entered" {
@@ -41,7 +33,7 @@ test "neither an abandoned morning nor a round with one's own crowd is entered" 
   workshop = tab.screen()
   tab.click("Listen")
   follow(tab, "KKKKKKKK")
-  expect asks_to_reload(tab) and tab.is_visible("Whose voice will you follow?")
+  expect asks_to_reload(tab) and tab.is_visible(first_screen)
   tab.click("Notebook")
   expect listed(tab) == rows and pooled(tab) == sums and rows.size == 2
   for step in ["Back", "Build your own crowd"] { tab.click(step) }
@@ -50,7 +42,7 @@ test "neither an abandoned morning nor a round with one's own crowd is entered" 
 
 test "if two tabs finish one morning the first stands, and their next mornings are both kept" {
   set_time_limit(120s)
-  (first, second) = two_tabs_at_noon()
+  (first, second) = two_tabs_at_score(9)
 
   // Only a refusal can keep one tab's finish from the other.
   second.set_storage_full(true)
@@ -60,7 +52,7 @@ test "if two tabs finish one morning the first stands, and their next mornings a
   second.set_storage_full(false)
   first.click("Walk on")
   figures = first.texts(css(".hour .figure"))
-  expect open_market().is_visible("Whose voice will you follow?")
+  expect open_market().is_visible(first_screen)
   expect second.has_text(css(".alert"), "Another tab finished this morning first")
   expect first.count(css(".alert")) == 0 and figures[8] == "8/8"
   second.click("Notebook")
@@ -78,25 +70,25 @@ test "if two tabs finish one morning the first stands, and their next mornings a
 }
 
 test "the first stands even if the second tab was frozen, and never heard of it" {
-  (tab, _) = two_tabs_at_noon()
+  (tab, _) = two_tabs_at_score(9)
   elsewhere = entries_of([[5, 5, 5]])[0].encode().replace(`"id":"0"`, `"id":"a"`)
-  tab.store(:unsent, "one-voice/notebook/a", elsewhere, is_heard: false)
+  tab.store(:unsent, keys.entry("a"), elsewhere, is_heard: false)
   tab.click("Walk on")
   expect listed_in_new_tab() == ["Mira 5 5 5"]
 }
 
 test "a tab that's still on a morning doesn't bring it back once it has been removed" {
-  (tab, _) = two_tabs_at_noon()
-  tab.store(:unsent, "one-voice/notebook/a", "removed", is_heard: false)
+  (tab, _) = two_tabs_at_score(9)
+  tab.store(:unsent, keys.entry("a"), "removed", is_heard: false)
   tab.click("Walk on")
-  expect tab.is_visible("Whose voice will you follow?") and listed_in_new_tab().is_empty()
+  expect tab.is_visible(first_screen) and listed_in_new_tab().is_empty()
 }
 
 test "a summary says so when another tab removes its morning" {
-  (first, second) = two_tabs_at_noon()
+  (first, second) = two_tabs_at_score(9)
   first.click("Walk on")
   for step in ["Notebook", "Empty the notebook", "Yes, empty it"] { second.click(step) }
-  expect first.texts(css(".alert")) == ["This morning is no longer in your notebook."]
+  expect alerts(first) == ["This morning is no longer in your notebook."]
 }
 
 test "a yes doesn't remove a morning that another tab finished while the question was up" {
@@ -121,14 +113,14 @@ test "with storage full from the start, the notebook works until the page is lef
   play_morning(tab, :mira, [14, 12, 11])
   expect tab.texts(css("h2")) == ["Pitch and vowel helped you about equally"]
   tab.click("Notebook")
-  expect listed(tab) == ["Mira 14 12 11"] and tab.texts(css(".alert")) == [not_saving]
+  expect listed(tab) == ["Mira 14 12 11"] and alerts(tab) == [not_saving]
   for step in ["Back", "Follow someone else"] { tab.click(step) }
   expect asks_to_reload(tab) and not tab.is_visible("Notebook")
 }
 
 test "a morning whose entry is refused can be finished again after a reload, unless it's removed" {
   is_removed = each(false, true)
-  (tab, _) = two_tabs_at_noon()
+  (tab, _) = two_tabs_at_score(9)
   tab.set_storage_full(true)
   for step in ["Walk on", "Follow someone else", "Notebook"] { tab.click(step) }
   if is_removed {
@@ -142,7 +134,7 @@ test "a morning whose entry is refused can be finished again after a reload, unl
 }
 
 test "a refused entry is saved at the next chance" {
-  (tab, _) = two_tabs_at_noon()
+  (tab, _) = two_tabs_at_score(9)
   tab.set_storage_full(true)
   tab.click("Walk on")
   tab.set_storage_full(false)
@@ -161,8 +153,8 @@ test "a damaged morning is left out, the page says so, and the others are kept" 
   three = entries_of([[14, 12, 11], [0, 16, 0], [14, 11, 12]])
   tab = open_with(three)
   text = three[1].encode().replace(sound, damaged)
-  tab.store(:unsent, "one-voice/notebook/1", text)
-  expect not asks_to_reload(tab) and tab.texts(css(".alert")) == [not_read]
+  tab.store(:unsent, keys.entry("1"), text)
+  expect not asks_to_reload(tab) and alerts(tab) == [not_read]
   tab.click("Notebook")
   expect listed(tab) == ["Mira 14 11 12", "Mira 14 12 11"]
   expect pooled(tab)
@@ -173,7 +165,7 @@ test "a damaged morning is left out, the page says so, and the others are kept" 
   expect listed(tab).size == 3
     and pooled(tab)[0]
       == "Over your last 3 mornings: All three differences helped you about equally"
-  expect tab.stored(:unsent, "one-voice/notebook/1") == text
+  expect tab.stored(:unsent, keys.entry("1")) == text
   for step in ["Empty the notebook", "Yes, empty it"] { tab.click(step) }
   expect tab.count(css(".alert")) == 0
 }
@@ -182,7 +174,7 @@ type Move = walk_on | remove | reload
 
 test "whatever two tabs do after one finishes their morning, it's listed once until it's removed" {
   set_time_limit(120s)
-  (first, second) = two_tabs_at_noon()
+  (first, second) = two_tabs_at_score(9)
   first.click("Walk on")
   var is_removed = false
   for _ in 0..2 {
@@ -199,7 +191,7 @@ test "whatever two tabs do after one finishes their morning, it's listed once un
         for step in ["Notebook", "Empty the notebook", "Yes, empty it", "Back"] { tab.click(step) }
         is_removed = true
       }
-      :reload => expect not asks_to_reload(tab) and tab.is_visible("Whose voice will you follow?")
+      :reload => expect not asks_to_reload(tab) and tab.is_visible(first_screen)
     }
   }
 

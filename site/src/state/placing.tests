@@ -1,14 +1,13 @@
 import test_tabs { BrowserTab, css }
+import ../keys
 import ../listener {
-  FakeRuler, FakeSpeaker, asks_to_reload, begin_and_walk, follow, last_played, listed, open_market,
-  play_for, stall_switch,
+  FakeRuler, FakeSpeaker, alerts, asks_to_reload, begin_and_walk, follow, heard_after, last_played,
+  listed, not_saving, open_market, play_for, stall_switch,
 }
 import ../sound/speaker { Speaker }
 import ./shield { Ruler }
 
 with test_tabs, Speaker = FakeSpeaker {}, Ruler = FakeRuler {}
-
-const not_saving = "This browser isn't saving your mornings."
 
 fn meet_bruno(tab: BrowserTab) -> Placement {
   tab.click("Meet Bruno")
@@ -53,7 +52,7 @@ test "a choice that's refused still holds, and is saved with the next morning" {
   tab = open_market()
   tab.set_storage_full(true)
   tab.click(stall_switch)
-  expect meet_bruno(tab) == :stalls and tab.texts(css(".alert")) == [not_saving]
+  expect meet_bruno(tab) == :stalls and alerts(tab) == [not_saving]
   tab.set_storage_full(not has_room_later)
   for step in ["Follow Bruno", "Choose another vendor"] { tab.click(step) }
   expect tab.is_checked(stall_switch) and tab.is_visible(not_saving) == not has_room_later
@@ -73,7 +72,7 @@ test "a choice that was refused gives way to a later one from another tab" {
 test "a setting that can't be read is off" {
   tab = open_market()
   tab.click(stall_switch)
-  tab.store(:unsent, "one-voice/placement", "stal")
+  tab.store(:unsent, keys.placement, "stal")
   expect not asks_to_reload(tab) and tab.count(css(".alert")) == 0
   expect not tab.is_checked(stall_switch) and meet_bruno(tab) == :middle
 }
@@ -88,32 +87,24 @@ test "a replay has the places that its try had, and a new try follows the switch
   begin_and_walk(first, :kofi, 1)
   first.click("Listen")
   follow(first, "KKKKKKKK")
-  score = first.screen()
+  (score, replays) = (first.screen(), ["Replay", "Kofi up close"])
   second.click(stall_switch)
   expect not asks_to_reload(first) and first.screen() == score
-  expect replayed(first) == [:stalls, :stalls]
+  expect heard_after(first, replays) == [:stalls, :stalls]
 
   // A try that's cut short leaves the places of the last one that was finished.
   for step in ["Try new calls", "Stop"] { first.click(step) }
-  expect last_played().placement == :middle and replayed(first) == [:stalls, :stalls]
+  expect last_played().placement == :middle and heard_after(first, replays) == [:stalls, :stalls]
 
   // Nor does the switch move a try that has begun.
   first.click("Try new calls")
   second.click(stall_switch)
   follow(first, "KKKKKKKK")
-  expect last_played().placement == :middle and replayed(first) == [:middle, :middle]
-  expect not asks_to_reload(first) and replayed(first) == [:middle, :middle]
-}
+  expect last_played().placement == :middle and heard_after(first, replays) == [:middle, :middle]
 
-fn replayed(tab: BrowserTab) -> List<Placement> {
-  var placements = List<Placement>()
-  for label in ["Replay", "Kofi up close"] {
-    tab.click(label)
-    placements.push(last_played().placement)
-    tab.click(label)
-  }
-
-  placements
+  // A page that's unloading can't call a fake speaker, so this stops the replay first.
+  first.click("Kofi up close")
+  expect not asks_to_reload(first) and heard_after(first, replays) == [:middle, :middle]
 }
 
 // These are what the page saved before it had the switch. If the test fails, don't make them anew.
@@ -131,11 +122,11 @@ test "mornings and a crowd from before the switch open as they were, in the midd
   if each(false, true) { tab.click(stall_switch) }
   for id in ["0", "1"] {
     text = entry.utf8_lossy().replace(`"id":"0"`, `"id":"` + id + `"`)
-    tab.store(:unsent, "one-voice/notebook/{id}", text)
+    tab.store(:unsent, keys.entry(id), text)
   }
 
-  tab.store(:unsent, "one-voice/morning", at_noons_score.utf8_lossy())
-  tab.store(:unsent, "one-voice/crowd", crowd)
+  tab.store(:unsent, keys.morning, at_noons_score.utf8_lossy())
+  tab.store(:unsent, keys.crowd, crowd)
   expect not asks_to_reload(tab) and tab.count(css(".alert")) == 0
   expect tab.texts(css("h2")) == ["You matched all 8 of Odile’s calls"]
   for label in ["Replay", "Odile up close"] {

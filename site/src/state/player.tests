@@ -1,5 +1,5 @@
 import test_tabs { BrowserTab, css }
-import ../listener { FakeRuler, FakeSpeaker, arrive_at, follow, heard_from, open_market, play_for }
+import ../listener { FakeRuler, FakeSpeaker, arrive_at, follow, open_market, play_for, take_steps }
 import ./shield { Ruler }
 
 with test_tabs, Speaker = FakeSpeaker {}, Ruler = FakeRuler {}
@@ -20,10 +20,7 @@ test "a round whose sound is suspended is cut short, and can be heard again" {
 
 fn after_steps(steps: Str, browser: Str) -> BrowserTab {
   tab = open_market(browser: browser)
-  for step in steps.split_text(", ") {
-    if step == "answer" { follow(tab, "M".repeat(heard_from(:mira).size)) } else { tab.click(step) }
-  }
-
+  take_steps(tab, steps)
   tab
 }
 

@@ -1,7 +1,10 @@
 // Whatever is pressed, and whatever other tabs have saved meanwhile, nothing saved is lost.
 import random
 import test_tabs { BrowserTab, css }
-import ../listener { FakeRuler, FakeSpeaker, open_market, play_for, reopen_at }
+import ../keys
+import ../listener {
+  FakeRuler, FakeSpeaker, open_market, play_for, reopen_at, store_morning, stored_morning,
+}
 import ../rules/attempt { Attempt }
 import ../rules/entries { Entry }
 import ../rules/progress { Morning }
@@ -11,27 +14,28 @@ import ./shield { Ruler }
 
 with test_tabs, Speaker = FakeSpeaker { speed: 200.0 }, Ruler = FakeRuler {}
 
-fn saved_morning(tab: BrowserTab) -> Morning? {
-  played = try progress.decode_unfinished(try tab.stored(:unsent, morning_key))
-  if tab.stored(:unsent, "{entry_prefix}{played.id}") is none { played } else { none }
+// A stored morning that has an entry is finished, though it hasn't been cleared.
+fn unfinished_morning(tab: BrowserTab) -> Morning? {
+  played = try stored_morning(tab)
+  if tab.stored(:unsent, keys.entry(played.id)) is none { played } else { none }
 }
 
 // The rounds that are saved of this morning, in the notebook or else as the unfinished one.
 fn saved_rounds(tab: BrowserTab, id: Str) -> List<Attempt> {
-  if entries.decode(id, tab.stored(:unsent, "{entry_prefix}{id}") else "") is some(entry) {
+  if entries.decode(id, tab.stored(:unsent, keys.entry(id)) else "") is some(entry) {
     return entry.morning.walked
   }
 
-  played = saved_morning(tab) else return []
+  played = unfinished_morning(tab) else return []
   if played.id != id { return [] }
   if played.score is some(attempt) { played.walked + [attempt] } else { played.walked }
 }
 
 // Takes one step as another tab would. Its new mornings jump ahead, so that some reach noon.
 fn move_elsewhere(tab: BrowserTab, seed: Int, is_heard: Bool) {
-  var played = saved_morning(tab) else at_score(seed % 9 + 1, "{seed}", :mira, [8, 8, 8])
+  var played = unfinished_morning(tab) else at_score(seed % 9 + 1, "{seed}", :mira, [8, 8, 8])
   if seed % 7 == 0 {
-    return tab.store(:unsent, morning_key, none, is_heard: is_heard)
+    return tab.store(:unsent, keys.morning, none, is_heard: is_heard)
   }
 
   if seed % 2 == 0 and played.score is not none {
@@ -45,9 +49,9 @@ fn move_elsewhere(tab: BrowserTab, seed: Int, is_heard: Bool) {
 
   if played.is_over() {
     entry = Entry(played, Clock.now(), [])
-    tab.store(:unsent, "{entry_prefix}{played.id}", entry.encode(), is_heard: is_heard)
+    tab.store(:unsent, keys.entry(played.id), entry.encode(), is_heard: is_heard)
   } else {
-    tab.store(:unsent, morning_key, played.encode(), is_heard: is_heard)
+    store_morning(tab, played, is_heard: is_heard)
   }
 }
 
@@ -84,7 +88,7 @@ test "a saved round goes only by a new try at the morning's hour, or after a yes
       move_elsewhere(tab, rng.below(1 << 30), is_try and rng.below(2) == 0)
     }
 
-    before = saved_morning(tab)
+    before = unfinished_morning(tab)
     rounds = saved_rounds(tab, before?.id else "")
     tab.set_storage_full(has_refusals and rng.below(2) == 0)
     if is_try { play_for(750ms) } else { tab.click(press) }

@@ -1,5 +1,5 @@
 import test_tabs { BoundingBox, BrowserTab, css }
-import ../listener { FakeSpeaker, arrive_at, open_market, play_for }
+import ../listener { FakeSpeaker, arrive_at, first_screen, open_market, play_for }
 import ../sound/speaker { Speaker }
 
 with test_tabs, Speaker = FakeSpeaker {}
@@ -72,5 +72,5 @@ test "a click anywhere else works as soon as a round ends" {
   play_for(500ms)
   tab.click("Stop")
   tab.click("Choose another vendor")
-  expect tab.is_visible("Whose voice will you follow?")
+  expect tab.is_visible(first_screen)
 }

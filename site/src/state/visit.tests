@@ -1,62 +1,35 @@
 // A browser has one unfinished morning, and every page follows it.
 import test_tabs { BrowserTab, css, wait }
+import ../keys
 import ../listener {
-  FakeRuler, FakeSpeaker, arrive_at, asks_to_reload, begin_and_walk, follow, listed, open_market,
-  play_for, reopen_at,
+  FakeRuler, FakeSpeaker, alerts, arrive_at, asks_to_reload, begin_and_walk, first_screen, follow,
+  hour, listed, not_kept, not_read, not_saving, open_at_score, open_market, play_for, reopen_at,
+  store_morning, stored_morning, take_steps, two_tabs_at_score,
 }
-import ../rules/progress { Morning }
 import ../rules/scripts { at_noon, at_score }
 import ../sound/speaker { Speaker }
 import ./shield { Ruler }
 
 with test_tabs, Speaker = FakeSpeaker {}, Ruler = FakeRuler {}
 
-const first_screen = "Whose voice will you follow?"
-const not_kept = "That try wasn't kept, because your morning moved on in another tab."
-const not_saving = "This browser isn't saving your mornings."
-
-fn hour(tab: BrowserTab) -> List<Text> { tab.texts(css(".hours [aria-current=true]")) }
-
-fn alerts(tab: BrowserTab) -> List<Text> { tab.texts(css(".alert")) }
-
-fn saved_morning(tab: BrowserTab) -> Morning? {
-  progress.decode_unfinished(try tab.stored(:unsent, "one-voice/morning"))
-}
-
-// This is how a save reaches a page that's frozen, or in the back/forward cache.
-fn save_unheard(tab: BrowserTab, played: Morning) {
-  tab.store(:unsent, "one-voice/morning", played.encode(), is_heard: false)
-}
-
-// Opens the page at the score of this round of Mira's morning, of which the first is 1.
-fn open_at_score(number: Int) -> BrowserTab {
-  tab = open_market()
-  reopen_at(tab, at_score(number, "a", :mira, [14, 12, 11]))
-  tab
-}
-
-fn two_tabs_at_score(number: Int) -> (BrowserTab, BrowserTab) {
-  (open_at_score(number), open_market())
-}
-
 test "a page that comes back into view shows the latest score, in silence" {
   tab = open_at_score(1)
   tab.hide()
   later = at_score(3, "a", :mira, [14, 12, 11])
-  save_unheard(tab, later)
+  store_morning(tab, later, is_heard: false)
   tab.show()
   wait(2s)
   expect hour(tab) == ["8:00"] and tab.screen() == open_market().screen()
   expect Speaker.play.calls.is_empty()
   tab.click("Walk on")
   expect not asks_to_reload(tab) and hour(tab) == ["8:30"]
-  expect saved_morning(tab)?.walked == later.walked + [later.score else panic("no score")]
+  expect stored_morning(tab)?.walked == later.walked + [later.score else panic("no score")]
 }
 
 test "a replay stops when the morning moves on in another tab, and not for other saves" {
   (first, second) = two_tabs_at_score(2)
   second.click("Replay")
-  first.store(:unsent, "one-voice/placement", "stalls")
+  first.store(:unsent, keys.placement, "stalls")
   play_for(1s)
   expect second.count(css(".stall.singing")) > 0
   first.click("Walk on")
@@ -103,7 +76,7 @@ test "a try plays to its end, and is kept only if its morning is still at that h
   tab = open_at_score(1)
   for step in ["Walk on", "Listen"] { tab.click(step) }
   elsewhere = at_score(number, id, :mira, [14, 12, 11])
-  tab.store(:unsent, "one-voice/morning", elsewhere.encode(), is_heard: each(true, false))
+  store_morning(tab, elsewhere, is_heard: each(true, false))
   play_for(27s)
   expect tab.is_visible("Call 8 of 8") and hour(tab) == ["7:00"]
   play_for(2s)
@@ -111,7 +84,7 @@ test "a try plays to its end, and is kept only if its morning is still at that h
     expect tab.is_visible("You matched 0 of Mira’s 8 calls")
       and tab.screen() == open_market().screen()
   } else {
-    expect alerts(tab) == [not_kept] and saved_morning(tab) == elsewhere
+    expect alerts(tab) == [not_kept] and stored_morning(tab) == elsewhere
     expect tab.texts(css("hgroup")) == open_market().texts(css("hgroup"))
     tab.click("Try new calls")
     expect alerts(tab).is_empty()
@@ -121,15 +94,15 @@ test "a try plays to its end, and is kept only if its morning is still at that h
 test "a try is dropped if its morning has ended, whether it's finished or stopped" {
   tab = arrive_at(1)
   tab.click("Listen")
-  tab.store(:unsent, "one-voice/morning", none)
+  tab.store(:unsent, keys.morning, none)
   if each(false, true) { follow(tab, "MMMM") } else { tab.click("Stop") }
-  expect alerts(tab) == [not_kept] and tab.is_visible(first_screen) and saved_morning(tab) is none
+  expect alerts(tab) == [not_kept] and tab.is_visible(first_screen) and stored_morning(tab) is none
 }
 
 test "a try that's cut short gives way to the score that another tab saved meanwhile" {
   tab = open_at_score(1)
   for step in ["Walk on", "Listen"] { tab.click(step) }
-  save_unheard(tab, at_score(2, "a", :mira, [14, 12, 11]))
+  store_morning(tab, at_score(2, "a", :mira, [14, 12, 11]), is_heard: false)
   tab.click("Stop")
   expect tab.is_visible("You matched all 8 of Mira’s calls")
   expect tab.has_text(css(".alert"), "cut short")
@@ -146,14 +119,11 @@ test "a press on a page that has missed a save only catches it up" {
     ("Walk on, Choose another vendor, Start again", "Follow Mira"),
   )
   tab = open_at_score(1)
-  for step in steps.split_text(", ") {
-    if step != "" { tab.click(step) }
-  }
-
+  take_steps(tab, steps)
   later = at_score(3, each("a", "b"), :mira, [14, 12, 11])
-  save_unheard(tab, later)
+  store_morning(tab, later, is_heard: false)
   tab.click(press)
-  expect saved_morning(tab) == later and tab.screen() == open_market().screen()
+  expect stored_morning(tab) == later and tab.screen() == open_market().screen()
 }
 
 test "a no leaves both tabs where they were, and a yes brings both to the first screen" {
@@ -174,14 +144,14 @@ test "a yes is only about the morning that was asked about" {
   for step in ["Walk on", "Choose another vendor"] { tab.click(step) }
   other = at_score(3, "b", :kofi, [14, 12, 11])
   if each(true, false) {
-    tab.store(:unsent, "one-voice/morning", other.encode())
+    store_morning(tab, other)
     expect not tab.is_visible("Start again")
   } else {
-    save_unheard(tab, other)
+    store_morning(tab, other, is_heard: false)
     tab.click("Start again")
   }
 
-  expect saved_morning(tab) == other and tab.screen() == open_market().screen()
+  expect stored_morning(tab) == other and tab.screen() == open_market().screen()
 }
 
 test "a morning that was refused stays until another tab saves a round" {
@@ -219,9 +189,9 @@ test "a morning whose save is damaged stays until another tab saves a round" {
   tab = open_at_score(3)
   title = tab.texts(css("h2"))
   other = open_market()
-  other.store(:unsent, "one-voice/morning", "damaged")
+  other.store(:unsent, keys.morning, "damaged")
   other.reload()
-  expect tab.texts(css("h2")) == title and alerts(tab) == ["Some saved results couldn't be read."]
+  expect tab.texts(css("h2")) == title and alerts(tab) == [not_read]
   for step in ["Follow Mira", "Listen"] { other.click(step) }
   expect tab.texts(css("h2")) == title
   follow(other, "MMMM")
@@ -233,7 +203,7 @@ test "a new morning isn't saved over the rounds of one whose entry was refused" 
   tab.set_storage_full(true)
   for step in ["Walk on", "Follow someone else"] { tab.click(step) }
   begin_and_walk(tab, :kofi, 1)
-  expect saved_morning(tab) == at_noon("a", :mira, [14, 12, 11]) and alerts(tab) == [not_saving]
+  expect stored_morning(tab) == at_noon("a", :mira, [14, 12, 11]) and alerts(tab) == [not_saving]
 }
 
 test "an entry that was refused gives way to a round that another tab then saves in its morning" {
