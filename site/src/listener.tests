@@ -228,6 +228,13 @@ pub fn listed(tab: BrowserTab) -> List<Text> {
   cells.chunks(4).map(it => it.join(" "))
 }
 
+pub fn listed_in_new_tab() -> List<Text> {
+  tab = open_market()
+  if not tab.is_visible("Notebook") { return [] }
+  tab.click("Notebook")
+  listed(tab)
+}
+
 // Presses "Remove" in a row of the notebook, of which the first is 1.
 pub fn press_remove(tab: BrowserTab, row: Int) {
   tab.click(css("tbody tr:nth-child({row}) button", text: "Remove"))

@@ -1,10 +1,9 @@
-import test_tabs { BrowserTab, css }
+import test_tabs { css }
 import ../keys
 import ../listener {
   FakeRuler, FakeSpeaker, alerts, arrive_at, asks_to_reload, begin_and_walk, first_screen, follow,
-  hour, last_played, not_read, not_saving, open_market, play_for, reopen_at, store_morning,
+  hour, last_played, not_read, not_saving, open_market, play_for,
 }
-import ../rules/scripts { at_score }
 import ../sound/speaker { Speaker }
 import ./shield { Ruler }
 
@@ -58,30 +57,6 @@ test "a morning that has only begun is returned to, and one that's abandoned isn
   tab.click("Choose another vendor")
   if rounds > 0 { tab.click("Start again") }
   expect not asks_to_reload(tab) and tab.is_visible(first_screen)
-}
-
-test "two tabs have one unfinished morning, so neither asks before a reload" {
-  (first, second) = (open_market(), open_market())
-  begin_and_walk(first, :kofi, 2)
-  expect first.screen() == second.screen() and hour(second) == ["8:00"]
-  expect not asks_to_reload(first) and not asks_to_reload(second)
-  expect first.screen() == second.screen() and hour(second) == ["8:00"]
-}
-
-test "a tab that has nothing of its own to lose doesn't ask, though another has gone further" {
-  first = arrive_at(2)
-  second = open_market()
-  first.click("Listen")
-  follow(first, "MMMMMMMM")
-  expect not asks_to_reload(second) and second.screen() == first.screen()
-}
-
-test "a tab that had no rounds doesn't clear those that another has since played in its morning" {
-  tab = open_market()
-  reopen_at(tab, Morning("a", :mira, 1))
-  store_morning(tab, at_score(1, "a", :mira, [8, 8, 8]), is_heard: false)
-  tab.click("Choose another vendor")
-  expect not asks_to_reload(tab) and tab.is_visible("You matched all 4 of Mira’s calls")
 }
 
 test "an unfinished morning that's damaged is never played, and the page says so" {

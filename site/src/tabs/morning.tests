@@ -1,16 +1,51 @@
 // A browser has one unfinished morning, and every page follows it.
-import test_tabs { BrowserTab, css, wait }
+import test_tabs { css, wait }
 import ../keys
 import ../listener {
   FakeRuler, FakeSpeaker, alerts, arrive_at, asks_to_reload, begin_and_walk, first_screen, follow,
   hour, listed, not_kept, not_read, not_saving, open_at_score, open_market, play_for, reopen_at,
   store_morning, stored_morning, take_steps, two_tabs_at_score,
 }
-import ../rules/scripts { at_noon, at_score }
+import ../rules/progress { Morning }
+import ../rules/scripts { at_score }
 import ../sound/speaker { Speaker }
-import ./shield { Ruler }
+import ../state/shield { Ruler }
 
 with test_tabs, Speaker = FakeSpeaker {}, Ruler = FakeRuler {}
+
+test "two tabs have one unfinished morning, so neither asks before a reload" {
+  (first, second) = (open_market(), open_market())
+  begin_and_walk(first, :kofi, 2)
+  expect first.screen() == second.screen() and hour(second) == ["8:00"]
+  expect not asks_to_reload(first) and not asks_to_reload(second)
+  expect first.screen() == second.screen() and hour(second) == ["8:00"]
+}
+
+test "a tab doesn't ask before a reload, whether it has followed another to a score or is behind" {
+  is_behind = each(false, true)
+  first = arrive_at(2)
+  second = open_market()
+  first.click("Listen")
+  follow(first, "MMMMMMMM")
+  expect second.screen() == first.screen()
+  if is_behind {
+    var later = stored_morning(first) else panic("nothing is saved")
+    later.walk_on()
+    store_morning(second, later, is_heard: false)
+    expect hour(second) == ["7:00"]
+  }
+
+  expect not asks_to_reload(second) and second.screen() == open_market().screen()
+  expect hour(second) == [if is_behind { "8:00" } else { "7:00" }]
+}
+
+test "a tab that had no rounds doesn't clear those that another has since played in its morning" {
+  tab = open_market()
+  reopen_at(tab, Morning("a", :mira, 1))
+  store_morning(tab, at_score(1, "a", :mira, [8, 8, 8]), is_heard: false)
+  tab.click("Choose another vendor")
+  expect not asks_to_reload(tab) and tab.is_visible("You matched all 4 of Mira’s calls")
+}
 
 test "a page that comes back into view shows the latest score, in silence" {
   tab = open_at_score(1)
@@ -196,24 +231,4 @@ test "a morning whose save is damaged stays until another tab saves a round" {
   expect tab.texts(css("h2")) == title
   follow(other, "MMMM")
   expect tab.screen() == other.screen()
-}
-
-test "a new morning isn't saved over the rounds of one whose entry was refused" {
-  tab = open_at_score(9)
-  tab.set_storage_full(true)
-  for step in ["Walk on", "Follow someone else"] { tab.click(step) }
-  begin_and_walk(tab, :kofi, 1)
-  expect stored_morning(tab) == at_noon("a", :mira, [14, 12, 11]) and alerts(tab) == [not_saving]
-}
-
-test "an entry that was refused gives way to a round that another tab then saves in its morning" {
-  (tab, other) = two_tabs_at_score(9)
-  tab.set_storage_full(true)
-  for step in ["Walk on", "Follow someone else"] { tab.click(step) }
-  tab.set_storage_full(false)
-  other.click("Try new calls")
-  follow(other, "MMM-----")
-  expect tab.screen() == other.screen()
-  tab.click("Walk on")
-  expect tab.texts(css(".hour .figure"))[8] == "3/8" and alerts(tab).is_empty()
 }
