@@ -9,16 +9,7 @@ import { extname, join } from "node:path";
 const contentTypes = { ".html": "text/html", ".js": "text/javascript", ".svg": "image/svg+xml" };
 const timeLimit = 5 * 60 * 1000;
 
-// Runs `prelude` before the page's own script, and gives `use` a way to call functions in the page,
-// and one to reload it.
-export function withPage(site, prelude, use) {
-  return withBrowser(site, prelude, async (browser) => {
-    const tab = await browser.openTab();
-    await use(tab.run, tab.reload);
-  });
-}
-
-// Gives `use` a new browser, with a profile on disk.
+// Gives `use` a new browser, with a profile on disk. It runs `prelude` before each page's own script.
 export async function withBrowser(site, prelude, use) {
   const server = await serve(site);
   const profile = await mkdtemp(join(tmpdir(), "market-"));

@@ -1,13 +1,10 @@
 #!/usr/bin/env node
 // Looks at the built page's pixels with forced colors, which a page test can't turn on.
 import assert from "node:assert/strict";
-import { readFile } from "node:fs/promises";
-import { describe, test } from "node:test";
-import { withBrowser } from "./chromium.mjs";
-import { controls } from "./listener.mjs";
+import { describe } from "node:test";
+import { keys, oldSave, pageTest } from "./page.mjs";
 
-const sample = new URL("../site/src/rules/saved_entry.json", import.meta.url);
-const { morning } = JSON.parse(await readFile(sample, "utf8"));
+const { morning } = JSON.parse(await oldSave("entry"));
 
 // Kofi's morning, at a noon score that has a possible slip, a wrong answer and a missed call. In the
 // round before it he has a clear slip.
@@ -25,19 +22,9 @@ function atScore(hour) {
   return { ...morning, walked: morning.walked.slice(0, hour), score: morning.walked[hour] };
 }
 
-function lookingTest(title, steps) {
-  test(title, () => withBrowser(process.env.SITE, "", async (browser) => {
-    const tab = await browser.openTab();
-    const page = { ...tab, ...controls(tab.run, tab.reload), runNow: tab.run };
-    const window = { width: 1000, height: 1100, deviceScaleFactor: 1, mobile: false };
-    await page.send("Emulation.setDeviceMetricsOverride", window);
-    await page.click("Follow Mira");
-    await steps(page);
-  }));
-}
-
 for (const ground of ["black", "white"]) {
-  lookingTest(`on ${ground}, the thread, followed calls, slips and bars all show`, async (page) => {
+  pageTest(`on ${ground}, the thread, followed calls, slips and bars all show`, "", async (page) => {
+    await begin(page);
     await force(page, ground);
     const assertShows = async (css, part = "") => {
       const contrast = await contrastOf(page, css, `${css}${part} { opacity: 0 !important }`);
@@ -77,7 +64,8 @@ const drawings = {
 // drawn before and after it, and each class that changes its look.
 describe("forced colors hide nothing", { concurrency: 2 }, () => {
   for (const [name, [roots, played, press]] of Object.entries(drawings)) {
-    lookingTest(`in ${name}`, async (page) => {
+    pageTest(`in ${name}`, "", async (page) => {
+      await begin(page);
       await openAt(page, played);
       if (press) await page.click(press);
       const { kinds, classes } = await page.run(listParts, roots);
@@ -120,11 +108,15 @@ function listParts(roots) {
   return { kinds: [...kinds.values()], classes: [...classes.values()] };
 }
 
-// Stet puts a prefix of its own on the page's keys.
+// Makes the window tall enough for any drawing, and has the page save a morning to be replaced.
+async function begin(page) {
+  const window = { width: 1000, height: 1100, deviceScaleFactor: 1, mobile: false };
+  await page.send("Emulation.setDeviceMetricsOverride", window);
+  await page.click("Follow Mira");
+}
+
 async function openAt(page, played) {
-  await page.run((text) => {
-    localStorage.setItem(Object.keys(localStorage).find((it) => it.endsWith("/morning")), text);
-  }, JSON.stringify(played));
+  await page.store(keys.morning, JSON.stringify(played));
   await page.reload();
 }
 

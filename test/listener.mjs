@@ -1,9 +1,8 @@
 // What the listening tests share: the built page with headphones on, and a crowd to listen to.
 import assert from "node:assert/strict";
 import { readFile } from "node:fs/promises";
-import { test } from "node:test";
-import { withPage } from "./chromium.mjs";
 import { between, onset, spectrum } from "./ear.mjs";
+import { pageTest } from "./page.mjs";
 
 const headphones = await readFile(new URL("headphones.js", import.meta.url), "utf8");
 
@@ -11,47 +10,15 @@ const headphones = await readFile(new URL("headphones.js", import.meta.url), "ut
 const seed = Number(process.env.SEED ?? 1);
 const prelude = `${headphones}; crypto.getRandomValues = (numbers) => numbers.fill(${seed});`;
 
-// Each test has a fresh page.
 export function listeningTest(title, steps) {
-  test(title, () => withPage(process.env.SITE, prelude, (...page) => steps(controls(...page))));
-}
-
-export function controls(run, reload) {
-  // The page reads the sound's clock once a frame, so each step waits for it to catch up.
-  async function step(code, ...args) {
-    await run(async () => {
-      for (let frame = 0; frame < 3; frame++) await new Promise(requestAnimationFrame);
-    });
-    return run(code, ...args);
-  }
-
-  const click = (label) => step((label) => {
-    const buttons = [...document.querySelectorAll("button")];
-    const button = buttons.find((it) => (it.ariaLabel ?? it.textContent) === label);
-    if (!button) throw new Error(`There's no button "${label}".`);
-    button.click();
-  }, label);
-
-  const slide = (label, value) => step((label, value) => {
-    const slider = document.querySelector(`[aria-label="${label}"]`);
-    slider.value = value;
-    slider.dispatchEvent(new Event("input", { bubbles: true }));
-  }, label, value);
-
-  return {
-    click,
-    slide,
-    reload,
-    run: step,
-    flipSwitch: () => step(() => document.querySelector("[role=switch]").click()),
-    answer: (call) => click(call === "rise" ? "Up" : "Down"),
-    hear: (seconds) => step((seconds) => hear(seconds), seconds),
-    hearEachEar: (seconds) => step((seconds) => hearEachEar(seconds), seconds),
-    letPass: (seconds) => step(async (seconds) => { await hearEachEar(seconds); }, seconds),
-    suspendSound: () => step(() => suspendSound()),
-    texts: (css) =>
-      step((css) => [...document.querySelectorAll(css)].map((it) => it.textContent), css),
-  };
+  pageTest(title, prelude, (page) => steps({
+    ...page,
+    answer: (call) => page.click(call === "rise" ? "Up" : "Down"),
+    hear: (seconds) => page.run((seconds) => hear(seconds), seconds),
+    hearEachEar: (seconds) => page.run((seconds) => hearEachEar(seconds), seconds),
+    letPass: (seconds) => page.run(async (seconds) => { await hearEachEar(seconds); }, seconds),
+    suspendSound: () => page.run(() => suspendSound()),
+  }));
 }
 
 export function assertNear(actual, expected, margin, what) {

@@ -1,11 +1,11 @@
 #!/usr/bin/env node
 // Listens to the built page with each ear, to hear where its voices come from.
 import assert from "node:assert/strict";
-import { readFile } from "node:fs/promises";
 import {
   between, decibels, energy, hertzAt, lean, mixed, onset, peak, spectrum, strength, unmix,
 } from "./ear.mjs";
 import { assertNear, castTheCrowd, casting, learnCalls, listeningTest } from "./listener.mjs";
+import { keys, oldSave } from "./page.mjs";
 
 // For each stall, the left ear's level less the right's.
 const stalls = { Bruno: 12, Mira: 6, Tomas: 0, Odile: -6, Kofi: -12 };
@@ -60,12 +60,8 @@ async function hearDuet(page) {
 }
 
 listeningTest("an old noon replays in the middle, and a new try doesn't clip", async (page) => {
-  const saved = new URL("../site/src/rules/saved_morning.json", import.meta.url);
   await page.flipSwitch();
-  await page.run((text) => {
-    const key = Object.keys(localStorage).find((it) => it.endsWith("/placement"));
-    localStorage.setItem(key.replace("placement", "morning"), text);
-  }, await readFile(saved, "utf8"));
+  await page.store(keys.morning, await oldSave("morning"));
   await page.reload();
   await page.click("Replay");
   assertNear(lean(opening(await page.hearEachEar(3))), 0, 1, "the replay’s lean");

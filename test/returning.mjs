@@ -1,10 +1,8 @@
 #!/usr/bin/env node
 // Comes back to the built page, and plays it in two windows at once, as only a real browser can.
 import assert from "node:assert/strict";
-import { test } from "node:test";
 import { setTimeout as sleep } from "node:timers/promises";
-import { withBrowser } from "./chromium.mjs";
-import { controls } from "./listener.mjs";
+import { keys, pageTest } from "./page.mjs";
 
 // The sound's clock creeps, which keeps a round going until a test skips to a later second of it.
 const prelude = `{
@@ -16,18 +14,7 @@ const prelude = `{
   addEventListener("pageshow", (event) => { window.wasCached = event.persisted; });
 }`;
 
-function browserTest(title, steps) {
-  test(title, () => withBrowser(process.env.SITE, prelude, (browser) => steps({
-    ...browser,
-    async openTab() {
-      const tab = await browser.openTab();
-      return { ...tab, ...controls(tab.run, tab.reload) };
-    },
-  })));
-}
-
-browserTest("Back shows the latest score in silence, and walking on keeps it", async (browser) => {
-  const page = await browser.openTab();
+pageTest("Back shows the latest score in silence, and walking on keeps it", prelude, async (page) => {
   await page.click("Follow Mira");
   await play(page);
   await leaveAndReturn(page);
@@ -48,8 +35,8 @@ browserTest("Back shows the latest score in silence, and walking on keeps it", a
 
 for (const walksOn of [true, false]) {
   const outcome = walksOn ? "is dropped if the first has walked on" : "replaces the first's score";
-  browserTest(`of two tries at once, the second ${outcome}`, async (browser) => {
-    const [first, second] = [await browser.openTab(), await browser.openTab()];
+  pageTest(`of two tries at once, the second ${outcome}`, prelude, async (first, browser) => {
+    const second = await browser.openTab();
     await first.click("Follow Mira");
     await play(first);
     await first.click("Walk on");
@@ -68,8 +55,7 @@ for (const walksOn of [true, false]) {
   });
 }
 
-browserTest("after a crash the page shows the latest morning", async (browser) => {
-  let page = await browser.openTab();
+pageTest("after a crash the page shows the latest morning", prelude, async (page, browser) => {
   for (const label of ["Meet Kofi", "Follow Kofi"]) await page.click(label);
   await play(page);
   await page.click("Walk on");
@@ -93,8 +79,7 @@ browserTest("after a crash the page shows the latest morning", async (browser) =
 });
 
 for (const mishap of ["a crash", "Back"]) {
-  browserTest(`after ${mishap} the workshop has the latest crowd`, async (browser) => {
-    let page = await browser.openTab();
+  pageTest(`after ${mishap} the workshop has the latest crowd`, prelude, async (page, browser) => {
     for (const label of ["Build your own crowd", "Close a stall"]) await page.click(label);
     if (mishap === "Back") {
       await leaveAndReturn(page);
@@ -158,12 +143,8 @@ async function backTwice(page) {
   assert.ok(await page.run(() => window.wasCached), "the page wasn’t in the back/forward cache");
 }
 
-// Stet puts a prefix of its own on the page's keys.
-function savedMorning(page) {
-  return page.run(() => {
-    const key = Object.keys(localStorage).find((it) => it.endsWith("/morning"));
-    return JSON.parse(localStorage.getItem(key));
-  });
+async function savedMorning(page) {
+  return JSON.parse(await page.stored(keys.morning));
 }
 
 async function assertShows(page, css, expected, withinSeconds) {
