@@ -47,7 +47,8 @@ for (const walksOn of [true, false]) {
     assert.deepEqual(await second.texts("h2"), ["Does Mira go up or down?"]);
     await answerAll(second, "Down");
 
-    const { walked, score } = await savedMorning(first);
+    // The first tab's view of storage may lag behind the second's save.
+    const { walked, score } = await savedMorning(second);
     const notice = "That try wasn't kept, because your morning moved on in another tab.";
     assert.deepEqual(await second.texts(".alert"), walksOn ? [notice] : []);
     assert.deepEqual((walked[1] ?? score).answers, Array(8).fill(walksOn ? "rise" : "fall"));
