@@ -58,10 +58,22 @@ async function openTab(chromium, prelude, port) {
     await load("Page.navigateToHistoryEntry", { entryId }, "Page.frameNavigated");
   }
 
+  // Fails if the browser doesn't ask first. It only asks someone who has touched the page.
+  async function reloadAndSayYes() {
+    await send("Runtime.evaluate", { expression: "", userGesture: true });
+    const [asked, loaded] = ["javascriptDialogOpening", "loadEventFired"]
+      .map((event) => chromium.next(`Page.${event}`));
+    const reloading = send("Page.reload");
+    const first = await Promise.race([asked, loaded]);
+    if (first.params.type !== "beforeunload") throw new Error("The browser didn't ask.");
+    await send("Page.handleJavaScriptDialog", { accept: true });
+    await Promise.all([reloading, loaded]);
+  }
+
   const visit = () => load("Page.navigate", { url: `http://127.0.0.1:${port}/` });
   const leave = () => load("Page.navigate", { url: `http://localhost:${port}/icon.svg` });
   await visit();
-  return { run, send, visit, leave, back, reload: () => load("Page.reload") };
+  return { run, send, visit, leave, back, reloadAndSayYes, reload: () => load("Page.reload") };
 }
 
 async function serve(site) {

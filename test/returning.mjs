@@ -3,16 +3,10 @@
 import assert from "node:assert/strict";
 import { setTimeout as sleep } from "node:timers/promises";
 import { keys, pageTest } from "./page.mjs";
+import { answerAll, play, skippingClock } from "./skipping.mjs";
 
-// The sound's clock creeps, which keeps a round going until a test skips to a later second of it.
-const prelude = `{
-  let skipped = 0, startedAt = 0;
-  const now = () => skipped + performance.now() / 1e6;
-  Object.defineProperty(AudioContext.prototype, "currentTime", { get: now });
-  AudioContext.prototype.resume = async () => { startedAt = now(); };
-  window.skipTo = (seconds) => { skipped += startedAt + seconds - now(); };
-  addEventListener("pageshow", (event) => { window.wasCached = event.persisted; });
-}`;
+const prelude = `${skippingClock}
+  addEventListener("pageshow", (event) => { window.wasCached = event.persisted; });`;
 
 pageTest("Back shows the latest score in silence, and walking on keeps it", prelude, async (page) => {
   await page.click("Follow Mira");
@@ -113,22 +107,6 @@ async function crash(browser, afterSeconds) {
   await sleep(1000 * afterSeconds);
   await browser.killAndReopen();
   return browser.openTab();
-}
-
-async function play(page) {
-  await page.click("Listen");
-  await answerAll(page, "Up");
-}
-
-async function answerAll(page, label) {
-  const skipTo = (seconds) => page.run((seconds) => skipTo(seconds), seconds);
-  const calls = (await page.texts(".answers li")).length;
-  for (let call = 0; call < calls; call++) {
-    await skipTo(5.5 + 3 * call);
-    await page.click(label);
-  }
-
-  await skipTo(30);
 }
 
 // The cache won't keep a page that holds a lock, as Stet does for a moment after a save.

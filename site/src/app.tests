@@ -1,7 +1,8 @@
 import test_tabs { BrowserTab, css, open_tab }
+import ./keys
 import ./listener {
-  FakeRuler, FakeSpeaker, asks_to_reload, follow, heard_from, last_played, open_market, play_for,
-  take_steps,
+  FakeRuler, FakeSpeaker, alerts, asks_to_reload, follow, heard_from, hour, last_played, not_read,
+  not_saving, open_at_score, open_market, play_for, play_for_tallies, take_steps,
 }
 import ./rules/voice { Voice }
 
@@ -66,6 +67,70 @@ test "a browser with no sound is told so" with Speaker = FakeSpeaker { works: fa
   tab = open_tab("/")
   tab.click("Meet Kofi")
   expect tab.has_text(css(".alert"), "can’t synthesize sound")
+}
+
+test "with no sound, a try changes nothing" with Speaker = FakeSpeaker { works: false } {
+  tab = open_at_score(1)
+  (score, saved) = (tab.texts(css("hgroup, .score")), tab.stored(:unsent, keys.morning))
+  tab.click("Try new calls")
+  play_for(20s)
+  expect tab.texts(css("hgroup, .score")) == score and tab.stored(:unsent, keys.morning) == saved
+  take_steps(tab, "Walk on, Listen")
+  expect tab.texts(css("h2")) == ["A second stall opens"]
+  expect alerts(tab)
+    == ["This browser can’t synthesize sound, and the market is nothing without it. Try another."]
+  expect not asks_to_reload(tab)
+}
+
+test "three notices stand in order over a score, and each goes when it's no longer true" {
+  tab = open_market()
+  tab.store(:unsent, keys.entry("a"), "damaged")
+  tab.set_storage_full(true)
+  take_steps(tab, "Follow Mira, Listen")
+  follow(tab, "MMxM")
+  take_steps(tab, "Try new calls, Stop")
+  expect tab.texts(css("h2")) == ["You matched 3 of Mira’s 4 calls"]
+  expect alerts(tab) == [
+    not_saving,
+    not_read,
+    "That round was cut short, so it doesn’t count. This is the last one that you finished.",
+  ]
+  tab.set_storage_full(false)
+  tab.click("Walk on")
+  expect alerts(tab) == [not_read]
+}
+
+fn light_of_sky(tab: BrowserTab) -> F64? {
+  style = try tab.attribute(css(".day"), "style")
+  (try style.cut(':').1).cut(';').0.trim().to_float()
+}
+
+test "the sky brightens with each round, and 9:00 and 11:00 give the verdict so far" {
+  set_time_limit(120s)
+  tab = open_market()
+  expect light_of_sky(tab) == 0.0
+  tab.click("Follow Mira")
+  var verdicts = List<Text>()
+  for walked in 0..9 {
+    expect light_of_sky(tab) == F64(walked) / 8.0
+    play_for_tallies(tab, :mira, [14, 12, 11])
+    expect light_of_sky(tab) == F64(walked) / 8.0
+    if tab.has_text(css("main"), "So far") {
+      verdicts.push("{hour(tab)[0]} {tab.texts(css("hgroup strong"))[0]}")
+    }
+
+    tab.click("Walk on")
+  }
+
+  expect verdicts == [
+    "9:00 So far: All three differences helped you about equally.",
+    "11:00 So far: Pitch and vowel helped you about equally.",
+  ]
+  expect tab.texts(css(".finding .figure")) == ["14 of 16", "12 of 16", "11 of 16"]
+  for steps in ["", "Notebook", "Back, Build your own crowd"] {
+    take_steps(tab, steps)
+    expect light_of_sky(tab) == 1.0
+  }
 }
 
 test "the screens fit a small phone" {

@@ -163,17 +163,24 @@ pub fn listen_for_two_slips(tab: BrowserTab) {
   }
 }
 
-// From the first screen, plays a whole morning to these tallies for pitch, vowel and pace.
+// From a briefing, plays its round so that the morning comes to these tallies for pitch, vowel and
+// pace. A round that isn't tallied is played without a fault.
+pub fn play_for_tallies(tab: BrowserTab, vendor: Vendor, tallies: [Int]) {
+  title = tab.texts(css("h2"))[0]
+  tallied = Trait.all
+    .flat_map(of => [Lesson.wide(of), Lesson.narrow(of)])
+    .first_where(it => wording.title(it) == title)
+  tab.click("Listen")
+  size = heard_from(vendor).size
+  right = tallied.map(it => share_of(tallies, it)) else size
+  follow(tab, vendor.label.first_bytes(1).repeat(right).pad_end(size, 'x'))
+}
+
+// From the first screen, plays a whole morning to these tallies.
 pub fn play_morning(tab: BrowserTab, vendor: Vendor, tallies: [Int]) {
-  begin_and_walk(tab, vendor, 2)
-  for _ in 3..=9 {
-    title = tab.texts(css("h2"))[0]
-    lesson = Trait.all
-        .flat_map(of => [Lesson.wide(of), Lesson.narrow(of)])
-        .first_where(it => wording.title(it) == title)
-      else :noon
-    tab.click("Listen")
-    follow(tab, vendor.label.first_bytes(1).repeat(share_of(tallies, lesson)).pad_end(8, 'x'))
+  begin_and_walk(tab, vendor, 0)
+  for _ in 0..9 {
+    play_for_tallies(tab, vendor, tallies)
     tab.click("Walk on")
   }
 }

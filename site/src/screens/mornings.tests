@@ -66,6 +66,17 @@ test "a long notebook is in pages, which between them list every morning" {
     == List.filled_by(30, at => "Mira {at / 10} {at % 10} 0").reversed()
 }
 
+test "removing the only morning on the last page shows the page before" {
+  set_time_limit(120s)
+  tab = open_with(entries_of(List.filled_by(26, at => [at / 10, at % 10, 0])))
+  for step in ["Notebook", "Next page"] { tab.click(step) }
+  expect listed(tab) == ["Mira 0 0 0"]
+  press_remove(tab, 1)
+  tab.click("Yes, remove it")
+  expect listed(tab) == List.filled_by(26, at => "Mira {at / 10} {at % 10} 0")[1..].reversed()
+  expect not tab.is_visible("Next page")
+}
+
 test "just the chosen morning is removed, and only after a yes" {
   row = each(1, 2, 3)
   tab = open_with(entries_of([[3, 3, 3], [2, 2, 2], [1, 1, 1]]))
@@ -122,6 +133,39 @@ test "a sixth morning takes the first one's place in the pool, until it's remove
   expect pooled(tab) == five and not asks_to_reload(tab)
   tab.click("Notebook")
   expect pooled(tab) == five and listed(tab).size == 5
+}
+
+test "the pool has the mornings that were finished last, whatever their ids" {
+  ids = each(["c", "f", "a", "e", "b", "d"], ["f", "e", "d", "c", "b", "a"])
+  tab = open_market()
+  for at, id in ids {
+    finish_from_noon(tab, id, :mira, if at == 0 { [4, 16, 8] } else { [12, 10, 10] })
+  }
+
+  expect not asks_to_reload(tab)
+  tab.click("Notebook")
+  expect listed(tab) == List<Text>.filled(5, "Mira 12 10 10") + ["Mira 4 16 8"]
+  expect pooled(tab)
+    == ["Over your last 5 mornings: Pitch helped you most", "60 of 80", "50 of 80", "50 of 80"]
+}
+
+test "Back returns to the summary until its own morning is removed, and then to its vendor" {
+  tab = open_with(entries_of([[12, 10, 10]]))
+  finish_from_noon(tab, "a", :kofi, [14, 12, 11])
+  expect tab.is_visible("Over your last 2 mornings: Pitch and vowel helped you about equally")
+  tab.click("Notebook")
+  press_remove(tab, 2)
+  for step in ["Yes, remove it", "Back"] { tab.click(step) }
+  expect tab.texts(css(".finding .figure")) == ["14 of 16", "12 of 16", "11 of 16"]
+  expect tab.has_text(css("hgroup"), "set Kofi apart")
+  expect tab.has_text(css("main"), "One morning says little.")
+  expect not tab.has_text(css("main"), "Over your last")
+
+  tab.click("Notebook")
+  press_remove(tab, 1)
+  for step in ["Yes, remove it", "Back"] { tab.click(step) }
+  expect tab.is_visible(first_screen) and tab.is_visible("Follow Kofi")
+  expect not tab.is_visible("Notebook")
 }
 
 test "the notebook fits any window, and an opened morning has its title in focus and its own vendor marked" {

@@ -2,7 +2,8 @@
 import test_tabs { BrowserTab, css, wait }
 import ../keys
 import ../listener {
-  FakeRuler, FakeSpeaker, asks_to_reload, follow, last_played, open_market, open_workshop,
+  FakeRuler, FakeSpeaker, alerts, asks_to_reload, follow, hour, last_played, not_saving,
+  open_market, open_workshop, take_steps,
 }
 import ../sound/speaker { Speaker }
 import ./shield { Ruler }
@@ -91,6 +92,21 @@ test "a crowd that was refused is saved whole at its next change" {
   tab.set_storage_full(false)
   tab.type("Bruno’s pace", "0")
   expect cards(tab).size == 4 and tab.screen() == open_workshop().screen()
+}
+
+test "a refused crowd's notice goes at the next save, and the browser asks until it's saved" {
+  tab = open_market()
+  tab.set_storage_full(true)
+  take_steps(tab, "Build your own crowd, Open a stall")
+  expect alerts(tab) == [not_saving]
+  tab.set_storage_full(false)
+  tab.click("Back")
+  expect alerts(tab) == [not_saving]
+  tab.click("Follow Mira")
+  expect alerts(tab).is_empty()
+  expect asks_to_reload(tab) and tab.is_visible("The empty square") and hour(tab) == ["6:00"]
+  take_steps(tab, "Choose another vendor, Build your own crowd")
+  expect cards(tab).size == 1 + 2
 }
 
 type Change = open | close | slide(Vendor, Trait)
