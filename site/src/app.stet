@@ -16,11 +16,11 @@ import ./state/crowd
 import ./state/current
 import ./state/listening
 import ./state/notebook
-import ./state/placing
 import ./state/player
 import ./state/saving
 import ./state/shield { PageRuler, Ruler }
 import ./state/visit
+import ./state/warnings
 
 with Speaker = WebSpeaker {}, Ruler = PageRuler {}
 
@@ -110,10 +110,10 @@ view Notices() {
       "This browser can’t synthesize sound, and the market is nothing without it. Try another."
     </p>
   }
-  if saving.is_refused or current.is_refused or notebook.has_unsaved or placing.is_unsaved {
+  if warnings.is_not_saving {
     <p class="alert warning" role="status">"This browser isn't saving your mornings."</p>
   }
-  if current.is_unreadable or notebook.has_unreadable or crowd.is_unreadable {
+  if warnings.has_unreadable {
     <p class="alert warning" role="status">"Some saved results couldn't be read."</p>
   }
   if listening.loss is some(:overtaken) {

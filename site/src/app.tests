@@ -1,8 +1,8 @@
 import test_tabs { BrowserTab, css, open_tab }
 import ./keys
 import ./listener {
-  FakeRuler, FakeSpeaker, alerts, asks_to_reload, follow, heard_from, hour, last_played, not_read,
-  not_saving, open_at_score, open_market, play_for, play_for_tallies, take_steps,
+  FakeRuler, FakeSpeaker, alerts, asks_to_reload, follow, hour, last_played, not_read, not_saving,
+  open_at_score, open_market, play_for, play_for_tallies, take_steps,
 }
 import ./rules/voice { Voice }
 
@@ -145,31 +145,6 @@ test "the screens fit a small phone" {
 
   follow(tab, "MMBBBBBB")
   expect tab.is_visible("Replay") and not tab.overflows_horizontally(css("html"))
-}
-
-test "the browser asks before a reload, just when something unsaved would be lost" {
-  (made, is_saved) = each(
-    ("nothing", true),
-    ("a voice", true),
-    ("a score", true),
-    ("a round", true),
-    ("a crowd's score", false),
-  )
-  is_full = each(false, true)
-  tab = open_market()
-  tab.set_storage_full(is_full)
-  if made is "nothing" | "a voice" {
-    tab.click("Build your own crowd")
-    if made == "a voice" { tab.type("Bruno’s pace", "0") }
-    tab.click("Back")
-  } else {
-    tab.click(if made == "a crowd's score" { "Build your own crowd" } else { "Follow Mira" })
-    tab.click("Listen")
-    follow(tab, "M".repeat(heard_from(:mira).size))
-    if made == "a round" { tab.click("Walk on") }
-  }
-
-  expect asks_to_reload(tab) == (made != "nothing" and (is_full or not is_saved))
 }
 
 fn is_in_view(tab: BrowserTab, target: Str, window_height: Int) -> Bool {

@@ -3,6 +3,7 @@ import json { Json }
 import ../rules/morning
 import ../rules/vendor { Vendor }
 import ../rules/voice { Step, Trait, Voice }
+import ./refusals
 import ./saving
 
 // None of these is a vendor's own voice, so a new rival never starts as the target's twin.
@@ -42,7 +43,7 @@ pub fn catch_up() -> Bool {
   if saving.crowd_text == @saved_text { return false }
   @saved_text = saving.crowd_text
   @crowd = @saved else return false
-  saving.forget_refusal()
+  refusals.give_way(:crowd)
   true
 }
 
@@ -66,5 +67,7 @@ pub fn tune(around: Vendor, rival: Vendor, of: Trait, step: Step) {
 fn save(around: Vendor) {
   @crowd.around = around
   text = json.encode(@crowd)
-  if saving.save_crowd(text) { @saved_text = text }
+  is_saved = saving.save_crowd(text)
+  refusals.note(:crowd, is_saved)
+  if is_saved { @saved_text = text }
 }

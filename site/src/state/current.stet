@@ -6,6 +6,7 @@ import ../rules/progress { Morning }
 import ../rules/vendor { Vendor }
 import ./notebook
 import ./placing
+import ./refusals
 import ./saving
 
 live stored: Morning? = if saving.morning_text is some(text) {
@@ -27,8 +28,8 @@ live to_follow: Morning? = if @resumable is some(kept) and not notebook.is_holdi
 pub var morning: Morning? = @resumable
 
 // If its save was refused or is damaged, the morning stays until another tab saves a round.
-type Mishap = refused | damaged
-var mishap: Mishap? = none
+var was_damaged = false
+live is_held = refusals.held.has(:morning) or @was_damaged
 
 // What was saved when this tab last looked, by which it tells that another has saved since.
 var seen_text = saving.morning_text
@@ -37,8 +38,7 @@ var seen_text = saving.morning_text
 pub live reached: (Text, Size)? = @morning.map(it => (it.id, it.walked.size))
 
 live was_finished = @morning is some(mine) and was_entered(mine)
-pub live is_behind = @mishap is none and @morning != @to_follow
-pub live is_refused = @mishap is some(:refused)
+pub live is_behind = not @is_held and @morning != @to_follow
 pub live walked: List<Attempt> = @morning?.walked else []
 pub live has_rounds_to_lose = @morning is some(mine) and mine.has_rounds() and not mine.is_over()
 pub live is_unreadable = saving.morning_text is not none and @stored is none
@@ -48,7 +48,7 @@ pub live is_unsaved = @has_rounds_to_lose
   and not was_entered(mine)
   and not (@stored is some(kept) and kept.includes(mine))
 
-fn was_entered(played: Morning) -> Bool { saving.entry_texts.has(played.id) }
+fn was_entered(played: Morning) -> Bool { saving.has_entry(played.id) }
 
 spec fn is_at_stake(played: Morning?) -> Bool {
   played is some(mine) and mine.walked.size < 9 and (mine.walked.size > 0 or mine.score is not none)
@@ -75,11 +75,16 @@ fn take_stock() {
   is_overtaken =
     news is some(kept) and kept.has_rounds() and (kept.includes(mine) or not mine.includes(kept))
   if is_overtaken or @was_finished {
-    if @is_refused { saving.forget_refusal() }
-    @mishap = none
-  } else if @is_unreadable and @mishap is none {
-    @mishap = :damaged
+    if refusals.held.has(:morning) { refusals.give_way(:morning) }
+    @was_damaged = false
+  } else if @is_unreadable {
+    @was_damaged = true
   }
+}
+
+fn let_go() {
+  refusals.release(:morning)
+  @was_damaged = false
 }
 
 // Takes up the saved morning, as a reload would. Returns false if that changed nothing.
@@ -113,7 +118,7 @@ pub fn walk_on() {
   played.walk_on()
   if not played.is_over() { return save() }
   finished = copy played
-  @mishap = none
+  let_go()
   notebook.enter(finished)
 
   // If the entry was refused, a reload can still come back to the rounds that were saved.
@@ -129,14 +134,14 @@ pub fn put_away() -> Bool {
   saving.read_again()
   if @morning is some(mine) and not @has_stored_rounds { clear_saved([mine.id]) }
   @morning = none
-  @mishap = none
+  let_go()
   true
 }
 
 pub fn abandon() {
   if @morning is some(mine) { clear_saved([mine.id]) }
   @morning = none
-  @mishap = none
+  let_go()
 }
 
 // A tab that has caught up can still be in the way of saved rounds, if they're of a morning whose
@@ -149,18 +154,20 @@ fn save() {
   saving.read_again()
   notebook.save_held()
   placing.save_held()
-  is_saved = save_over(@resumable, played)
-  if is_saved { @seen_text = saving.morning_text }
-  @mishap = if is_saved { none } else { :refused }
+  save_over(@resumable, played)
+  @was_damaged = false
 }
 
-// Returns false if it isn't saved. app.stet claims that there's no other way to save a morning.
-fn save_over(saved: Morning?, played: Morning) -> Bool {
+// app.stet claims that there's no other way to save a morning.
+fn save_over(saved: Morning?, played: Morning) {
   claim before saving.save_morning(text) {
     text == played.encode() and progress.spares(played, saved)
   }
 
-  played.carries_on(saved) and saving.save_morning(played.encode())
+  if not played.carries_on(saved) { return refusals.hold(:morning) }
+  is_saved = saving.save_morning(played.encode())
+  refusals.note(:morning, is_saved)
+  if is_saved { @seen_text = saving.morning_text }
 }
 
 // The saved morning is left alone unless it's one of these, since it may be another tab's.

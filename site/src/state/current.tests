@@ -2,7 +2,7 @@ import test_tabs { css }
 import ../keys
 import ../listener {
   FakeRuler, FakeSpeaker, alerts, arrive_at, asks_to_reload, begin_and_walk, first_screen, follow,
-  hour, last_played, not_read, not_saving, open_market, play_for,
+  hour, last_played, not_read, open_market, play_for,
 }
 import ../sound/speaker { Speaker }
 import ./shield { Ruler }
@@ -68,15 +68,4 @@ test "an unfinished morning that's damaged is never played, and the page says so
   expect alerts(tab) == [not_read]
   tab.click("Follow Mira")
   expect hour(tab) == ["6:00"] and tab.count(css(".alert")) == 0
-}
-
-test "the page says that it isn't saving, until it is again" {
-  tab = arrive_at(2)
-  tab.set_storage_full(true)
-  tab.click("Listen")
-  follow(tab, "MMMMMMMM")
-  expect alerts(tab) == [not_saving]
-  tab.set_storage_full(false)
-  tab.click("Walk on")
-  expect tab.count(css(".alert")) == 0 and not asks_to_reload(tab) and hour(tab) == ["8:00"]
 }

@@ -2,6 +2,7 @@
 import ../rules/entries { Entry }
 import ../rules/pool
 import ../rules/progress { Morning }
+import ./refusals
 import ./saving
 
 live saved_ids = saving.entry_texts.filter((_, text) => text != saving.removed_mark).keys()
@@ -10,12 +11,14 @@ live saved: List<Entry> =
   saving.entry_texts.map((id, text) => entries.decode(id, text)).filter_map(it => it)
 
 // Those that the browser has refused last until the page is left, or until it takes them.
-var held: List<Entry> = []
-live unsaved = @held.filter(it => not saving.entry_texts.has(it.morning.id))
+live held: List<Entry> =
+  refusals.held.filter_map(it => if it is :entry(entry) { some(entry) } else { none })
+
+live unsaved = @held.filter(it => not saving.has_entry(it.morning.id))
 
 pub live listed = entries.newest_first(@saved + @unsaved)
 pub live pooled = pool.add_up(@listed)
-pub live has_unsaved = not @unsaved.is_empty()
+pub live is_unsaved = not @unsaved.is_empty()
 pub live has_unreadable = @saved.size < @saved_ids.size
 
 // These include the entries that can't be read.
@@ -27,27 +30,30 @@ pub fn is_holding(id: Str) -> Bool { @held.any(it => it.morning.id == id) }
 
 // Entering a refused morning would lose a round that another tab has since saved in it.
 pub fn give_way_to(saved: Morning) {
-  at = @held.find_where(it => it.morning.id == saved.id and not it.morning.includes(saved))
-    else return
-  @held.remove(at)
-  saving.forget_refusal()
+  entry = @held.first_where(it => it.morning.id == saved.id) else return
+  if not entry.morning.includes(saved) { refusals.give_way(:entry(entry)) }
 }
 
 // A morning is entered just once, so if two tabs finish it, the first stands.
 pub fn enter(take morning: Morning) {
   saving.read_again()
-  if find(morning.id) is none { @held.push(Entry(morning, Clock.now(), @listed)) }
+  if find(morning.id) is none { refusals.hold(:entry(Entry(morning, Clock.now(), @listed))) }
   save_held()
 }
 
 pub fn save_held() {
-  for entry in copy @unsaved { saving.add_entry(entry.morning.id, entry.encode()) }
-  @held = @unsaved
+  for entry in copy @held {
+    if saving.has_entry(entry.morning.id) {
+      refusals.release(:entry(entry))
+    } else {
+      refusals.note(:entry(entry), saving.add_entry(entry.morning.id, entry.encode()))
+    }
+  }
 }
 
 // That may make room for those that were refused.
 pub fn remove(ids: [Text]) {
-  @held.retain(it => not ids.has(it.morning.id))
-  saving.erase_entries(ids)
+  for entry in @held.filter(it => ids.has(it.morning.id)) { refusals.release(:entry(entry)) }
+  if not saving.erase_entries(ids) { refusals.note(:removal, false) }
   save_held()
 }

@@ -1,4 +1,4 @@
-// The only code that touches the browser's storage.
+// The only code that touches the browser's storage. A save returns false if the browser refused it.
 import page
 import storage
 
@@ -20,9 +20,6 @@ pub var morning_text = Storage.get(area, morning_key)
 pub var entry_texts = read_entries()
 pub var placement_text = Storage.get(area, placement_key)
 pub var crowd_text = Storage.get(area, crowd_key)
-
-// Whether the browser refused the latest save.
-pub var is_refused = false
 
 live other_tabs = storage.watch(prefix, on.outside_change: read_again())
 
@@ -51,8 +48,8 @@ pub fn check_on(ids: [Text]) {
   if not is_same { read_again() }
 }
 
-// Another tab has saved since, and this one has taken that up.
-pub fn forget_refusal() { @is_refused = false }
+// This is true of an entry that's damaged or has been removed, too.
+pub fn has_entry(id: Str) -> Bool { @entry_texts.has(id) }
 
 // Each entry has a key of its own, so that no tab's save, and no damage, can take another with it.
 fn read_entries() -> Map<Text, Text> {
@@ -66,37 +63,38 @@ fn read_entries() -> Map<Text, Text> {
 }
 
 // If something is saved under this id already, that stands.
-pub fn add_entry(id: Str, text: Str) {
+pub fn add_entry(id: Str, text: Str) -> Bool {
   claim before Storage.set_if_unchanged(_, _, expected, _) { expected is none }
   claim Storage.set never called
 
   _ = Storage.set_if_unchanged(area, "{entry_prefix}{id}", none, text)
   read_again()
-  @is_refused = not @entry_texts.has(id)
+  has_entry(id)
 }
 
-pub fn erase_entries(ids: [Text]) {
+pub fn erase_entries(ids: [Text]) -> Bool {
   claim before Storage.set(_, key, _) {
     any id in ids { key == "{entry_prefix}{id}" }
   }
 
+  var are_erased = true
   for id in ids {
     // Storage that's full may refuse even the mark.
     key = "{entry_prefix}{id}"
     if Storage.set(area, key, removed_mark) { continue }
-    if not Storage.set(area, key, none) { @is_refused = true }
+    if not Storage.set(area, key, none) { are_erased = false }
   }
 
   read_again()
+  are_erased
 }
 
-// Returns false if the browser refused.
 pub fn save_morning(text: Str) -> Bool {
   claim before Storage.set(_, key, _) { key == morning_key }
 
-  @is_refused = not Storage.set(area, morning_key, text)
+  is_saved = Storage.set(area, morning_key, text)
   read_again()
-  not @is_refused
+  is_saved
 }
 
 pub fn clear_morning() {
@@ -106,19 +104,18 @@ pub fn clear_morning() {
   read_again()
 }
 
-// Returns false if the browser refused.
 pub fn save_crowd(text: Str) -> Bool {
   claim before Storage.set(_, key, _) { key == crowd_key }
 
-  @is_refused = not Storage.set(area, crowd_key, text)
+  is_saved = Storage.set(area, crowd_key, text)
   read_crowd()
-  not @is_refused
+  is_saved
 }
 
-// This may fit where a morning didn't, so it leaves `is_refused` alone.
-pub fn save_placement(text: Str) {
+pub fn save_placement(text: Str) -> Bool {
   claim before Storage.set(_, key, _) { key == placement_key }
 
-  _ = Storage.set(area, placement_key, text)
+  is_saved = Storage.set(area, placement_key, text)
   read_again()
+  is_saved
 }

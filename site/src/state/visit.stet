@@ -1,5 +1,4 @@
 // The listener's visit to the market: whom they follow, and how far through the morning they are.
-import router
 import widgets/dialog
 import ../rules/entries { Entry }
 import ../rules/morning { Lesson }
@@ -55,18 +54,6 @@ pub live rivals: List<Singer> = match @lesson {
 
 // Where the next voice to sing will come from. A briefing says this, and its buttons play it.
 pub live placement: Placement = @lesson?.placement(placing.chosen) else placing.chosen
-
-// Neither a try that's still playing nor a round with the listener's own crowd is ever saved.
-live has_unsaved_round =
-  listening.phase is :singing(_) or (listening.phase is :done(_) and @place is :workshop)
-
-live has_unsaved_choice = crowd.is_unsaved or placing.is_unsaved
-
-task warn_before_leaving {
-  run while @has_unsaved_round or @has_unsaved_choice or current.is_unsaved or notebook.has_unsaved
-
-  await router.ask_before_leaving("Leave the market? What isn’t saved will be forgotten.")
-}
 
 task follow_the_morning {
   run while @is_following and current.is_behind
