@@ -19,6 +19,7 @@ import ./state/notebook
 import ./state/player
 import ./state/saving
 import ./state/shield { PageRuler, Ruler }
+import ./state/unfinished
 import ./state/visit
 import ./state/warnings
 
@@ -33,7 +34,8 @@ claim before notebook.remove(_) { dialog.confirm returned true }
 claim before saving.erase_entries(_) { dialog.confirm returned true }
 
 // A morning is saved only if it spares the saved rounds, and a crowd only after catching up.
-claim never uses saving.save_morning except [current.save_over]
+claim never uses saving.save_morning except [unfinished.save]
+claim before unfinished.save(_) { saving.read_again called }
 claim before saving.save_crowd(_) { crowd.catch_up called }
 
 claim never uses Storage.set except [
@@ -116,7 +118,7 @@ view Notices() {
   if warnings.has_unreadable {
     <p class="alert warning" role="status">"Some saved results couldn't be read."</p>
   }
-  if listening.loss is some(:overtaken) {
+  if listening.loss is some(:morning_moved_on) {
     <p class="alert" role="status">
       "That try wasn't kept, because your morning moved on in another tab."
     </p>

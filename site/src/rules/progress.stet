@@ -71,6 +71,14 @@ pub fn Morning.includes(self, other: Morning) -> Bool {
   @id == other.id and theirs.size <= mine.size and mine[..theirs.size] == theirs
 }
 
+// Whether a tab that has the only copy of this morning drops it for one that another tab has saved.
+// A browser has one morning, and a saved round outranks an unsaved one. So this stays only if the
+// other has no rounds, or is this very morning with fewer of them.
+pub fn Morning.gives_way_to(self, saved: Morning) -> Bool {
+  is_ahead = @includes(saved) and not saved.includes(self)
+  saved.has_rounds() and not is_ahead
+}
+
 // Whether this can take the place of what's saved.
 pub fn Morning.carries_on(self, saved: Morning?) -> Bool {
   claim result == spares(self, saved)

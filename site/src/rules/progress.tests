@@ -51,6 +51,17 @@ test "a morning carries on from itself at any earlier moment, and from no other 
   expect not at_score(9, "a", :mira, [0, 0, 0]).carries_on(late)
 }
 
+test "an unsaved morning gives way to any saved round, unless it has that round and more" {
+  mine = at_score(4, "a", :mira, [8, 8, 8])
+  var earlier = at_score(3, "a", :mira, [8, 8, 8]), retried = copy earlier
+  retried.record(next_try(retried, 99, "xxxx"))
+  earlier.walk_on()
+  expect not mine.gives_way_to(earlier) and not mine.gives_way_to(Morning("b", :kofi, 2))
+  expect mine.gives_way_to(mine) and mine.gives_way_to(retried)
+  expect mine.gives_way_to(at_score(5, "a", :mira, [8, 8, 8]))
+  expect mine.gives_way_to(at_score(1, "b", :mira, [8, 8, 8]))
+}
+
 type Damage =
   | twin
   | echo

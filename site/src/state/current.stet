@@ -1,5 +1,5 @@
-// The morning that this tab is on. A browser has one unfinished morning, which `catch_up` follows.
-// Only `abandon` throws away its saved rounds, and app.stet claims when that may be called.
+// The morning that this tab has in hand. Only `abandon` throws away its saved rounds, and app.stet
+// claims when that may be called.
 import page
 import ../rules/attempt { Attempt }
 import ../rules/progress { Morning }
@@ -8,91 +8,54 @@ import ./notebook
 import ./placing
 import ./refusals
 import ./saving
+import ./unfinished
 
-live stored: Morning? = if saving.morning_text is some(text) {
-  progress.decode_unfinished(text)
-} else {
-  none
-}
+pub var morning: Morning? = unfinished.morning
 
-live resumable: Morning? = if @stored is some(kept) and not was_entered(kept) { kept } else { none }
-live has_stored_rounds = @resumable is some(kept) and kept.has_rounds()
+// Which morning this is, and the hour that it has reached.
+pub live reached: (Text, Size)? = @morning.map(it => (it.id, it.walked.size))
+
+pub live walked: List<Attempt> = @morning?.walked else []
+pub live was_entered = @morning is some(mine) and saving.has_entry(mine.id)
+live has_rounds_to_lose = @morning is some(mine) and mine.has_rounds() and not mine.is_over()
+
+pub live is_unsaved = @has_rounds_to_lose
+  and not @was_entered
+  and not (@morning is some(mine) and unfinished.morning is some(kept) and kept.includes(mine))
+
+// If its save was refused or is damaged, this tab has the only copy, and doesn't follow storage.
+var was_damaged = false
+live is_held = refusals.held.has(:morning) or @was_damaged
 
 // A morning that this tab has finished stays finished here, even if its entry was refused.
-live to_follow: Morning? = if @resumable is some(kept) and not notebook.is_holding(kept.id) {
+live to_follow: Morning? = if unfinished.morning is some(kept)
+    and not notebook.is_holding(kept.id) {
   kept
 } else {
   none
 }
 
-pub var morning: Morning? = @resumable
-
-// If its save was refused or is damaged, the morning stays until another tab saves a round.
-var was_damaged = false
-live is_held = refusals.held.has(:morning) or @was_damaged
-
-// What was saved when this tab last looked, by which it tells that another has saved since.
-var seen_text = saving.morning_text
-
-// Which morning this is, and the hour that it has reached.
-pub live reached: (Text, Size)? = @morning.map(it => (it.id, it.walked.size))
-
-live was_finished = @morning is some(mine) and was_entered(mine)
 pub live is_behind = not @is_held and @morning != @to_follow
-pub live walked: List<Attempt> = @morning?.walked else []
-pub live has_rounds_to_lose = @morning is some(mine) and mine.has_rounds() and not mine.is_over()
-pub live is_unreadable = saving.morning_text is not none and @stored is none
-
-pub live is_unsaved = @has_rounds_to_lose
-  and @morning is some(mine)
-  and not was_entered(mine)
-  and not (@stored is some(kept) and kept.includes(mine))
-
-fn was_entered(played: Morning) -> Bool { saving.has_entry(played.id) }
 
 spec fn is_at_stake(played: Morning?) -> Bool {
   played is some(mine) and mine.walked.size < 9 and (mine.walked.size > 0 or mine.score is not none)
 }
 
-task watch_other_tabs {
-  restart on saving.morning_text, @was_finished
-
-  take_stock()
-}
-
-fn look_again() {
-  saving.check_on([@morning?.id, @stored?.id].filter_map(it => it))
-  take_stock()
-}
-
-// Works out whether what this tab has, and storage lacks, has to give way to another tab's save.
-fn take_stock() {
-  news = if saving.morning_text != @seen_text { copy @resumable } else { none }
-  @seen_text = saving.morning_text
-  if news is some(kept) { notebook.give_way_to(kept) }
+// `news` is the morning that another tab has just saved, if any.
+pub fn hold_or_give_way(news: Morning?) {
   mine = @morning else return
   if mine.is_over() { return }
-  is_overtaken =
-    news is some(kept) and kept.has_rounds() and (kept.includes(mine) or not mine.includes(kept))
-  if is_overtaken or @was_finished {
+  if @was_entered or (news is some(saved) and mine.gives_way_to(saved)) {
     if refusals.held.has(:morning) { refusals.give_way(:morning) }
     @was_damaged = false
-  } else if @is_unreadable {
+  } else if unfinished.is_unreadable {
     @was_damaged = true
   }
 }
 
-fn let_go() {
-  refusals.release(:morning)
-  @was_damaged = false
-}
-
-// Takes up the saved morning, as a reload would. Returns false if that changed nothing.
-pub fn catch_up() -> Bool {
-  look_again()
-  if not @is_behind { return false }
-  @morning = @to_follow
-  true
+// Takes the saved morning in hand, as a reload would, unless this one is held.
+pub fn take_up_saved() {
+  if @is_behind { @morning = @to_follow }
 }
 
 pub fn begin(target: Vendor, seed: Int) {
@@ -118,11 +81,11 @@ pub fn walk_on() {
   played.walk_on()
   if not played.is_over() { return save() }
   finished = copy played
-  let_go()
+  stop_holding()
   notebook.enter(finished)
 
   // If the entry was refused, a reload can still come back to the rounds that were saved.
-  if was_entered(finished) { clear_saved([finished.id]) }
+  if @was_entered { unfinished.clear([finished.id]) }
 }
 
 // Returns false, and keeps the morning, if it has rounds to lose.
@@ -132,46 +95,32 @@ pub fn put_away() -> Bool {
 
   if @has_rounds_to_lose { return false }
   saving.read_again()
-  if @morning is some(mine) and not @has_stored_rounds { clear_saved([mine.id]) }
+  if @morning is some(mine) and not unfinished.has_rounds { unfinished.clear([mine.id]) }
   @morning = none
-  let_go()
+  stop_holding()
   true
 }
 
 pub fn abandon() {
-  if @morning is some(mine) { clear_saved([mine.id]) }
+  if @morning is some(mine) { unfinished.clear([mine.id]) }
   @morning = none
-  let_go()
+  stop_holding()
 }
 
-// A tab that has caught up can still be in the way of saved rounds, if they're of a morning whose
-// entry was refused. Then this morning waits, as if it had been refused too.
+fn stop_holding() {
+  refusals.release(:morning)
+  @was_damaged = false
+}
+
+// A refused entry goes first, since until it's saved its rounds are in the way.
 fn save() {
   claim identical(@morning, old @morning)
-  claim before save_over(_, _) { saving.read_again called }
+  claim before unfinished.save(_) { saving.read_again called }
 
   played = @morning else return
   saving.read_again()
   notebook.save_held()
   placing.save_held()
-  save_over(@resumable, played)
+  unfinished.save(played)
   @was_damaged = false
-}
-
-// app.stet claims that there's no other way to save a morning.
-fn save_over(saved: Morning?, played: Morning) {
-  claim before saving.save_morning(text) {
-    text == played.encode() and progress.spares(played, saved)
-  }
-
-  if not played.carries_on(saved) { return refusals.hold(:morning) }
-  is_saved = saving.save_morning(played.encode())
-  refusals.note(:morning, is_saved)
-  if is_saved { @seen_text = saving.morning_text }
-}
-
-// The saved morning is left alone unless it's one of these, since it may be another tab's.
-pub fn clear_saved(ids: [Text]) {
-  look_again()
-  if @stored is some(kept) and ids.has(kept.id) { saving.clear_morning() }
 }

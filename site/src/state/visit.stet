@@ -9,11 +9,13 @@ import ../rules/voice { Step, Trait }
 import ../sound/program
 import ./crowd
 import ./current
+import ./following
 import ./listening
 import ./notebook
 import ./placing
 import ./player
 import ./saving
+import ./unfinished
 
 pub type Place = meeting | morning | summary | workshop | notebook
 
@@ -64,7 +66,10 @@ task follow_the_morning {
 // Returns true if the page was behind the saved morning. A press on such a page does no more than
 // this, since it was about a screen that has gone.
 fn catch_up() -> Bool {
-  if not @is_following or not current.catch_up() { return false }
+  if not @is_following { return false }
+  following.check_for_news()
+  if not current.is_behind { return false }
+  current.take_up_saved()
   listening.reset()
   true
 }
@@ -158,7 +163,8 @@ pub fn open_entry(take id: Text) { @opened_id = id }
 // It removes just these, and not one that another tab finishes while the question is up.
 pub fn ask_to_remove(take ids: List<Text>, question: Str, detail: Str, accept: Str) {
   if await dialog.confirm(question, detail: detail, accept: accept, is_destructive: true) {
-    current.clear_saved(ids)
+    following.check_for_news()
+    unfinished.clear(ids)
     notebook.remove(ids)
   }
 }
@@ -176,7 +182,11 @@ pub fn listen() {
   count = @lesson?.call_count() else morning.full_round
   round = compose(@singer, @rivals, count, fresh_seed(), @placement)
     else panic("Listen is disabled while the target has a twin")
-  listening.hear(round, @place is :morning)
+  if @place is :morning {
+    listening.try_morning_round(round)
+  } else {
+    listening.try_crowd_round(round)
+  }
 }
 
 pub fn move_on() {

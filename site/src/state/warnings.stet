@@ -9,6 +9,7 @@ import ./notebook
 import ./placing
 import ./refusals { Save }
 import ./saving
+import ./unfinished
 import ./visit
 
 // The notice comes with any refusal. It goes once storage no longer seems full, and nothing is
@@ -25,7 +26,7 @@ fn is_waiting(save: Save) -> Bool {
   }
 }
 
-pub live has_unreadable = current.is_unreadable or notebook.has_unreadable or crowd.is_unreadable
+pub live has_unreadable = unfinished.is_unreadable or notebook.has_unreadable or crowd.is_unreadable
 
 // Each of these compares what this tab has with what a reload would find, so it covers a save
 // that's damaged as well as one that was refused.
