@@ -12,6 +12,7 @@ import ./screens/review { Review }
 import ./screens/summary { Summary }
 import ./screens/workshop { Workshop }
 import ./sound/speaker { Speaker, WebSpeaker }
+import ./state/browsing
 import ./state/crowd
 import ./state/current
 import ./state/listening
@@ -19,24 +20,26 @@ import ./state/notebook
 import ./state/player
 import ./state/saving
 import ./state/shield { PageRuler, Ruler }
+import ./state/stage
 import ./state/unfinished
 import ./state/visit
+import ./state/walk
 import ./state/warnings
 
 with Speaker = WebSpeaker {}, Ruler = PageRuler {}
 
 // No screen starts the morning over, which forgets its rounds, until the listener has said yes.
-claim before visit.start_over() { dialog.confirm returned true }
+claim before walk.start_over() { dialog.confirm returned true }
 claim before current.abandon() { dialog.confirm returned true }
 
 // Nothing leaves the notebook without a yes, and there's no other way to reach what's saved.
 claim before notebook.remove(_) { dialog.confirm returned true }
 claim before saving.erase_entries(_) { dialog.confirm returned true }
 
-// A morning is saved only if it spares the saved rounds, and a crowd only after catching up.
+// A morning is saved only if it spares the saved rounds, and a crowd only after looking for news.
 claim never uses saving.save_morning except [unfinished.save]
 claim before unfinished.save(_) { saving.read_again called }
-claim before saving.save_crowd(_) { crowd.catch_up called }
+claim before saving.save_crowd(_) { crowd.take_up_newer called }
 
 claim never uses Storage.set except [
   saving.add_entry,
@@ -47,18 +50,18 @@ claim never uses Storage.set except [
   saving.save_placement,
 ]
 
-live daylight = match visit.place {
+live daylight = match visit.screen {
   :meeting => 0.0
   :morning => F64(current.walked.size) / F64(morning.times.size - 1)
-  :summary | :workshop | :notebook => 1.0
+  :aside(_) => 1.0
 }
 
-live featured: Vendor = visit.opened?.morning.target else visit.target
+live featured: Vendor = browsing.opened?.morning.target else stage.target
 
 live open_stalls = Vendor.all.filter(vendor => {
-  visit.place is :meeting | :summary | :notebook
-    or vendor == visit.target
-    or visit.rivals.any(it => it.vendor == vendor)
+  visit.screen is :meeting | :aside(:summary | :notebook)
+    or vendor == stage.target
+    or stage.rivals.any(it => it.vendor == vendor)
 })
 
 const answer_keys = [
@@ -81,7 +84,7 @@ view Page() {
       <Market daylight={@daylight} target={@featured} open={@open_stalls}/>
     </header>
     <main class="screen vendor-{@featured.name}">
-      if visit.place is :morning { <Hours/> }
+      if visit.screen is :morning { <Hours/> }
       <Notices/>
       <Screen/>
     </main>
@@ -95,12 +98,12 @@ view Screen() {
     :singing(attempt) => <Answering attempt={attempt}/>
     :done(attempt) => <Review attempt={attempt}/>
     :ready => {
-      match visit.place {
+      match visit.screen {
         :meeting => <Meeting/>
-        :summary => if current.morning is some(played) { <Summary played={played}/> }
-        :workshop => <Workshop/>
-        :notebook => <Notebook/>
-        :morning => if visit.lesson is some(lesson) { <Briefing lesson={lesson}/> }
+        :aside(:summary) => if current.morning is some(played) { <Summary played={played}/> }
+        :aside(:workshop) => <Workshop/>
+        :aside(:notebook) => <Notebook/>
+        :morning => if stage.lesson is some(lesson) { <Briefing lesson={lesson}/> }
       }
     }
   }

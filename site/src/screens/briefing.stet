@@ -2,7 +2,8 @@
 import icons { Icon }
 import ../rules/morning { Lesson }
 import ../state/current
-import ../state/visit
+import ../state/stage
+import ../state/walk
 import ./audition { Audition }
 import ./heading { Heading }
 import ./places { Places }
@@ -10,20 +11,20 @@ import ./scales { Scales }
 import ./wording
 
 pub view Briefing(lesson: Lesson) {
-  <Heading title={wording.title(lesson)}>{wording.advice(lesson, visit.singer)}</Heading>
-  <Scales target={visit.singer} rivals={visit.rivals}/>
+  <Heading title={wording.title(lesson)}>{wording.advice(lesson, stage.singer)}</Heading>
+  <Scales target={stage.singer} rivals={stage.rivals}/>
   <Places/>
   <div class="actions">
-    <Audition singer={visit.singer}/>
-    for rival in visit.rivals key rival.vendor { <Audition singer={rival}/> }
-    <button class="primary" on.click={visit.listen()}><Icon name={icons.ear}/>"Listen"</button>
+    <Audition singer={stage.singer}/>
+    for rival in stage.rivals key rival.vendor { <Audition singer={rival}/> }
+    <button class="primary" on.click={stage.listen()}><Icon name={icons.ear}/>"Listen"</button>
   </div>
   <LeaveButton/>
 }
 
 pub view LeaveButton() {
   <p class="footnote">
-    <button class="link" on.click={visit.leave_morning()}>"Choose another vendor"</button>
+    <button class="link" on.click={walk.ask_to_abandon()}>"Choose another vendor"</button>
   </p>
 }
 

@@ -4,7 +4,9 @@ import ../scene/portrait { Portrait }
 import ../sound/melody { Phrase }
 import ../sound/program
 import ../state/player
+import ../state/stage
 import ../state/visit
+import ../state/walk
 import ./heading { Heading }
 import ./mornings { NotebookButton }
 import ./notation { Beads }
@@ -21,8 +23,8 @@ pub view Meeting() {
       <button
         class="vendor-{vendor.name}"
         aria-label="Meet {vendor.label}"
-        aria-pressed={vendor == visit.target}
-        on.click={visit.choose(vendor)}
+        aria-pressed={vendor == stage.target}
+        on.click={stage.meet(vendor)}
       >
         <Portrait vendor={vendor}/>
         <span><strong>{vendor.label}</strong>" sells {vendor.wares}"</span>
@@ -31,7 +33,7 @@ pub view Meeting() {
     }
   </div>
   <div class="actions">
-    <Sample phrase={:signature(visit.target)} label="Signature phrase"/>
+    <Sample phrase={:signature(stage.target)} label="Signature phrase"/>
     <Sample phrase={:call(:rise)} label="A rising call"/>
     <Sample phrase={:call(:fall)} label="A falling call"/>
   </div>
@@ -39,17 +41,17 @@ pub view Meeting() {
   <div class="actions">
     <button class="ghost" on.click={visit.go_to(:workshop)}>"Build your own crowd"</button>
     <NotebookButton/>
-    <button class="primary" on.click={visit.begin_morning()}>"Follow {visit.target.label}"</button>
+    <button class="primary" on.click={walk.begin()}>"Follow {stage.target.label}"</button>
   </div>
   <p class="footnote">"Nine rounds, about six minutes. Turn your sound on. Headphones help."</p>
 }
 
 view Sample(phrase: Phrase, label: Str) {
-  live sample = program.solo(visit.singer, phrase, visit.placement)
+  live sample = program.solo(stage.singer, phrase, stage.placement)
   live is_sounding = player.playing?.cues == @sample.cues
 
   <button class="sample" class.sounding={@is_sounding} on.click={player.play(@sample)}>
-    <span><Beads phrase={phrase} pace={visit.singer.voice.pace}/></span>
+    <span><Beads phrase={phrase} pace={stage.singer.voice.pace}/></span>
     {label}
   </button>
 }

@@ -4,6 +4,7 @@ import icons { Icon }
 import locale
 import extra/data_table
 import ../rules/entries { Entry }
+import ../state/browsing
 import ../state/notebook
 import ../state/visit
 import ./heading { Heading }
@@ -12,7 +13,9 @@ import ./wording
 
 pub view NotebookButton() {
   if not notebook.listed.is_empty() {
-    <button on.click={visit.open_notebook()}><Icon name={icons.notebook_text}/>"Notebook"</button>
+    <button on.click={browsing.open_notebook()}>
+      <Icon name={icons.notebook_text}/>"Notebook"
+    </button>
   }
 }
 
@@ -20,12 +23,12 @@ pub view Notebook() {
   // This outlasts an opened morning, so the list comes back at the same page.
   live table = data_table.table(notebook.listed.map(row_for), row => row.id, columns)
 
-  if visit.opened is some(entry) {
+  if browsing.opened is some(entry) {
     <Results played={entry.morning}>
       <p class="footnote">"You finished this morning on {locale.date_time(entry.finished_at)}."</p>
     </Results>
     <div class="actions">
-      <button on.click={visit.open_notebook()}>"Back to the notebook"</button>
+      <button on.click={browsing.open_notebook()}>"Back to the notebook"</button>
     </div>
   } else {
     <Heading title="Your notebook">
@@ -37,7 +40,7 @@ pub view Notebook() {
         view cell(row, field) {
           match field {
             "actions" => {
-              <button aria-label="Open {row.name()}" on.click={visit.open_entry(row.id)}>
+              <button aria-label="Open {row.name()}" on.click={browsing.open_entry(row.id)}>
                 "Open"
               </button>
               <button class="ghost" aria-label="Remove {row.name()}" on.click={await remove(row)}>
@@ -75,7 +78,7 @@ view Pooled() {
 }
 
 fn remove(row: Row) {
-  await visit.ask_to_remove(
+  await browsing.ask_to_remove(
     [row.id],
     "Remove this morning?",
     "This deletes {row.name()} for good.",
@@ -84,7 +87,7 @@ fn remove(row: Row) {
 }
 
 fn remove_all() {
-  await visit.ask_to_remove(
+  await browsing.ask_to_remove(
     notebook.all_ids,
     "Empty the notebook?",
     "This deletes every morning in it for good.",

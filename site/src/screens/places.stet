@@ -1,6 +1,6 @@
 // The switch that puts the voices at their stalls, and what it means for the next round.
 import ../state/placing
-import ../state/visit
+import ../state/stage
 import ./wording
 
 pub view StallSwitch() {
@@ -19,8 +19,8 @@ pub view Places() {
   <div class="places">
     <StallSwitch/>
     <p class="footnote" role="status">
-      <span>{wording.places(visit.placement)}</span>
-      if visit.placement != placing.chosen {
+      <span>{wording.places(stage.placement)}</span>
+      if stage.placement != placing.chosen {
         " " <span>"This round tests one difference, and direction would be a second."</span>
       }
     </p>

@@ -6,7 +6,9 @@ import ../rules/vendor { Vendor }
 import ../sound/program { Program }
 import ../state/current
 import ../state/player
+import ../state/stage
 import ../state/visit
+import ../state/walk
 import ./briefing { LeaveButton }
 import ./heading { Heading }
 import ./score { Score }
@@ -25,11 +27,11 @@ pub view Review(attempt: Attempt) {
     for vendor in worth_featuring(attempt) {
       <Replay label="{vendor.label} up close" recording={program.replay(round, vendor)}/>
     }
-    <button on.click={visit.listen()}><Icon name={icons.shuffle}/>"Try new calls"</button>
-    if visit.place is :workshop {
+    <button on.click={stage.listen()}><Icon name={icons.shuffle}/>"Try new calls"</button>
+    if visit.screen is :aside(:workshop) {
       <button class="primary" on.click={visit.go_to(:workshop)}>"Change the crowd"</button>
     } else {
-      <button class="primary" on.click={visit.move_on()}>
+      <button class="primary" on.click={walk.move_on()}>
         "Walk on"<Icon name={icons.arrow_right}/>
       </button>
     }
@@ -40,14 +42,14 @@ pub view Review(attempt: Attempt) {
     "them, that’s a clear slip, which luck makes only now and then. With fewer it’s a possible "
     "slip, which may well be luck, and is drawn fainter."
   </p>
-  if visit.place is :morning { <LeaveButton/> }
+  if visit.screen is :morning { <LeaveButton/> }
 }
 
 // This shows after each set of three rounds, when every trait has had the same chance.
 view VerdictSoFar(latest: Attempt) {
   tallies = findings.tallies(current.walked + [latest])
 
-  if visit.lesson is some(:wide(_) | :narrow(_)) and findings.are_comparable(tallies) {
+  if stage.lesson is some(:wide(_) | :narrow(_)) and findings.are_comparable(tallies) {
     " " <strong>"So far: {wording.verdict(tallies)}."</strong>
   }
 }

@@ -10,6 +10,7 @@ import ./heading { Heading }
 import ./mornings { NotebookButton }
 import ./score { Answers }
 import ./wording
+import ../state/walk
 
 // The summary of the morning that has just been finished.
 pub view Summary(played: Morning) {
@@ -31,7 +32,7 @@ pub view Summary(played: Morning) {
   <div class="actions">
     <button on.click={visit.go_to(:workshop)}>"Build your own crowd"</button>
     <NotebookButton/>
-    <button class="primary" on.click={visit.leave_morning()}>"Follow someone else"</button>
+    <button class="primary" on.click={walk.leave_summary()}>"Follow someone else"</button>
   </div>
 }
 

@@ -5,6 +5,8 @@ import ../rules/vendor { Vendor }
 import ../rules/voice { Step, Trait }
 import ../scene/portrait { Portrait }
 import ../state/crowd
+import ../state/stage
+import ../state/tuning
 import ../state/visit
 import ./audition { Audition }
 import ./heading { Heading }
@@ -12,29 +14,33 @@ import ./places { Places }
 import ./wording
 
 pub view Workshop() {
-  live twin: Vendor? = visit.rivals.first_where(it => it.voice == visit.singer.voice)?.vendor
+  live twin: Vendor? = stage.rivals.first_where(it => it.voice == stage.singer.voice)?.vendor
 
   <Heading title="Build your own crowd">
-    "How close can they come before you lose {visit.target.label}? "
+    "How close can they come before you lose {stage.target.label}? "
     "Do two small differences help more than one large one?"
   </Heading>
   <div class="singers">
-    <Card singer={visit.singer} is_fixed={true}/>
-    for at, rival in visit.rivals key at {
-      <Card singer={rival} on.tune={visit.tune(rival.vendor, value.0, value.1)}/>
+    <Card singer={stage.singer} is_fixed={true}/>
+    for at, rival in stage.rivals key at {
+      <Card singer={rival} on.tune={tuning.change(:tune(rival.vendor, value.0, value.1))}/>
     }
   </div>
   if @twin is some(twin) {
     <p class="alert warning" role="alert">
-      "{twin.label} sounds exactly like {visit.target.label}. Leave your ear at least one difference."
+      "{twin.label} sounds exactly like {stage.target.label}. Leave your ear at least one difference."
     </p>
   }
   <Places/>
   <div class="actions">
     <button class="ghost" on.click={visit.go_back()}>"Back"</button>
-    <button disabled={not crowd.can_remove} on.click={visit.close_stall()}>"Close a stall"</button>
-    <button disabled={not crowd.can_add} on.click={visit.open_stall()}>"Open a stall"</button>
-    <button class="primary" disabled={@twin is not none} on.click={visit.listen()}>
+    <button disabled={not crowd.can_remove} on.click={tuning.change(:close_stall)}>
+      "Close a stall"
+    </button>
+    <button disabled={not crowd.can_add} on.click={tuning.change(:open_stall)}>
+      "Open a stall"
+    </button>
+    <button class="primary" disabled={@twin is not none} on.click={stage.listen()}>
       <Icon name={icons.ear}/>"Listen"
     </button>
   </div>

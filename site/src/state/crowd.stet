@@ -21,7 +21,7 @@ type OpenCount = Int where 1 <= it <= 4
 data Crowd { stalls: [Voice; 4], open_count: OpenCount, around: Vendor }
 Crowd is Json { is_saved = true }
 
-// What was saved when this tab last caught up.
+// What was saved when this tab last looked.
 var saved_text = saving.crowd_text
 live saved: Crowd? = if @saved_text is some(text) { json.try_decode<Crowd>(text) } else { none }
 live on_reload: Crowd = @saved else Crowd { stalls: newcomers, open_count: 2, around: :mira }
@@ -38,7 +38,7 @@ pub live is_unsaved =
 
 // Takes up a crowd that another tab has saved, and says whether there was one. So a crowd that was
 // refused, or whose save is damaged, stays until then.
-pub fn catch_up() -> Bool {
+pub fn take_up_newer() -> Bool {
   saving.read_crowd()
   if saving.crowd_text == @saved_text { return false }
   @saved_text = saving.crowd_text
@@ -47,25 +47,24 @@ pub fn catch_up() -> Bool {
   true
 }
 
-pub fn add(around: Vendor) {
-  if @can_add { @crowd.open_count += 1 }
-  save(around)
-}
+pub type Edit = open_stall | close_stall | tune(rival: Vendor, of: Trait, step: Step)
 
-pub fn remove(around: Vendor) {
-  if @can_remove { @crowd.open_count -= 1 }
-  save(around)
-}
+pub fn change(made: Edit, around: Vendor) {
+  match made {
+    :open_stall => if @can_add { @crowd.open_count += 1 }
+    :close_stall => if @can_remove { @crowd.open_count -= 1 }
+    :tune(rival, of, step) => {
+      // A newer crowd may have made this rival the target, who has no stall to tune.
+      at = morning.cast(around, @crowd.stalls).find_where(it => it.vendor == rival) else return
+      @crowd.stalls[at] = @crowd.stalls[at].with_step(of, step)
+    }
+  }
 
-// Catching up may have made this rival the target, who has no stall to tune.
-pub fn tune(around: Vendor, rival: Vendor, of: Trait, step: Step) {
-  at = morning.cast(around, @crowd.stalls).find_where(it => it.vendor == rival) else return
-  @crowd.stalls[at] = @crowd.stalls[at].with_step(of, step)
-  save(around)
-}
-
-fn save(around: Vendor) {
   @crowd.around = around
+  save()
+}
+
+fn save() {
   text = json.encode(@crowd)
   is_saved = saving.save_crowd(text)
   refusals.note(:crowd, is_saved)

@@ -112,12 +112,12 @@ test "a refused crowd's notice goes at the next save, and the browser asks until
 type Change = open | close | slide(Vendor, Trait)
 
 // The workshop was opened on three rivals round Mira, and hasn't heard of `later`.
-test "a change alters only what was changed in the saved crowd" (later: Crowd, change: Change) {
+test "a change alters only what was changed in the saved crowd" (later: Crowd, made: Change) {
   tab = open_workshop()
   tab.click("Open a stall")
   save_elsewhere(tab, later, false)
   var expected = later
-  match change {
+  match made {
     :open => {
       tab.click("Open a stall")
       expected.open_count = min(later.open_count + 1, 4)

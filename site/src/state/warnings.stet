@@ -34,8 +34,8 @@ live has_unsaved =
   current.is_unsaved or notebook.is_unsaved or crowd.is_unsaved or placing.is_unsaved
 
 // Neither a try that's still playing nor a round with the listener's own crowd is ever saved.
-live has_passing_round =
-  listening.phase is :singing(_) or (listening.phase is :done(_) and visit.place is :workshop)
+live has_passing_round = listening.phase is :singing(_)
+  or (listening.phase is :done(_) and visit.screen is :aside(:workshop))
 
 task ask_before_leaving {
   run while @has_unsaved or @has_passing_round
