@@ -1,7 +1,7 @@
 import widgets/dialog
 import widgets/shortcuts { Command }
 import ./rules/calls { Call }
-import ./rules/morning
+import ./rules/lessons
 import ./rules/vendor { Vendor }
 import ./scene/market { Market }
 import ./screens/answering { Answering, Shield }
@@ -52,7 +52,7 @@ claim never uses Storage.set except [
 
 live daylight = match visit.screen {
   :meeting => 0.0
-  :morning => F64(current.walked.size) / F64(morning.times.size - 1)
+  :morning => F64(current.walked.size) / F64(lessons.times.size - 1)
   :aside(_) => 1.0
 }
 

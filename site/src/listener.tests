@@ -4,9 +4,9 @@ import test_tabs { BrowserTab, css, open_tab, wait }
 import ./keys
 import ./rules/calls { Call }
 import ./rules/entries { Entry }
-import ./rules/morning { Lesson }
+import ./rules/lessons { Lesson }
+import ./rules/morning { Morning }
 import ./rules/placement { Placement }
-import ./rules/progress { Morning }
 import ./rules/scripts { at_noon, at_score, share_of }
 import ./rules/vendor { Vendor }
 import ./rules/voice { Trait }
@@ -203,7 +203,7 @@ pub fn store_morning(tab: BrowserTab, played: Morning, is_heard: Bool = true) {
 }
 
 pub fn stored_morning(tab: BrowserTab) -> Morning? {
-  progress.decode_unfinished(try tab.stored(:unsent, keys.morning))
+  morning.decode_unfinished(try tab.stored(:unsent, keys.morning))
 }
 
 // Reopening the page at a saved morning spares a test minutes of frames.

@@ -1,7 +1,7 @@
 // The finished mornings in the notebook, and the order in which they're listed.
 import json { Json }
 import ./findings { Tally }
-import ./progress { Morning, SavedMorning }
+import ./morning { Morning, SavedMorning }
 
 // Entries are numbered as they're made, since a device's clock can be wrong, or be put back.
 pub type Entry {

@@ -1,4 +1,4 @@
-import ./morning { Lesson }
+import ./lessons { Lesson }
 import ./round { Singer, compose }
 import ./scripts { answered }
 import ./vendor { Vendor }
@@ -38,7 +38,7 @@ test "a whole morning gives each trait sixteen calls, whoever is followed" (
   seed: Int,
 ) {
   target = Singer { vendor, voice: vendor.voice() }
-  attempts = morning.lessons(seed).map(lesson => {
+  attempts = lessons.in_order(seed).map(lesson => {
     Attempt(
       compose(target, lesson.rivals(vendor), lesson.call_count(), seed, :middle)
         else panic("refused")

@@ -1,109 +1,203 @@
-// The nine rounds from dawn to noon, in which rivals grow more numerous and more like the target.
-import random
+// One morning, as far as the listener has got with it, and the form in which it's saved.
+import json { Json }
+import ./attempt { Attempt }
+import ./calls { Call }
+import ./findings { turns_on }
+import ./lessons { Lesson }
 import ./placement { Placement }
-import ./round { CallCount, Singer, compose, most_rivals }
+import ./round { Part, Round, Singer, compose }
 import ./vendor { Vendor }
-import ./voice { Step, Trait, Voice }
+import ./voice { Trait }
 
-pub type Lesson =
-  | alone
-  | stranger       // One rival is far off in every trait.
-  | wide(Trait)    // Two rivals differ in just this trait, and by a lot.
-  | narrow(Trait)  // Three rivals differ in just this trait, and by little.
-  | noon           // Four rivals are each one step away.
+// The seed gives the order of the rounds. `walked` has those that the listener has walked on from,
+// and `score` is the last finished try at the next one.
+pub type Morning {
+  pub readonly id: Text,
+  pub readonly target: Vendor,
+  pub readonly seed: Int,
+  pub readonly walked: List<Attempt>,
+  pub readonly score: Attempt?,
+}
+  // Each round is just what the page deals for its hour.
+  claim every hour, attempt in @walked { is_dealt(attempt.round, @target, @seed, hour) }
+  claim if @score is some(attempt) { is_dealt(attempt.round, @target, @seed, @walked.size) }
 
-pub const full_round = 8
-pub const times = ["6:00", "7:00", "8:00", "8:30", "9:00", "10:00", "10:30", "11:00", "12:00"]
+pub fn deal(target: Vendor, lesson: Lesson, seed: Int, chosen: Placement) -> Round? {
+  singer = Singer { vendor: target, voice: target.voice() }
+  compose(singer, lesson.rivals(target), lesson.call_count(), seed, lesson.placement(chosen))
+}
 
-// The traits come in a random order and then in its reverse, so that practice favors none of them.
-pub fn lessons(seed: Int) -> List<Lesson> {
-  claim result.size == times.size
+// A round goes to the stalls just if they're chosen and it has no part in the verdict.
+pub proof fn only_a_tallied_round_overrules_the_switch(
+  target: Vendor,
+  lesson: Lesson,
+  seed: Int,
+  chosen: Placement,
+) {
+  claim deal(target, lesson, seed, chosen) is some(round)
+    and round.placement == if any of: Trait { turns_on(round, of) } { :middle } else { chosen }
+}
 
-  // Each trait has one wide round and one narrow one.
-  claim every of: Trait {
-    result.count(it => it == :wide(of)) == 1 and result.count(it => it == :narrow(of)) == 1
+// No trait is ever credited with what direction did, in a morning that's played or read back.
+pub proof fn direction_never_sways_the_verdict(played: Morning, of: Trait) {
+  claim every attempt in played.rounds() {
+    if turns_on(attempt.round, of) { attempt.round.placement is :middle }
+  }
+}
+
+fn is_dealt(round: Round, target: Vendor, seed: Int, hour: Size) -> Bool {
+  lesson = lessons.in_order(seed).get(hour) else return false
+  round == deal(target, lesson, round.seed, round.placement)
+}
+
+pub fn Morning.new(take id: Text, target: Vendor, seed: Int) -> Morning {
+  claim result.id == id and result.target == target and not result.has_rounds()
+
+  Morning { id, target, seed, walked: [], score: none }
+}
+
+pub fn Morning.lessons(self) -> List<Lesson> { lessons.in_order(@seed) }
+
+pub fn Morning.has_rounds(self) -> Bool { not @walked.is_empty() or @score is not none }
+
+// Every round that has a score.
+fn Morning.rounds(self) -> List<Attempt> {
+  if @score is some(attempt) { @walked + [attempt] } else { @walked }
+}
+
+// Whether this is the same morning as `other`, with all of its scores.
+pub fn Morning.includes(self, other: Morning) -> Bool {
+  (mine, theirs) = (@rounds(), other.rounds())
+  @id == other.id and theirs.size <= mine.size and mine[..theirs.size] == theirs
+}
+
+// Whether a tab that has the only copy of this morning drops it for one that another tab has saved.
+// A browser has one morning, and a saved round outranks an unsaved one. So this stays only if the
+// other has no rounds, or is this very morning with fewer of them.
+pub fn Morning.gives_way_to(self, saved: Morning) -> Bool {
+  is_ahead = @includes(saved) and not saved.includes(self)
+  saved.has_rounds() and not is_ahead
+}
+
+// Whether this can take the place of what's saved.
+pub fn Morning.carries_on(self, saved: Morning?) -> Bool {
+  claim result == spares(self, saved)
+
+  kept = saved else return true
+  if not kept.has_rounds() { return true }
+  @id == kept.id and @walked.starts_with(kept.walked) and @rounds().size >= kept.rounds().size
+}
+
+// Every round that was saved is still there. Only the score of the hour that the morning had
+// reached may be another try's.
+pub spec fn spares(next: Morning, saved: Morning?) -> Bool {
+  kept = saved else return true
+  if kept.walked.size == 0 and kept.score is none { return true }
+  next.id == kept.id
+    and next.walked.size >= kept.walked.size
+    and next.walked[..kept.walked.size] == kept.walked
+    and (kept.score is none or next.score is not none or next.walked.size > kept.walked.size)
+}
+
+pub fn Morning.is_over(self) -> Bool { @walked.size == lessons.times.size }
+
+// A later try at the same round replaces the earlier one.
+pub fn Morning.record(edit self, take attempt: Attempt) {
+  require is_dealt(attempt.round, @target, @seed, @walked.size)
+  claim self == Morning { ..old self, score: attempt }
+
+  @score = attempt
+}
+
+pub fn Morning.walk_on(edit self) {
+  require @score is not none
+  claim old @score is some(attempt)
+    and self == Morning { ..old self, walked: old @walked + [attempt], score: none }
+
+  if @score.take() is some(attempt) { @walked.push(attempt) }
+}
+
+// The seed would be enough to deal the round again. The parts are saved too, so that a damaged seed
+// can't bring back a different round. Those from before the switch have no placement.
+pub data SavedRound {
+  seed: Int,
+  parts: List<Part>,
+  answers: List<Call?>,
+  placement: Placement = :middle,
+}
+
+pub data SavedMorning {
+  id: Text,
+  target: Vendor,
+  seed: Int,
+  walked: List<SavedRound>,
+  score: SavedRound?,
+}
+
+pub SavedMorning is Json { is_saved = true }
+
+fn saved_round(attempt: Attempt) -> SavedRound {
+  SavedRound {
+    seed: attempt.round.seed,
+    parts: attempt.round.parts(),
+    answers: attempt.answers,
+    placement: attempt.round.placement,
+  }
+}
+
+pub fn Morning.saved(self) -> SavedMorning {
+  SavedMorning {
+    id: @id,
+    target: @target,
+    seed: @seed,
+    walked: @walked.map(saved_round),
+    score: @score.map(saved_round),
+  }
+}
+
+fn SavedRound.restore(self, target: Vendor, seed: Int, hour: Size) -> Attempt? {
+  claim if result is some(attempt) {
+    is_dealt(attempt.round, target, seed, hour) and saved_round(attempt) == self
   }
 
-  // Add up the rounds of practice that come before a trait's two, and it's nine for every trait.
-  claim every of: Trait {
-    every first, early in result {
-      every second, late in result {
-        if early == :wide(of) and late == :narrow(of) { first < second and first + second == 9 }
-      }
+  claim every attempt: Attempt {
+    if is_dealt(attempt.round, target, seed, hour) and saved_round(attempt) == self {
+      result == attempt
     }
   }
 
-  var rng = random.new(seed), traits = [Trait.pitch, :vowel, :pace]
-  rng.shuffle(edit traits)
-  [a, b, c] = traits
-  [:alone, :stranger, :wide(a), :wide(b), :wide(c), :narrow(c), :narrow(b), :narrow(a), :noon]
+  round = try deal(target, try lessons.in_order(seed).get(hour), @seed, @placement)
+  if round.parts() != @parts or round.placement != @placement { return none }
+  Attempt.of(round, @answers)
 }
 
-pub fn Lesson.call_count(self) -> CallCount {
-  if self is :alone { 4 } else { full_round }
-}
-
-// A round that tests one trait stays in the middle, since direction would be a second difference.
-pub fn Lesson.placement(self, chosen: Placement) -> Placement {
-  match self {
-    :wide(_) | :narrow(_) => :middle
-    :alone | :stranger | :noon => chosen
-  }
-}
-
-pub fn Lesson.rivals(self, target: Vendor) -> List<Singer> {
-  cast(target, @rival_voices(target.voice()))
-}
-
-// Gives each voice to one of the other vendors. Stalls always open in the same order.
-pub fn cast(target: Vendor, voices: [Voice]) -> List<Singer> {
-  require voices.size <= most_rivals
-  claim result.size == voices.size
-  claim every at, singer in result {
-    singer.voice == voices[at]
-      and singer.vendor != target
-      and every other in 0..at { result[other].vendor != singer.vendor }
+// There's none if any round isn't what the page would have dealt.
+pub fn SavedMorning.restore(self) -> Morning? {
+  claim if result is some(restored) { restored.saved() == self }
+  claim every played: Morning {
+    if played.saved() == self { result == played }
   }
 
-  others = Vendor.all.filter(vendor => vendor != target)
-  List.filled_by(voices.size, at => Singer { vendor: others[at], voice: voices[at] })
-}
-
-fn Lesson.rival_voices(self, target: Voice) -> List<Voice> {
-  match self {
-    :alone => []
-    :stranger => [moved(moved(moved(target, :pitch, 3), :vowel, 3), :pace, 3)]
-    :wide(of) => [2, 3].map(steps => moved(target, of, steps))
-    :narrow(of) => [1, 2, -1].map(steps => moved(target, of, steps))
-    :noon => Trait.all.map(of => moved(target, of, 1)) + [moved(target, :pitch, -1)]
+  var walked = List<Attempt>()
+  for hour, round in @walked { walked.push(try round.restore(@target, @seed, hour)) }
+  score = if @score is some(round) {
+    some(try round.restore(@target, @seed, walked.size))
+  } else {
+    none
   }
+
+  Morning { id: @id, target: @target, seed: @seed, walked, score }
 }
 
-// Moves one trait toward the far end of its scale, or toward the near end if `steps` is negative.
-fn moved(voice: Voice, of: Trait, steps: Int) -> Voice {
-  from = voice.step(of)
-  voice.with_step(of, Step(if from < 2 { from + steps } else { from - steps }))
+pub fn Morning.encode(self) -> Text { json.encode(@saved()) }
+
+pub fn decode_unfinished(text: Str) -> Morning? {
+  restored = try json.try_decode<SavedMorning>(text)?.restore()
+  if restored.is_over() { none } else { restored }
 }
 
-// "Listen" would fail if its round were refused, and the morning couldn't be finished.
-pub proof fn every_lesson_makes_a_round(
-  lesson: Lesson,
-  vendor: Vendor,
-  seed: Int,
-  placement: Placement,
-) {
-  spec target = Singer { vendor, voice: vendor.voice() }
-  claim compose(target, lesson.rivals(vendor), lesson.call_count(), seed, placement) is not none
-}
-
-pub proof fn only_a_twin_stops_a_crowd(
-  target: Singer,
-  voices: [Voice],
-  count: CallCount,
-  seed: Int,
-  placement: Placement,
-) {
-  require voices.size <= most_rivals
-  claim (compose(target, cast(target.vendor, voices), count, seed, placement) is none)
-    == voices.has(target.voice)
+// A replay and a score are made from these values alone.
+pub proof fn an_unfinished_morning_comes_back_as_it_was(played: Morning) {
+  require played.walked.size < 9
+  claim decode_unfinished(played.encode()) == played
 }

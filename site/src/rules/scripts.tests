@@ -1,8 +1,8 @@
 import time
 import ./attempt { Attempt }
 import ./entries { Entry }
-import ./morning { Lesson }
-import ./progress { Morning }
+import ./lessons { Lesson }
+import ./morning { Morning }
 import ./round { Round }
 import ./vendor { Vendor }
 
@@ -41,7 +41,7 @@ pub fn at_score(number: Int, id: Str, target: Vendor, tallies: [Int]) -> Morning
   var played = Morning(id, target, 1)
   for hour, lesson in played.lessons()[..number] {
     if hour > 0 { played.walk_on() }
-    round = progress.deal(target, lesson, hour, :middle) else panic("refused")
+    round = morning.deal(target, lesson, hour, :middle) else panic("refused")
     played.record(answered(round, ".".repeat(share_of(tallies, lesson)).pad_end(round.size(), 'x')))
   }
 

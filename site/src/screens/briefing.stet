@@ -1,6 +1,6 @@
 // What the listener is told before each round of the morning.
 import icons { Icon }
-import ../rules/morning { Lesson }
+import ../rules/lessons { Lesson }
 import ../state/current
 import ../state/stage
 import ../state/walk
@@ -30,8 +30,8 @@ pub view LeaveButton() {
 
 // The hours of the morning, with the present one marked.
 pub view Hours() {
-  <ol class="hours drawing" aria-label="Round {current.walked.size + 1} of {morning.times.size}">
-    for at, time in morning.times key at {
+  <ol class="hours drawing" aria-label="Round {current.walked.size + 1} of {lessons.times.size}">
+    for at, time in lessons.times key at {
       <li class.past={at < current.walked.size} aria-current={at == current.walked.size}>{time}</li>
     }
   </ol>

@@ -1,6 +1,6 @@
 import test_tabs { BrowserTab, css }
 import ../listener { FakeRuler, FakeSpeaker, open_market, reopen_at, store_morning }
-import ../rules/progress { Morning }
+import ../rules/morning { Morning }
 import ../rules/scripts { at_score }
 import ../sound/speaker { Speaker }
 import ../state/shield { Ruler }

@@ -1,7 +1,7 @@
 // The end of the morning: which difference helped most, and every answer in one score.
 import ../rules/findings { Tally }
-import ../rules/morning
-import ../rules/progress { Morning }
+import ../rules/lessons
+import ../rules/morning { Morning }
 import ../rules/vendor { Vendor }
 import ../rules/voice { Trait }
 import ../state/notebook
@@ -81,7 +81,7 @@ table explanation(of: Trait) -> Str {
 view WholeScore(played: Morning) {
   for at, attempt in played.walked key at {
     <div class="hour">
-      <span><small>{morning.times[at]}</small> {wording.title(played.lessons()[at])}</span>
+      <span><small>{lessons.times[at]}</small> {wording.title(played.lessons()[at])}</span>
       <Answers attempt={attempt}/>
       <span class="figure">"{attempt.right_count()}/{attempt.round.size()}"</span>
     </div>

@@ -2,12 +2,12 @@
 import ../rules/attempt { Attempt, Slip }
 import ../rules/calls { Call }
 import ../rules/findings { Tally }
-import ../rules/morning { Lesson }
+import ../rules/lessons { Lesson }
 import ../rules/placement { Placement }
 import ../rules/pool { Pool, Standard }
 import ../rules/round { Singer }
-import ../rules/voice { Trait, Voice }
 import ../rules/vendor { Vendor }
+import ../rules/voice { Trait, Voice }
 
 pub fn step_name(voice: Voice, of: Trait) -> Text {
   match of {

@@ -166,7 +166,7 @@ test "the closer rounds say in what the rivals come closer" {
 
 test "no briefing's advice speaks of where voices come from, which its own line does" {
   vendor = each(Vendor.all)
-  for lesson in morning.lessons(1) {
+  for lesson in lessons.in_order(1) {
     words = advice(lesson, Singer { vendor, voice: vendor.voice() })
     for place in ["side", "left", "right", "middle", "behind"] { expect not words.contains(place) }
   }

@@ -1,4 +1,4 @@
-import ../rules/morning { Lesson }
+import ../rules/lessons { Lesson }
 import ../rules/round { compose }
 
 fn crowd(rivals: Size, seed: Int, placement: Placement = :middle) -> Round {

@@ -1,6 +1,6 @@
 // The rivals' voices in a crowd that the listener builds.
 import json { Json }
-import ../rules/morning
+import ../rules/lessons
 import ../rules/vendor { Vendor }
 import ../rules/voice { Step, Trait, Voice }
 import ./refusals
@@ -55,7 +55,7 @@ pub fn change(made: Edit, around: Vendor) {
     :close_stall => if @can_remove { @crowd.open_count -= 1 }
     :tune(rival, of, step) => {
       // A newer crowd may have made this rival the target, who has no stall to tune.
-      at = morning.cast(around, @crowd.stalls).find_where(it => it.vendor == rival) else return
+      at = lessons.cast(around, @crowd.stalls).find_where(it => it.vendor == rival) else return
       @crowd.stalls[at] = @crowd.stalls[at].with_step(of, step)
     }
   }

@@ -2,7 +2,7 @@
 // claims when that may be called.
 import page
 import ../rules/attempt { Attempt }
-import ../rules/progress { Morning }
+import ../rules/morning { Morning }
 import ../rules/vendor { Vendor }
 import ./notebook
 import ./placing

@@ -1,7 +1,7 @@
 // The mornings that the listener has finished, in this tab or any other.
 import ../rules/entries { Entry }
 import ../rules/pool
-import ../rules/progress { Morning }
+import ../rules/morning { Morning }
 import ./refusals
 import ./saving
 

@@ -7,7 +7,7 @@ import ../listener {
 }
 import ../rules/attempt { Attempt }
 import ../rules/entries { Entry }
-import ../rules/progress { Morning }
+import ../rules/morning { Morning }
 import ../rules/scripts { at_score }
 import ../sound/speaker { Speaker }
 import ./shield { Ruler }
@@ -42,9 +42,7 @@ fn move_elsewhere(tab: BrowserTab, seed: Int, is_heard: Bool) {
     played.walk_on()
   } else {
     lesson = played.lessons()[played.walked.size]
-    played.record(
-      Attempt(progress.deal(played.target, lesson, seed, :middle) else panic("refused"))
-    )
+    played.record(Attempt(morning.deal(played.target, lesson, seed, :middle) else panic("refused")))
   }
 
   if played.is_over() {

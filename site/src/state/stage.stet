@@ -1,5 +1,5 @@
 // Who sings on this screen, and from where.
-import ../rules/morning { Lesson }
+import ../rules/lessons { Lesson }
 import ../rules/placement { Placement }
 import ../rules/round { Singer, compose }
 import ../rules/vendor { Vendor }
@@ -29,7 +29,7 @@ pub live lesson: Lesson? = if visit.screen is :morning {
 pub live rivals: List<Singer> = match @lesson {
   some(lesson) => lesson.rivals(@target)
   none =>
-    morning.cast(@target, listening.round_in_hand?.rivals.map(it => it.voice) else crowd.voices)
+    lessons.cast(@target, listening.round_in_hand?.rivals.map(it => it.voice) else crowd.voices)
 }
 
 // Where the next voice to sing will come from. A briefing says this, and its buttons play it.
@@ -41,10 +41,10 @@ pub fn meet(vendor: Vendor) {
 }
 
 // The calls are new each time, so nothing can be remembered from an earlier try. This deals from
-// what the screen shows, apart from `progress.deal`, against which a morning checks the round.
+// what the screen shows, apart from `morning.deal`, against which a morning checks the round.
 pub fn listen() {
   if visit.catch_up() { return }
-  count = @lesson?.call_count() else morning.full_round
+  count = @lesson?.call_count() else lessons.full_round
   round = compose(@singer, @rivals, count, fresh_seed(), @placement)
     else panic("Listen is disabled while the target has a twin")
   if visit.screen is :morning {

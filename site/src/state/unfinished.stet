@@ -1,10 +1,10 @@
 // The browser's one unfinished morning, as storage has it. Any tab may save it.
-import ../rules/progress { Morning }
+import ../rules/morning { Morning }
 import ./refusals
 import ./saving
 
 live decoded: Morning? = if saving.morning_text is some(text) {
-  progress.decode_unfinished(text)
+  morning.decode_unfinished(text)
 } else {
   none
 }
@@ -37,7 +37,7 @@ pub fn check_on(ids: [Text]) { saving.check_on(ids + [@decoded?.id].filter_map(i
 // entry was refused. Then its own morning waits, as if that had been refused too.
 pub fn save(played: Morning) {
   claim before saving.save_morning(text) {
-    text == played.encode() and progress.spares(played, old @morning)
+    text == played.encode() and morning.spares(played, old @morning)
   }
 
   if not played.carries_on(@morning) { return refusals.hold(:morning) }

@@ -6,7 +6,7 @@ import ../listener {
   hour, listed, not_kept, not_read, not_saving, open_at_score, open_market, play_for, reopen_at,
   store_morning, stored_morning, take_steps, two_tabs_at_score,
 }
-import ../rules/progress { Morning }
+import ../rules/morning { Morning }
 import ../rules/scripts { at_score }
 import ../sound/speaker { Speaker }
 import ../state/shield { Ruler }
