@@ -5,9 +5,10 @@ import ./rules/lessons
 import ./rules/vendor { Vendor }
 import ./scene/market { Market }
 import ./screens/answering { Answering, Shield }
-import ./screens/briefing { Briefing, Hours }
+import ./screens/briefing { Briefing }
+import ./screens/hours { Hours }
 import ./screens/meeting { Meeting }
-import ./screens/mornings { Notebook }
+import ./screens/notebook as notebook_screen { Notebook }
 import ./screens/review { Review }
 import ./screens/summary { Summary }
 import ./screens/workshop { Workshop }

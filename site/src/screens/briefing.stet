@@ -1,10 +1,9 @@
 // What the listener is told before each round of the morning.
 import icons { Icon }
 import ../rules/lessons { Lesson }
-import ../state/current
 import ../state/stage
-import ../state/walk
 import ./audition { Audition }
+import ./buttons { LeaveButton }
 import ./heading { Heading }
 import ./places { Places }
 import ./scales { Scales }
@@ -20,19 +19,4 @@ pub view Briefing(lesson: Lesson) {
     <button class="primary" on.click={stage.listen()}><Icon name={icons.ear}/>"Listen"</button>
   </div>
   <LeaveButton/>
-}
-
-pub view LeaveButton() {
-  <p class="footnote">
-    <button class="link" on.click={walk.ask_to_abandon()}>"Choose another vendor"</button>
-  </p>
-}
-
-// The hours of the morning, with the present one marked.
-pub view Hours() {
-  <ol class="hours drawing" aria-label="Round {current.walked.size + 1} of {lessons.times.size}">
-    for at, time in lessons.times key at {
-      <li class.past={at < current.walked.size} aria-current={at == current.walked.size}>{time}</li>
-    }
-  </ol>
 }

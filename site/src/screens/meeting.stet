@@ -7,8 +7,8 @@ import ../state/player
 import ../state/stage
 import ../state/visit
 import ../state/walk
+import ./buttons { NotebookButton }
 import ./heading { Heading }
-import ./mornings { NotebookButton }
 import ./notation { Beads }
 import ./places { StallSwitch }
 import ./wording

@@ -9,7 +9,7 @@ import ../state/player
 import ../state/stage
 import ../state/visit
 import ../state/walk
-import ./briefing { LeaveButton }
+import ./buttons { LeaveButton }
 import ./heading { Heading }
 import ./score { Score }
 import ./wording

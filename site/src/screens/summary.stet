@@ -1,18 +1,12 @@
-// The end of the morning: which difference helped most, and every answer in one score.
-import ../rules/findings { Tally }
-import ../rules/lessons
+// The screen for the morning that has just been finished.
 import ../rules/morning { Morning }
-import ../rules/vendor { Vendor }
-import ../rules/voice { Trait }
 import ../state/notebook
 import ../state/visit
-import ./heading { Heading }
-import ./mornings { NotebookButton }
-import ./score { Answers }
-import ./wording
 import ../state/walk
+import ./buttons { NotebookButton }
+import ./results { Results }
+import ./wording
 
-// The summary of the morning that has just been finished.
 pub view Summary(played: Morning) {
   <Results played={played}>
     if notebook.pooled is some(pooled) {
@@ -34,78 +28,4 @@ pub view Summary(played: Morning) {
     <NotebookButton/>
     <button class="primary" on.click={walk.leave_summary()}>"Follow someone else"</button>
   </div>
-}
-
-// The children go under the verdict.
-pub view Results(played: Morning, children: view()) {
-  tallies = findings.tallies(played.walked)
-
-  <Heading title={wording.verdict(tallies)}>
-    "In six of the rounds, just one thing set {played.target.label} apart. Since luck "
-    "plays a part, a difference is named only if the best one got more than three quarters of its "
-    "calls, and any within two calls of the best count as about equal."
-  </Heading>
-  children()
-  <div class="panels drawing">
-    <section>
-      <h3>"Calls matched by one difference alone"</h3>
-      for tally in tallies {
-        <Finding tally={tally} is_best={findings.most_helpful(tallies).has(tally)}>
-          <p>{explanation(tally.of)}</p>
-        </Finding>
-      }
-      <small>"The notch is what guessing would get."</small>
-    </section>
-    <section>
-      <h3>"Where your attention went"</h3>
-      <WholeScore played={played}/>
-    </section>
-  </div>
-}
-
-pub view Finding(tally: Tally, is_best: Bool, children: view() = view() {}) {
-  <div class="finding" class.best={is_best}>
-    <strong>{tally.of.label}</strong>
-    <div class="bar"><div style.width="{100 * tally.right / tally.total}%"></div></div>
-    <span class="figure">"{tally.right} of {tally.total}"</span>
-    children()
-  </div>
-}
-
-table explanation(of: Trait) -> Str {
-  :pitch => "The ear chains notes of a similar height into one stream. When two ranges cross, the chain can jump to the wrong singer."
-  :vowel => "The shape of the mouth makes some overtones louder. That color can mark out a voice even when every note is shared."
-  :pace  => "Sounds that swell and fade together are heard as one thing, and a different pulse lets you listen in the others’ gaps."
-}
-
-view WholeScore(played: Morning) {
-  for at, attempt in played.walked key at {
-    <div class="hour">
-      <span><small>{lessons.times[at]}</small> {wording.title(played.lessons()[at])}</span>
-      <Answers attempt={attempt}/>
-      <span class="figure">"{attempt.right_count()}/{attempt.round.size()}"</span>
-    </div>
-  }
-  <ul class="legend">
-    <li class="vendor-{played.target.name}">"with {played.target.label}"</li>
-    for vendor in Vendor.all {
-      <SlipCount played={played} vendor={vendor} is_clear={true}/>
-      <SlipCount played={played} vendor={vendor} is_clear={false}/>
-    }
-    <li class="astray">"wrong"</li>
-    <li class="silent">"no answer"</li>
-  </ul>
-}
-
-view SlipCount(played: Morning, vendor: Vendor, is_clear: Bool) {
-  kind = if is_clear { "clear" } else { "possible" }
-  count = played.walked.sum(attempt => {
-    attempt.slips().count(slip => slip.vendor == vendor and attempt.is_clear(slip) == is_clear)
-  })
-
-  if count > 0 {
-    <li class="vendor-{vendor.name}" class.possible={not is_clear}>
-      "{count.with_noun("{kind} slip", "{kind} slips")} to {vendor.label}"
-    </li>
-  }
 }

@@ -1,6 +1,5 @@
 // The notebook, which lists every finished morning and opens its summary.
 import fields
-import icons { Icon }
 import locale
 import extra/data_table
 import ../rules/entries { Entry }
@@ -8,16 +7,8 @@ import ../state/browsing
 import ../state/notebook
 import ../state/visit
 import ./heading { Heading }
-import ./summary { Finding, Results }
+import ./results { Finding, Results }
 import ./wording
-
-pub view NotebookButton() {
-  if not notebook.listed.is_empty() {
-    <button on.click={browsing.open_notebook()}>
-      <Icon name={icons.notebook_text}/>"Notebook"
-    </button>
-  }
-}
 
 pub view Notebook() {
   // This outlasts an opened morning, so the list comes back at the same page.
