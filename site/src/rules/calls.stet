@@ -27,15 +27,15 @@ pub spec fn agree_thrice(a: [Call], b: [Call], from: Int) -> Bool {
 }
 
 // A rival goes against the target wherever this cycle is true. Its seven runs of three are all
-// different, and none is all false. So if each rival enters the cycle at its own place, any three
+// different, and none is all false. So if each rival enters the cycle at its own offset, any three
 // calls in a row belong to just one vendor, and a slip can never point at two stalls.
 const contrary_cycle = [true, true, true, false, true, false, false]
 
 pub const cycle_size = 7
 
-pub fn rival_calls(target: [Call], place: u8) -> List<Call> {
+pub fn rival_calls(target: [Call], offset: u8) -> List<Call> {
   List.filled_by(target.size, at => {
-    if contrary_cycle[(at + place) % cycle_size] { target[at].opposite() } else { target[at] }
+    if contrary_cycle[(at + offset) % cycle_size] { target[at].opposite() } else { target[at] }
   })
 }
 

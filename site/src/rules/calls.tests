@@ -10,7 +10,7 @@ test "eight calls have three to five rises" (seed: Int) {
   expect 3 <= draw(8, edit rng).count(call => call is :rise) <= 5
 }
 
-test "a rival goes against the target from its own place in the cycle" {
+test "a rival goes against the target from its own offset in the cycle" {
   expect rival_calls(sung("uuuudddd"), 0) == sung("ddduuddu")
   expect rival_calls(sung("uuuudddd"), 5) == sung("uuddudud")
 }

@@ -64,9 +64,9 @@ pub fn compose(
 
   var rng = random.new(seed)
   lead = calls.draw(count, edit rng)
-  first_place = rng.below(calls.cycle_size)
+  first_offset = rng.below(calls.cycle_size)
   others = List.filled_by(rivals.size, at => {
-    rivals[at].singing(rival_calls(lead, u8(first_place + at)))
+    rivals[at].singing(rival_calls(lead, u8(first_offset + at)))
   })
 
   prove every from in 0..count - 2 {
@@ -77,7 +77,12 @@ pub fn compose(
       }
     }
   } by {
-    calls.three_calls_tell_vendors_apart(lead, u8(first_place + at), u8(first_place + other), from)
+    calls.three_calls_tell_vendors_apart(
+      lead,
+      u8(first_offset + at),
+      u8(first_offset + other),
+      from,
+    )
   }
 
   Round { target: target.singing(lead), rivals: others, seed, placement }

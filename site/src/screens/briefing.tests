@@ -11,7 +11,7 @@ import ../state/shield { Ruler }
 with test_tabs, Speaker = FakeSpeaker {}, Ruler = FakeRuler {}
 
 // Where a vendor's face is on each scale, counting from 1.
-fn places(tab: BrowserTab, vendor: Vendor) -> List<Int> {
+fn steps_of(tab: BrowserTab, vendor: Vendor) -> List<Int> {
   Trait.all.flat_map(of => {
     [1, 2, 3, 4, 5].filter(at => {
       tab.count(css(".scale-{of.name} li:nth-child({at}) .face.vendor-{vendor.name}")) == 1
@@ -21,8 +21,8 @@ fn places(tab: BrowserTab, vendor: Vendor) -> List<Int> {
 
 test "the scales show where each voice stands" {
   tab = arrive_at(2)
-  expect places(tab, :mira) == [4, 4, 2]
-  expect places(tab, :bruno) == [1, 1, 5]
+  expect steps_of(tab, :mira) == [4, 4, 2]
+  expect steps_of(tab, :bruno) == [1, 1, 5]
   expect tab.texts(css(".home small")) == ["high", "“eh”", "slow"]
 }
 

@@ -36,12 +36,12 @@ test "at every briefing and width, each face is over its own step, and half of i
     singers = [Singer { vendor: target, voice: target.voice() }] + lesson.rivals(target)
     for width in [320, 390, 513, 641, 1280] {
       tab.resize(width, 1000)
-      for of in Trait.all { expect_in_place(tab, of, singers) }
+      for of in Trait.all { expect_over_steps(tab, of, singers) }
     }
   }
 }
 
-fn expect_in_place(tab: BrowserTab, of: Trait, singers: [Singer]) {
+fn expect_over_steps(tab: BrowserTab, of: Trait, singers: [Singer]) {
   columns = tab.bounding_boxes(css(".scale-{of.name} li"))
   faces = tab.bounding_boxes(css(".scale-{of.name} .face"))
   expect faces.size == singers.size

@@ -49,12 +49,12 @@ test "on a phone each call is a large arrow that goes its way, and on a wide scr
   // Every answer was right, so each has the arrow of the target's call.
   for part in round.parts() {
     for at, call in part.calls {
-      place = "li:nth-child({at + 1})"
+      column = "li:nth-child({at + 1})"
       drawn = tab.attribute(
-        css(".line.vendor-{part.vendor.name} {place} .call > svg > :first-child"),
+        css(".line.vendor-{part.vendor.name} {column} .call > svg > :first-child"),
         "d",
       )
-      answer = tab.attribute(css(".marks {place} svg > :first-child"), "d")
+      answer = tab.attribute(css(".marks {column} svg > :first-child"), "d")
       expect (drawn == answer) == (call == round.target.calls[at])
     }
   }

@@ -107,11 +107,11 @@ fn turns(round: Round) -> List<Cue> {
 
     rng.shuffle(edit parts)
     spec before = cues
-    for place, part in parts {
-      invariant cues.size == before.size + place and identical(cues[..before.size], before)
-      invariant every at in 0..place { cues[before.size + at].sings(parts[at], turn) }
+    for order, part in parts {
+      invariant cues.size == before.size + order and identical(cues[..before.size], before)
+      invariant every at in 0..order { cues[before.size + at].sings(parts[at], turn) }
 
-      start = turn_start(turn) + gap * F64(place)
+      start = turn_start(turn) + gap * F64(order)
       cues.push(Cue {
         vendor: part.vendor,
         voice: part.voice,

@@ -9,7 +9,7 @@ const longest_start = 5000.0
 
 pub var playing: Program? = none
 
-// The place in the latest program, by the speaker's own clock. It stays put when playing stops.
+// The time in the latest program, by the speaker's own clock. It stays put when playing stops.
 pub var time = 0.0
 pub var has_no_sound = false
 

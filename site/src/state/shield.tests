@@ -38,12 +38,12 @@ test "a late click where Down stood doesn't skip the first score" {
 
 test "however a round ends, a click where Up or Down stood does nothing for a second" {
   set_time_limit(120s)
-  (width, height, place) =
+  (width, height, entrance) =
     each((1280, 800, "Follow Mira"), (844, 340, "Follow Mira"), (390, 800, "Build your own crowd"))
   ending = each("played out", "stopped", "suspended", "hidden")
   tab = open_market()
   tab.resize(width, height)
-  for step in [place, "Listen"] { tab.click(step) }
+  for step in [entrance, "Listen"] { tab.click(step) }
   play_for(500ms)
   if ending == "stopped" { tab.focus("Stop") }
   choices = tab.bounding_box(css(".choices"))
