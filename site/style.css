@@ -9,6 +9,8 @@
   --ink: var(--dark);
   --soft-ink: #6b585c;
   --rule: #e5d5bb;
+  --astray: #ddd5cc;
+  --unanswered: #b3a59c;
   --radius: 12px;
   --font-size: 16px;
   --font-heading: "Iowan Old Style", "Palatino Linotype", Palatino, Georgia, serif;
@@ -48,6 +50,8 @@ h3 { font-size: 1.2rem }
 .screen h2:focus { outline: none }
 .screen > .alert { justify-self: center }
 .screen hgroup p { margin-top: 0.4rem; color: var(--soft-ink); text-wrap: balance }
+
+.panel { border: 1px solid var(--rule); border-radius: 1rem; background: var(--cream) }
 
 .actions { display: flex; flex-wrap: wrap; gap: 0.6rem; justify-content: center; align-items: center }
 .actions button { min-height: 2.75rem; padding-inline: 1.2rem; border-radius: 2rem }

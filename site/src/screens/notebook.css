@@ -1,4 +1,3 @@
-.pool, .mornings { border: 1px solid var(--rule); border-radius: 1rem; background: var(--cream) }
 .pool { display: grid; gap: 0.5rem; width: min(100%, 44rem); margin: 0 auto; padding: 1rem }
 .pool h3, .pool small { text-align: center }
 .pool small { color: var(--soft-ink) }

@@ -26,7 +26,7 @@ pub view Notebook() {
       "Every morning that you’ve finished, newest first, with the calls that you matched out of 16."
     </Heading>
     <Pooled/>
-    <div class="mornings" tabindex="-1">
+    <div class="mornings panel" tabindex="-1">
       <data_table.Table table={@table} label="Your mornings" empty="There are no mornings in it.">
         view cell(row, field) {
           match field {
@@ -56,7 +56,7 @@ pub view Notebook() {
 
 view Pooled() {
   if notebook.pooled is some(pooled) {
-    <section class="pool drawing">
+    <section class="pool panel drawing">
       <h3>{wording.pooled_verdict(pooled)}</h3>
       for tally in pooled.tallies {
         <Finding tally={tally} is_best={pooled.most_helpful().has(tally)}/>

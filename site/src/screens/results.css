@@ -1,5 +1,5 @@
 .panels { display: grid; grid-template-columns: 5fr 6fr; gap: 1rem }
-section { display: grid; align-content: space-between; gap: 0.3rem; padding: 1rem; border: 1px solid var(--rule); border-radius: 1rem; background: var(--cream) }
+section { display: grid; align-content: space-between; gap: 0.3rem; padding: 1rem }
 h3 { margin-bottom: 0.3rem }
 small { color: var(--soft-ink) }
 .figure { font-variant-numeric: tabular-nums; text-align: end }
@@ -15,20 +15,10 @@ small { color: var(--soft-ink) }
 .hour { display: grid; grid-template-columns: 12rem minmax(0, 1fr) 2rem; align-items: center; font-size: 0.875rem; --call-columns: repeat(8, minmax(0, 1fr)) }
 .hour small { display: inline-block; width: 3rem }
 
-.legend { display: flex; flex-wrap: wrap; gap: 0.1rem 0.9rem; margin: 0.4rem 0 0; padding: 0; font-size: 0.8rem; list-style: none }
-.legend li { display: flex; align-items: center; gap: 0.3rem; margin: 0 }
-.legend li::before { content: ""; width: 0.8rem; height: 0.8rem; border-radius: 50%; background: var(--color) }
-.legend .possible::before { background: var(--faint) }
-.legend .astray::before { background: #ddd5cc }
-.legend .silent::before { border: 2px dashed #b3a59c; background: none }
-
 @media (forced-colors: active) {
   .bar { background: none; outline: 1px solid var(--ink) }
   .bar div { background: color-mix(in srgb, var(--ink) 50%, var(--cream)) }
   .best .bar div { background: var(--deep) }
-  .legend li::before { box-shadow: 0 0 0 1px var(--ink) }
-  .legend .possible::before { box-shadow: inset 0 0 0 2px var(--deep) }
-  .legend .silent::before { border-color: var(--ink); box-shadow: none }
 }
 
 @media (max-width: 56rem) {

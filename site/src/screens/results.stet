@@ -2,10 +2,9 @@
 import ../rules/findings { Tally }
 import ../rules/lessons
 import ../rules/morning { Morning }
-import ../rules/vendor { Vendor }
 import ../rules/voice { Trait }
 import ./heading { Heading }
-import ./score { Answers }
+import ./score { Answers, Legend }
 import ./wording
 
 // The children go under the verdict.
@@ -19,7 +18,7 @@ pub view Results(played: Morning, children: view()) {
   </Heading>
   children()
   <div class="panels drawing">
-    <section>
+    <section class="panel">
       <h3>"Calls matched by one difference alone"</h3>
       for tally in tallies {
         <Finding tally={tally} is_best={findings.most_helpful(tallies).has(tally)}>
@@ -28,7 +27,7 @@ pub view Results(played: Morning, children: view()) {
       }
       <small>"The notch is what guessing would get."</small>
     </section>
-    <section>
+    <section class="panel">
       <h3>"Where your attention went"</h3>
       <WholeScore played={played}/>
     </section>
@@ -58,26 +57,5 @@ view WholeScore(played: Morning) {
       <span class="figure">"{attempt.right_count()}/{attempt.round.size()}"</span>
     </div>
   }
-  <ul class="legend">
-    <li class="vendor-{played.target.name}">"with {played.target.label}"</li>
-    for vendor in Vendor.all {
-      <SlipCount played={played} vendor={vendor} is_clear={true}/>
-      <SlipCount played={played} vendor={vendor} is_clear={false}/>
-    }
-    <li class="astray">"wrong"</li>
-    <li class="silent">"no answer"</li>
-  </ul>
-}
-
-view SlipCount(played: Morning, vendor: Vendor, is_clear: Bool) {
-  kind = if is_clear { "clear" } else { "possible" }
-  count = played.walked.sum(attempt => {
-    attempt.slips().count(slip => slip.vendor == vendor and attempt.is_clear(slip) == is_clear)
-  })
-
-  if count > 0 {
-    <li class="vendor-{vendor.name}" class.possible={not is_clear}>
-      "{count.with_noun("{kind} slip", "{kind} slips")} to {vendor.label}"
-    </li>
-  }
+  <Legend played={played}/>
 }

@@ -1,4 +1,4 @@
-.scales { isolation: isolate; width: min(100%, 44rem); margin: 0 auto; padding: 0.5rem 1rem; border: 1px solid var(--rule); border-radius: 1rem; background: var(--cream); --portrait-size: 2.4rem }
+.scales { isolation: isolate; width: min(100%, 44rem); margin: 0 auto; padding: 0.5rem 1rem; --portrait-size: 2.4rem }
 .scale { display: grid; grid-template-columns: 4.5rem minmax(0, 1fr); padding-block: 0.3rem }
 h3 { padding-top: 0.4rem; font-size: 1.1rem }
 h3 small { display: block; font-family: var(--font-sans); font-weight: 400 }

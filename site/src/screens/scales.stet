@@ -6,7 +6,7 @@ import ../scene/portrait { Portrait }
 import ./wording
 
 pub view Scales(target: Singer, rivals: [Singer]) {
-  <div class="scales drawing">
+  <div class="scales panel drawing">
     for of in Trait.all {
       is_shared =
         not rivals.is_empty() and rivals.all(it => it.voice.step(of) == target.voice.step(of))

@@ -1,4 +1,4 @@
-.score { --who-width: 11.5rem; --portrait-size: 2.3rem; padding: 0.4rem 0.8rem 0.6rem; border: 1px solid var(--rule); border-radius: 1rem; background: var(--cream) }
+.score { --who-width: 11.5rem; --portrait-size: 2.3rem; padding: 0.4rem 0.8rem 0.6rem }
 .line { display: grid; grid-template-columns: var(--who-width) minmax(0, 1fr); align-items: center; height: 3.2rem }
 
 .who { display: grid; grid-template-columns: auto 1fr; align-items: center; column-gap: 0.55rem; line-height: 1.1 }
@@ -10,9 +10,15 @@
 ol { display: grid; grid-template-columns: var(--call-columns, none); grid-auto-flow: column; grid-auto-columns: minmax(0, 1fr); margin: 0; padding: 0; list-style: none }
 li { display: grid; grid-template-columns: minmax(0, 1fr); place-items: center; margin: 0 }
 
-.mark { position: relative; display: grid; place-items: center; width: min(2rem, 86%); aspect-ratio: 1; border-radius: 50%; background: var(--color); color: var(--on-color) }
-.vendor-unknown { --color: #ddd5cc; --on-color: var(--dark) }
-.missed { border: 2px dashed #b3a59c; background: none }
+.legend { display: flex; flex-wrap: wrap; gap: 0.1rem 0.9rem; margin: 0.4rem 0 0; padding: 0; font-size: 0.8rem; list-style: none }
+.legend li { display: flex; align-items: center; gap: 0.3rem; margin: 0 }
+.legend li::before { content: ""; width: 0.8rem; height: 0.8rem }
+
+/* The legend's dots are the marks made smaller, so each rule for how a mark looks covers both. */
+.mark { position: relative; display: grid; place-items: center; width: min(2rem, 86%); aspect-ratio: 1; color: var(--on-color) }
+.mark, .legend li::before { border-radius: 50%; background: var(--color) }
+.mark.missed, .legend .missed::before { border: 2px dashed var(--unanswered); background: none }
+.vendor-unknown { --color: var(--astray); --on-color: var(--dark) }
 .wrong::after { content: "×"; position: absolute; top: -0.25rem; right: -0.25rem; width: 0.9rem; border-radius: 50%; background: var(--ink); color: white; font: 700 0.75rem/0.9rem sans-serif; text-align: center }
 
 .calls { height: 2.9rem; border-radius: 0.7rem; background: color-mix(in srgb, var(--color) 12%, transparent); color: var(--deep) }
@@ -26,17 +32,17 @@ li { display: grid; grid-template-columns: minmax(0, 1fr); place-items: center; 
 .playhead { fill: var(--ink); opacity: 0.12; transition: x 0.25s }
 .lost { stroke-dasharray: 0 8; opacity: 0.45 }
 
-.mark.possible, .call.possible { background: var(--faint); color: var(--deep) }
+.mark.possible, .legend .possible::before, .call.possible { background: var(--faint); color: var(--deep) }
 .call.possible { box-shadow: 0 0 0 2px color-mix(in srgb, var(--ink) 25%, var(--cream)) }
 .thread.possible { opacity: 0.25 }
 
 /* A tint isn't enough in a high-contrast theme, so there a possible slip is a ring. */
 @media (forced-colors: active) {
-  .mark { box-shadow: 0 0 0 1px var(--ink) }
-  .missed { border-color: var(--ink); box-shadow: none }
+  .mark, .legend li::before { box-shadow: 0 0 0 1px var(--ink) }
+  .mark.missed, .legend .missed::before { border-color: var(--ink); box-shadow: none }
   .wrong::after { color: var(--cream) }
   .calls { background: color-mix(in srgb, var(--color) 22%, transparent) }
-  .mark.possible, .call.possible { box-shadow: inset 0 0 0 2px var(--deep); color: var(--ink) }
+  .mark.possible, .legend .possible::before, .call.possible { box-shadow: inset 0 0 0 2px var(--deep); color: var(--ink) }
   .thread.possible, .lost { opacity: 0.55 }
   .playhead { opacity: 0.25 }
 }

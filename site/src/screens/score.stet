@@ -1,6 +1,7 @@
 // The colored score: a line of calls for each stall, and a thread that runs through the calls that
 // the listener followed.
 import ../rules/attempt { Attempt }
+import ../rules/morning { Morning }
 import ../rules/round { Part }
 import ../rules/vendor { Vendor }
 import ../scene/portrait { Portrait }
@@ -10,7 +11,7 @@ import ./notation { Arrow, Beads }
 import ./wording
 
 pub view Score(attempt: Attempt) {
-  <div class="score drawing" role="group" aria-label="The score">
+  <div class="score panel drawing" role="group" aria-label="The score">
     <div class="line you">
       <div class="who"><strong>"You"</strong></div>
       <Answers attempt={attempt}/>
@@ -50,6 +51,32 @@ pub view Answers(attempt: Attempt) {
       </li>
     }
   </ol>
+}
+
+// What the marks in a whole morning's answers mean, and how often attention slipped to each stall.
+pub view Legend(played: Morning) {
+  <ul class="legend">
+    <li class="vendor-{played.target.name}">"with {played.target.label}"</li>
+    for vendor in Vendor.all {
+      <SlipCount played={played} vendor={vendor} is_clear={true}/>
+      <SlipCount played={played} vendor={vendor} is_clear={false}/>
+    }
+    <li class="vendor-unknown">"wrong"</li>
+    <li class="missed">"no answer"</li>
+  </ul>
+}
+
+view SlipCount(played: Morning, vendor: Vendor, is_clear: Bool) {
+  kind = if is_clear { "clear" } else { "possible" }
+  count = played.walked.sum(attempt => {
+    attempt.slips().count(slip => slip.vendor == vendor and attempt.is_clear(slip) == is_clear)
+  })
+
+  if count > 0 {
+    <li class="vendor-{vendor.name}" class.possible={not is_clear}>
+      "{count.with_noun("{kind} slip", "{kind} slips")} to {vendor.label}"
+    </li>
+  }
 }
 
 view Calls(part: Part, attempt: Attempt) {

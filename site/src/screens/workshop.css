@@ -1,5 +1,5 @@
 .singers { display: flex; flex-wrap: wrap; gap: 0.6rem; justify-content: center; --portrait-size: 2.4rem }
-section { display: grid; flex: 1 1 10.5rem; gap: 0.5rem; max-width: 14rem; padding: 0.7rem; border: 1px solid var(--rule); border-radius: 1rem; background: var(--cream) }
+section { display: grid; flex: 1 1 10.5rem; gap: 0.5rem; max-width: 14rem; padding: 0.7rem }
 .fixed { border-color: var(--color); background: color-mix(in srgb, var(--color) 14%, white) }
 header { display: flex; align-items: center; justify-content: space-between }
 label { display: block }

@@ -47,7 +47,7 @@ pub view Workshop() {
 }
 
 view Card(singer: Singer, is_fixed: Bool = false, on.tune: (Trait, Step)) {
-  <section class="vendor-{singer.vendor.name}" class.fixed={is_fixed}>
+  <section class="panel vendor-{singer.vendor.name}" class.fixed={is_fixed}>
     <header><Portrait vendor={singer.vendor}/><Audition singer={singer}/></header>
     for of in Trait.all {
       name = wording.step_name(singer.voice, of)
