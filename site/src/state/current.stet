@@ -112,15 +112,21 @@ fn stop_holding() {
   @was_damaged = false
 }
 
-// A refused entry goes first, since until it's saved its rounds are in the way.
 fn save() {
   claim identical(@morning, old @morning)
   claim before unfinished.save(_) { saving.read_again called }
 
   played = @morning else return
   saving.read_again()
-  notebook.save_held()
+  retry_entries()
   placing.save_held()
   unfinished.save(played)
   @was_damaged = false
+}
+
+// These go before the morning, since until an entry is saved its rounds are in the way.
+fn retry_entries() {
+  claim identical(@morning, old @morning)
+
+  notebook.save_held()
 }

@@ -42,13 +42,14 @@ pub fn enter(take morning: Morning) {
 }
 
 pub fn save_held() {
-  for entry in copy @held {
-    if saving.has_entry(entry.morning.id) {
-      refusals.release(:entry(entry))
-    } else {
-      refusals.note(:entry(entry), saving.add_entry(entry.morning.id, entry.encode()))
-    }
+  for refused in copy refusals.held {
+    if refused is :entry(entry) { save(entry) }
   }
+}
+
+fn save(entry: Entry) {
+  if saving.has_entry(entry.morning.id) { return refusals.release(:entry(entry)) }
+  refusals.note(:entry(entry), saving.add_entry(entry.morning.id, entry.encode()))
 }
 
 // That may make room for those that were refused.
