@@ -1,7 +1,7 @@
 // The mornings that the listener has finished, in this tab or any other.
 import ../rules/entries { Entry }
-import ../rules/pool
 import ../rules/morning { Morning }
+import ../rules/pool
 import ./refusals
 import ./saving
 
