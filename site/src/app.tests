@@ -1,9 +1,10 @@
 import test_tabs { BrowserTab, css, open_tab }
 import ./keys
 import ./listener {
-  FakeRuler, FakeSpeaker, alerts, asks_to_reload, follow, hour, last_played, not_read, not_saving,
-  open_at_score, open_market, play_for, play_for_tallies, take_steps,
+  FakeRuler, FakeSpeaker, alerts, asks_to_reload, follow, last_played, not_read, not_saving,
+  open_at_score, open_market, play_for, store_morning, take_steps,
 }
+import ./rules/scripts { at_score }
 import ./rules/voice { Voice }
 
 with test_tabs, Speaker = FakeSpeaker {}, Ruler = FakeRuler {}
@@ -105,28 +106,19 @@ fn light_of_sky(tab: BrowserTab) -> F64? {
   (try style.cut(':').1).cut(';').0.trim().to_float()
 }
 
-test "the sky brightens with each round, and 9:00 and 11:00 give the verdict so far" {
+test "the sky gains an eighth of its daylight with each round, and keeps it after noon" {
   set_time_limit(120s)
   tab = open_market()
   expect light_of_sky(tab) == 0.0
   tab.click("Follow Mira")
-  var verdicts = List<Text>()
   for walked in 0..9 {
     expect light_of_sky(tab) == F64(walked) / 8.0
-    play_for_tallies(tab, :mira, [14, 12, 11])
-    expect light_of_sky(tab) == F64(walked) / 8.0
-    if tab.has_text(css("main"), "So far") {
-      verdicts.push("{hour(tab)[0]} {tab.texts(css("hgroup strong"))[0]}")
-    }
-
+    store_morning(tab, at_score(walked + 1, "a", :mira, [14, 12, 11]))
+    expect tab.is_visible("Walk on") and light_of_sky(tab) == F64(walked) / 8.0
     tab.click("Walk on")
   }
 
-  expect verdicts == [
-    "9:00 So far: All three differences helped you about equally.",
-    "11:00 So far: Pitch and vowel helped you about equally.",
-  ]
-  expect tab.texts(css(".finding .figure")) == ["14 of 16", "12 of 16", "11 of 16"]
+  expect tab.is_visible("Follow someone else")
   for steps in ["", "Notebook", "Back, Build your own crowd"] {
     take_steps(tab, steps)
     expect light_of_sky(tab) == 1.0

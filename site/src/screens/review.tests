@@ -1,6 +1,7 @@
 import test_tabs { css }
 import ../listener {
   FakeRuler, FakeSpeaker, arrive_at, follow, hour, last_played, open_market, play_for,
+  play_for_tallies,
 }
 import ../sound/speaker { Speaker }
 import ../state/shield { Ruler }
@@ -52,6 +53,26 @@ test "stopping a second try leaves the score of the first" {
   follow(tab, "MMxM")
   for step in ["Try new calls", "Stop"] { tab.click(step) }
   expect tab.texts(css("h2")) == ["You matched 3 of Mira’s 4 calls"]
+}
+
+test "just the scores at 9:00 and 11:00 give the verdict so far" {
+  set_time_limit(120s)
+  tab = arrive_at(1)
+  var verdicts = List<Text>()
+  for _ in 0..9 {
+    play_for_tallies(tab, :mira, [14, 12, 11])
+    if tab.has_text(css("main"), "So far") {
+      verdicts.push("{hour(tab)[0]} {tab.texts(css("hgroup strong"))[0]}")
+    }
+
+    tab.click("Walk on")
+  }
+
+  expect verdicts == [
+    "9:00 So far: All three differences helped you about equally.",
+    "11:00 So far: Pitch and vowel helped you about equally.",
+  ]
+  expect tab.texts(css(".finding .figure")) == ["14 of 16", "12 of 16", "11 of 16"]
 }
 
 type Ending = finished | stopped | hidden
